@@ -1,0 +1,21 @@
+# Notes
+
+## Open questions
+- **How large is "oversized"?** SPEC.md doesn't say. Here it's anything larger than one standard
+  chunk. A smaller object that doesn't fit starts a new standard chunk, and the arena goes on in
+  whichever of the two has more room, so less than half a chunk is ever left behind.
+- **May an allocation clear its bytes?** SPEC.md asks for "a few additions". Placing an object takes
+  no more than that, but `allocate` then zeroes it, since a recycled chunk holds another request's
+  data.
+
+## Rules that must always hold
+1. A finished object never moves, and nothing but a write to it changes its bytes.
+2. An open object keeps every byte when it changes chunks.
+3. An oversized object gets a chunk of its own, and never costs me the current chunk's free space,
+   even if it started small and grew.
+4. Closing an arena returns all its chunks. Once every arena is closed, the free byte count is
+   exactly what it was at first, and all of those bytes can be used again.
+5. I never see another request's bytes, in a new object or through an old handle.
+6. A call that's refused changes nothing, and I'm only refused memory when no stretch of free
+   chunks is long enough.
+7. Allocating in the current chunk takes a few additions, and no allocation uses the heap.
