@@ -1,0 +1,98 @@
+test "released runs merge with both neighbors" {
+  var pool = Pool.new(3)
+  left = try pool.acquire(1)
+  middle = try pool.acquire(1)
+  right = try pool.acquire(1)
+  pool.release(left)
+  pool.release(right)
+  expect pool.free_blocks == 2 and pool.acquire(2) is none
+  pool.release(middle)
+  expect pool.acquire(3) == Run { first: 0, count: 3 }
+}
+
+test "a run that's long enough is found behind shorter ones of its class" {
+  var pool = Pool.new(20)
+  _ = try pool.acquire(20)
+  pool.release(Run { first: 0, count: 7 })
+  pool.release(Run { first: 8, count: 4 })
+  pool.release(Run { first: 13, count: 5 })
+  expect pool.acquire(6) == Run { first: 0, count: 6 }
+}
+
+test "a single block comes from a short run and not a long one" {
+  var pool = Pool.new(20)
+  _ = try pool.acquire(20)
+  pool.release(Run { first: 18, count: 2 })
+  pool.release(Run { first: 0, count: 16 })
+  expect pool.acquire(1) == Run { first: 18, count: 1 }
+}
+
+const model_size = 24
+
+type Count = Int where 1 <= it <= 10
+type Step = acquire(Count) | release(u8) | release_last_block(u8)
+
+test "the pool agrees with a flag for each block" (steps: List<Step>) {
+  var pool = Pool.new(model_size), is_free = [true; model_size], held = List<Run>()
+  for step in steps {
+    match step {
+      :acquire(count) => if pool.acquire(count) is some(run) {
+        expect run.count == count
+        mark_used(edit is_free, run)
+        held.push(run)
+      } else {
+        expect free_runs(is_free).all(run => run.count < count)
+      }
+      :release(pick) => if not held.is_empty() {
+        run = held.swap_remove(Int(pick) % held.size)
+        pool.release(run)
+        is_free[run.first..run.end()].fill(true)
+      }
+      :release_last_block(pick) => if not held.is_empty() {
+        run = held.swap_remove(Int(pick) % held.size)
+        pool.release(Run { first: run.end() - 1, count: 1 })
+        is_free[run.end() - 1] = true
+        if run.count > 1 { held.push(Run { ..run, count: run.count - 1 }) }
+      }
+    }
+
+    expect pool.listed_runs() == free_runs(is_free)
+    expect pool.free_blocks == is_free.count(flag => flag)
+  }
+}
+
+fn mark_used(edit is_free: [Bool], run: Run) {
+  expect not is_free[run.first..run.end()].has(false)
+  is_free[run.first..run.end()].fill(false)
+}
+
+fn free_runs(is_free: [Bool]) -> List<Run> {
+  var runs = List<Run>()
+  for block, flag in is_free {
+    if not flag { continue }
+    if block == 0 or not is_free[block - 1] { runs.push(Run { first: block, count: 0 }) }
+    runs[runs.size - 1].count += 1
+  }
+
+  runs
+}
+
+// Returns the runs in the free lists in order, and checks the links and tags on the way.
+fn Pool.listed_runs(self) -> List<Run> {
+  var runs = List<Run>(), counts = List.filled(@tags.size, 0)
+  for class, head in @heads {
+    expect (head is not none) == (((@classes >> class) & 1) == 1)
+    var previous: Size? = none, current = head
+    while current is some(first) {
+      tag = @tags[first]
+      expect tag.previous == previous and (tag.count >> class) == 1
+      runs.push(Run { first, count: tag.count })
+      counts[first] = tag.count
+      counts[first + tag.count - 1] = tag.count
+      (previous, current) = (current, tag.next)
+    }
+  }
+
+  for block, tag in @tags { expect tag.count == counts[block] }
+  runs.sorted_by(run => run.first)
+}
