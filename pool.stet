@@ -50,6 +50,28 @@ pub fn Pool.release(edit self, run: Run) {
   @free_blocks += run.count
 }
 
+// Trades a run for one of at least `count` blocks, or returns none and changes nothing. The new run
+// may overlap the old one.
+pub fn Pool.grow(edit self, run: Run, count: Size) -> Run? {
+  require 0 < run.count < count
+
+  around = @with_free_neighbors(run)
+  if run.first + count <= around.end() {
+    _ = @carve(run.end(), count - run.count)
+    return Run { first: run.first, count }
+  }
+
+  // A move doubles the run if it can, so that the caller's copying takes linear time in all.
+  if (@acquire(max(count, 2 * run.count)) else @acquire(count)) is some(moved) {
+    @release(run)
+    return moved
+  }
+
+  if around.count < count { return none }
+  @release(run)
+  @carve(around.first, count)
+}
+
 // Widens a run that's in use to cover the free runs on both sides of it.
 fn Pool.with_free_neighbors(self, run: Run) -> Run {
   before = if run.first > 0 { @tags[run.first - 1].count } else { 0 }

@@ -27,10 +27,29 @@ test "a single block comes from a short run and not a long one" {
   expect pool.acquire(1) == Run { first: 18, count: 1 }
 }
 
+test "a run grows in place, or else doubles, or else takes what it needs" {
+  var pool = Pool.new(16)
+  small = try pool.acquire(1)
+  run = try pool.grow(small, 3)
+  expect run == Run { first: 0, count: 3 }
+  taken = each(1, 8)
+  _ = try pool.acquire(taken)
+  expect pool.grow(run, 4) == Run { first: 3 + taken, count: if taken == 1 { 6 } else { 4 } }
+}
+
+test "a run slides back over its own blocks if nothing else is long enough" {
+  var pool = Pool.new(5)
+  before = try pool.acquire(1)
+  run = try pool.acquire(3)
+  pool.release(before)
+  expect pool.grow(run, 6) is none
+  expect pool.grow(run, 5) == Run { first: 0, count: 5 }
+}
+
 const model_size = 24
 
 type Count = Int where 1 <= it <= 10
-type Step = acquire(Count) | release(u8) | release_last_block(u8)
+type Step = acquire(Count) | grow(u8, Count) | release(u8) | release_last_block(u8)
 
 test "the pool agrees with a flag for each block" (steps: List<Step>) {
   var pool = Pool.new(model_size), is_free = [true; model_size], held = List<Run>()
@@ -42,6 +61,19 @@ test "the pool agrees with a flag for each block" (steps: List<Step>) {
         held.push(run)
       } else {
         expect free_runs(is_free).all(run => run.count < count)
+      }
+      :grow(pick, extra) => if not held.is_empty() {
+        edit run = held[Int(pick) % held.size]
+        count = run.count + extra
+        is_free[run.first..run.end()].fill(true)
+        if pool.grow(run, count) is some(grown) {
+          expect count <= grown.count < 2 * count
+          run = grown
+        } else {
+          expect free_runs(is_free).all(free => free.count < count)
+        }
+
+        mark_used(edit is_free, run)
       }
       :release(pick) => if not held.is_empty() {
         run = held.swap_remove(Int(pick) % held.size)
