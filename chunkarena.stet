@@ -31,13 +31,14 @@ pub type Arena { slot: u32, generation: u32 }
 pub type Object { arena: Arena, pub readonly offset: Size, pub readonly size: Size }
 
 // A call that fails with one of these has changed nothing.
-pub type Refusal = out_of_memory | arena_closed
+pub type Refusal = out_of_memory | arena_closed | object_open
 
 Refusal is Shown {
   fn text(self) -> LogLine {
     match self {
       :out_of_memory => "the region has no stretch of free chunks that's long enough"
       :arena_closed => "the arena has been closed"
+      :object_open => "the arena's open object has to be finished or discarded first"
     }
   }
 }
@@ -46,11 +47,17 @@ Refusal is Shown {
 // the arena of a request that panicked.
 type Slot {
   generation: u32,  // This counts both opens and closes, so no handle matches a vacant slot.
-  start: Size = 0,  // The current chunk's free space is start..limit.
+  start: Size = 0,  // The open object is start..end, and can grow up to limit without moving.
+  end: Size = 0,
   limit: Size = 0,
+  spill: Spill? = none,
   newest_chunk: Run? = none,
   next_vacant: u32? = none,
 }
+
+// The chunk that an open object moved to when it outgrew the current one. Until it's finished,
+// nobody knows whether it will be oversized, so the current chunk's free space is parked here.
+type Spill { chunk: Run, parked_start: Size, parked_limit: Size }
 
 // Makes a region of `chunk_count * chunk_size` bytes. An object of more than `chunk_size` bytes is
 // oversized.
@@ -82,6 +89,7 @@ pub fn Region.open(edit self) -> Arena {
 pub fn Region.close(edit self, arena: Arena) {
   if not @is_open(arena) { return }
 
+  if @slots[arena.slot].spill is some(spill) { @pool.release(spill.chunk) }
   var next = @slots[arena.slot].newest_chunk
   while next is some(chunk) {
     next = @older_chunk[chunk.first]
@@ -100,7 +108,7 @@ pub fn Region.is_open(self, arena: Arena) -> Bool {
 // The bytes of the arena's current chunk that no finished object uses.
 pub fn Region.room(self, arena: Arena) -> Size fails Refusal {
   if not @is_open(arena) { fail :arena_closed }
-  @slots[arena.slot].limit - @slots[arena.slot].start
+  @slots[arena.slot].room()
 }
 
 // Makes an object of `size` zeros.
@@ -123,6 +131,52 @@ pub fn Region.bytes(self, object: Object) -> edit [u8] fails Refusal {
   @memory[object.offset..object.offset + object.size]
 }
 
+// Adds a byte to the arena's open object. An object is open for as long as it has unfinished bytes,
+// and until then the arena refuses `allocate` and `store`.
+pub inline fn Region.push(edit self, arena: Arena, byte: u8) fails Refusal {
+  at = @grow(arena, 1)
+  @memory[at] = byte
+}
+
+// Adds bytes to the arena's open object.
+pub inline fn Region.extend(edit self, arena: Arena, bytes: [u8]) fails Refusal {
+  at = @grow(arena, bytes.size)
+  @memory[at..at + bytes.size].copy_from(bytes)
+}
+
+// Adds a finished object's bytes to the arena's open object. It may be another arena's.
+pub fn Region.extend_object(edit self, arena: Arena, object: Object) fails Refusal {
+  if not @is_open(object.arena) { fail :arena_closed }
+  at = @grow(arena, object.size)
+  @memory.copy_items(object.offset, at, object.size)
+}
+
+// Returns the open object's bytes so far, which can be changed as a finished object's can.
+pub fn Region.open_bytes(self, arena: Arena) -> edit [u8] fails Refusal {
+  if not @is_open(arena) { fail :arena_closed }
+  @memory[@slots[arena.slot].start..@slots[arena.slot].end]
+}
+
+// Keeps at most the first `size` bytes of the open object.
+pub fn Region.truncate(edit self, arena: Arena, size: Size) fails Refusal {
+  if not @is_open(arena) { fail :arena_closed }
+  edit slot = @slots[arena.slot]
+  slot.end = min(slot.end, slot.start + size)
+  if size == 0 and slot.unpark() is some(chunk) { @pool.release(chunk) }
+}
+
+// Drops the open object, and gives back any chunk that it moved to.
+pub fn Region.discard(edit self, arena: Arena) fails Refusal { @truncate(arena, 0) }
+
+// Fixes the open object's size and offset. If nothing was added, the result is an empty object.
+pub inline fn Region.finish(edit self, arena: Arena) -> Object fails Refusal {
+  if not @is_open(arena) { fail :arena_closed }
+  edit slot = @slots[arena.slot]
+  object = Object { arena, offset: slot.start, size: slot.end - slot.start }
+  if slot.spill is none { slot.start = slot.end } else { @settle_spill(arena, object.size) }
+  object
+}
+
 fn Region.add_slot(edit self) -> u32 {
   index = u32(@slots.size)
   @slots.push(Slot { generation: 0 })
@@ -134,23 +188,84 @@ inline fn Region.place(edit self, arena: Arena, size: Size) -> Object fails Refu
   if not @is_open(arena) { fail :arena_closed }
   edit slot = @slots[arena.slot]
   offset = slot.start
+  if slot.end != offset { fail :object_open }
   if offset + size > slot.limit { return @place_in_new_chunk(arena, size) }
 
-  slot.start = offset + size
+  (slot.start, slot.end) = (offset + size, offset + size)
   Object { arena, offset, size }
 }
 
 fn Region.place_in_new_chunk(edit self, arena: Arena, size: Size) -> Object fails Refusal {
   hint.no_inline()
   chunk = @pool.acquire(size.ceil_div(@chunk_size)) else fail :out_of_memory
-  edit slot = @slots[arena.slot]
-  @older_chunk[chunk.first] = replace(edit slot.newest_chunk, chunk)
+  @adopt(arena, chunk, size)
+  Object { arena, offset: chunk.first * @chunk_size, size }
+}
 
-  // The arena goes on in the chunk with more room, which is never an oversized object's.
-  offset = chunk.first * @chunk_size
-  if @chunk_size - size > slot.limit - slot.start {
-    (slot.start, slot.limit) = (offset + size, offset + @chunk_size)
+// Lengthens the open object, and returns the offset of its new bytes for the caller to overwrite.
+inline fn Region.grow(edit self, arena: Arena, extra: Size) -> Size fails Refusal {
+  if not @is_open(arena) { fail :arena_closed }
+  if @slots[arena.slot].end + extra > @slots[arena.slot].limit { @make_room(arena, extra) }
+
+  edit slot = @slots[arena.slot]
+  at = slot.end
+  slot.end = at + extra
+  at
+}
+
+// Gives the open object a chunk that can hold `extra` more bytes.
+fn Region.make_room(edit self, arena: Arena, extra: Size) fails Refusal {
+  hint.no_inline()
+  edit slot = @slots[arena.slot]
+  size = slot.end - slot.start
+  count = (size + extra).ceil_div(@chunk_size)
+  spill = match slot.spill {
+    some(last) => Spill { ..last, chunk: @pool.grow(last.chunk, count) else fail :out_of_memory }
+    none => Spill {
+      chunk: @pool.acquire(count) else fail :out_of_memory,
+      parked_start: slot.start,
+      parked_limit: slot.limit,
+    }
   }
 
-  Object { arena, offset, size }
+  offset = spill.chunk.first * @chunk_size
+  if offset != slot.start { @memory.copy_items(slot.start, offset, size) }
+  (slot.start, slot.end, slot.limit) = (offset, offset + size, spill.chunk.end() * @chunk_size)
+  slot.spill = spill
+}
+
+// Keeps the blocks that a spilled object of this size covers, and gives back the rest.
+fn Region.settle_spill(edit self, arena: Arena, size: Size) {
+  hint.no_inline()
+  chunk = @slots[arena.slot].unpark() else panic("the open object has spilled")
+  used = Run { ..chunk, count: size.ceil_div(@chunk_size) }
+  spare = Run { first: used.end(), count: chunk.count - used.count }
+  if spare.count > 0 { @pool.release(spare) }
+  @adopt(arena, used, size)
+}
+
+// Chains a chunk that begins with a finished object of this size. The arena goes on in the chunk
+// with more room, which is never an oversized object's.
+fn Region.adopt(edit self, arena: Arena, chunk: Run, size: Size) {
+  edit slot = @slots[arena.slot]
+  @older_chunk[chunk.first] = replace(edit slot.newest_chunk, chunk)
+  if @chunk_size - size > slot.room() {
+    offset = chunk.first * @chunk_size
+    slot.continue_in(offset + size, offset + @chunk_size)
+  }
+}
+
+fn Slot.room(self) -> Int {
+  if @spill is some(spill) { spill.parked_limit - spill.parked_start } else { @limit - @start }
+}
+
+// If the open object has spilled, goes back to the parked space and returns the object's chunk.
+fn Slot.unpark(edit self) -> Run? {
+  spill = try @spill.take()
+  @continue_in(spill.parked_start, spill.parked_limit)
+  spill.chunk
+}
+
+fn Slot.continue_in(edit self, start: Size, limit: Size) {
+  (@start, @end, @limit) = (start, start, limit)
 }
