@@ -161,8 +161,16 @@ pub fn Region.open_bytes(self, arena: Arena) -> edit [u8] fails Refusal {
 pub fn Region.truncate(edit self, arena: Arena, size: Size) fails Refusal {
   if not @is_open(arena) { fail :arena_closed }
   edit slot = @slots[arena.slot]
-  slot.end = min(slot.end, slot.start + size)
-  if size == 0 and slot.unpark() is some(chunk) { @pool.release(chunk) }
+  if size >= slot.end - slot.start { return }
+
+  // An object that fits the current chunk again moves back, or a few bytes could hold a whole
+  // chunk.
+  if size <= slot.room() and slot.unpark() is some(chunk) {
+    @memory.copy_items(chunk.first * @chunk_size, slot.start, size)
+    @pool.release(chunk)
+  }
+
+  slot.end = slot.start + size
 }
 
 // Drops the open object, and gives back any chunk that it moved to.

@@ -1,3 +1,5 @@
+import random
+
 test "small objects are packed end to end, and then go on in another chunk" {
   var region = Region.new(4, chunk_size: 8)
   arena = region.open()
@@ -212,4 +214,220 @@ test "an open object can be built from finished ones, shortened and patched" {
   region.open_bytes(arena)[0] = 'T'
   list = region.finish(arena)
   expect region.bytes(list) == "Tea,milk"
+}
+
+test "an object that's cut short enough moves back to the current chunk" {
+  var region = Region.new(4, chunk_size: 8)
+  arena = region.open()
+  _ = region.store(arena, "GET")
+  region.extend(arena, "/tea?milk=no")
+  region.truncate(arena, 4)
+  path = region.finish(arena)
+  expect path.offset == 3 and region.bytes(path) == "/tea" and region.free_bytes() == 24
+}
+
+// In the model, each request keeps a separate list for each of its objects.
+type Request { arena: Arena, finished: List<(Object, List<u8>)> = [], open: List<u8> = [] }
+
+type Model { region: Region, requests: List<Request>, stale: List<Object> = [], rng: random.Rng }
+
+type Length = Int where 0 <= it <= 40
+type RequestNumber = Int where 0 <= it < 3
+type SmallChunkSize = Int where 1 <= it <= 16
+
+type Step =
+  | allocate(Length)
+  | store(Length)
+  | push(Length)
+  | extend(Length)
+  | truncate(Length)
+  | finish
+  | close
+
+test "interleaved requests agree with the model" (
+  chunk_size: SmallChunkSize,
+  steps: List<(RequestNumber, Step)>,
+) {
+  var model = Model.new(96 / chunk_size, chunk_size)
+  for (number, step) in steps { model.run(number, step) }
+  model.close_all()
+}
+
+test "a long run in a crowded region agrees with the model" (
+  chunk_size: SmallChunkSize,
+  seed: u64,
+) {
+  var model = Model.new(256 / chunk_size, chunk_size), rng = random.new(seed)
+  for _ in 0..300 {
+    length = rng.below(if rng.below(4) == 0 { 41 } else { chunk_size + 1 })
+    step: Step = match rng.below(16) {
+      0 => :allocate(length)
+      1..=3 => :store(length)
+      4..=6 => :push(length)
+      7..=9 => :extend(length)
+      10 => :truncate(length)
+      11..=14 => :finish
+      else => :close
+    }
+
+    model.run(rng.below(3), step)
+  }
+
+  model.close_all()
+}
+
+fn Model.new(chunk_count: Size, chunk_size: ChunkSize) -> Model {
+  var region = Region.new(chunk_count, chunk_size)
+  requests = List.filled_by(3, _ => Request { arena: region.open() })
+  Model { region, requests, rng: random.new(1) }
+}
+
+fn Model.run(edit self, number: RequestNumber, step: Step) {
+  arena = @requests[number].arena
+  match step {
+    :allocate(size) => {
+      @check_new(number, List.filled(size, u8(0)), (edit region) => region.allocate(arena, size))
+    }
+    :store(size) => {
+      bytes = @random_bytes(size)
+      @check_new(number, bytes, (edit region) => region.store(arena, bytes))
+    }
+    :push(size) => for byte in @random_bytes(size) {
+      @check_growth(number, [byte], (edit region) => region.push(arena, byte))
+    }
+    :extend(size) => {
+      bytes = @random_bytes(size)
+      @check_growth(number, bytes, (edit region) => region.extend(arena, bytes))
+    }
+    :truncate(size) => {
+      @region.truncate(arena, size)
+      @requests[number].open.truncate(size)
+    }
+    :finish => {
+      room = @region.room(arena)
+      object = @region.finish(arena)
+      bytes = replace(edit @requests[number].open, [])
+      @record(number, object, bytes, room)
+    }
+    :close => {
+      @region.close(arena)
+      @stale = @requests[number].finished.map(((object, _)) => object)
+      @requests[number] = Request { arena: @region.open() }
+    }
+  }
+
+  for object in @stale { expect @region.bytes(object) fails :arena_closed }
+  for request in @requests {
+    expect @region.open_bytes(request.arena) == request.open
+    for (object, bytes) in request.finished { expect @region.bytes(object) == bytes }
+  }
+
+  expect @region.free_bytes() == @holders().count(holder => holder is :nobody) * @region.chunk_size
+}
+
+fn Model.random_bytes(edit self, size: Size) -> List<u8> {
+  List.filled_by(size, _ => u8(1 + @rng.below(255)))
+}
+
+fn Model.check_new(
+  edit self,
+  number: RequestNumber,
+  bytes: [u8],
+  make: fn(edit Region) -> Object fails Refusal,
+) {
+  arena = @requests[number].arena
+  if not @requests[number].open.is_empty() {
+    expect make(edit @region) fails :object_open
+    return
+  }
+
+  room = @region.room(arena)
+  object = make(edit @region) catch refusal {
+    expect refusal == :out_of_memory and @region.room(arena) == room
+    expect bytes.size > max(room, @longest_stretch(number))
+    return
+  }
+
+  @record(number, object, bytes, room)
+}
+
+fn Model.check_growth(
+  edit self,
+  number: RequestNumber,
+  bytes: [u8],
+  add: fn(edit Region) fails Refusal,
+) {
+  arena = @requests[number].arena
+  room = @region.room(arena)
+  free_bytes = @region.free_bytes()
+  add(edit @region) catch refusal {
+    expect refusal == :out_of_memory
+    expect @region.room(arena) == room and @region.free_bytes() == free_bytes
+    expect @requests[number].open.size + bytes.size > max(room, @longest_stretch(number))
+    return
+  }
+
+  expect @region.room(arena) == room
+  @requests[number].open.extend(bytes)
+}
+
+// Remembers a finished object, and checks what it did to the room that there was before it.
+fn Model.record(edit self, number: RequestNumber, object: Object, bytes: [u8], room: Size) {
+  expected = if bytes.size > @region.chunk_size {
+    room
+  } else if bytes.size <= room {
+    room - bytes.size
+  } else {
+    max(room, @region.chunk_size - bytes.size)
+  }
+
+  expect @region.room(@requests[number].arena) == expected
+  @requests[number].finished.push((object, copy bytes))
+}
+
+fn Model.close_all(edit self) {
+  for request in @requests { @region.close(request.arena) }
+  expect @region.free_bytes() == @region.total_bytes()
+  arena = @region.open()
+  expect @region.allocate(arena, @region.total_bytes()).offset == 0
+}
+
+type Holder = nobody | small_objects(Int) | oversized_object | open_object(Int)
+
+// Works out who holds each block from where the objects are, and checks that none is held twice.
+fn Model.holders(self) -> List<Holder> {
+  chunk_size = @region.chunk_size
+  var holders = List.filled(@region.total_bytes() / chunk_size, Holder.nobody)
+  for number, request in @requests {
+    for (object, _) in request.finished {
+      if object.size == 0 { continue }
+      is_small = object.size <= chunk_size
+      for block in object.offset / chunk_size..(object.offset + object.size).ceil_div(chunk_size) {
+        expect holders[block] is :nobody or (is_small and holders[block] == :small_objects(number))
+        holders[block] = if is_small { :small_objects(number) } else { :oversized_object }
+      }
+    }
+
+    // Only the region knows how much it has set aside for an open object to grow into.
+    if @region.slots[request.arena.slot].spill is some(spill) {
+      expect not request.open.is_empty()
+      for block in spill.chunk.first..spill.chunk.end() {
+        expect holders[block] is :nobody
+        holders[block] = :open_object(number)
+      }
+    }
+  }
+
+  holders
+}
+
+// The most adjacent bytes that are free, or that are held for this request's open object.
+fn Model.longest_stretch(self, number: RequestNumber) -> Int {
+  var longest = 0, length = 0
+  for holder in @holders() {
+    length = if holder is :nobody or holder == :open_object(number) { length + 1 } else { 0 }
+    longest = max(longest, length)
+  }
+
+  longest * @region.chunk_size
 }
