@@ -101,6 +101,19 @@ pub fn Region.close(edit self, arena: Arena) {
   if generation < last_generation { @first_vacant = arena.slot }
 }
 
+// Runs `work` with a new arena, and closes it whether `work` returns or fails.
+pub fn Region.with_arena<T: Owned, E>(edit self, work: fn(edit Region, Arena) -> T fails E) -> T
+    fails E {
+  arena = @open()
+  answer = work(edit self, arena) catch failure {
+    @close(arena)
+    fail failure
+  }
+
+  @close(arena)
+  answer
+}
+
 pub fn Region.is_open(self, arena: Arena) -> Bool {
   arena.slot < @slots.size and @slots[arena.slot].generation == arena.generation
 }

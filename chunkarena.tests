@@ -226,6 +226,19 @@ test "an object that's cut short enough moves back to the current chunk" {
   expect path.offset == 3 and region.bytes(path) == "/tea" and region.free_bytes() == 24
 }
 
+test "with_arena closes its arena whether the work returns or fails" {
+  var region = Region.new(1, chunk_size: 8)
+  expect region.with_arena((edit memory, arena) => memory.store(arena, "GET").size) == 3
+  expect region.free_bytes() == 8
+  expect region.with_arena((edit memory, arena) => {
+    for byte in numbered(9) { memory.push(arena, byte) }
+  }) fails :out_of_memory
+
+  expect region.free_bytes() == 8
+}
+
+expect "{Refusal.arena_closed}" == "the arena has been closed"
+
 // In the model, each request keeps a separate list for each of its objects.
 type Request { arena: Arena, finished: List<(Object, List<u8>)> = [], open: List<u8> = [] }
 
