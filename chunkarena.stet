@@ -144,6 +144,11 @@ pub fn Region.bytes(self, object: Object) -> edit [u8] fails Refusal {
   @memory[object.offset..object.offset + object.size]
 }
 
+// Copies an object out. Tasks that share a region need this, since a port can't return a borrow.
+pub fn Region.append_to(self, object: Object, edit out: List<u8>) fails Refusal {
+  out.extend(@bytes(object))
+}
+
 // Adds a byte to the arena's open object. An object is open for as long as it has unfinished bytes,
 // and until then the arena refuses `allocate` and `store`.
 pub inline fn Region.push(edit self, arena: Arena, byte: u8) fails Refusal {
