@@ -162,6 +162,14 @@ pub inline fn Region.extend(edit self, arena: Arena, bytes: [u8]) fails Refusal 
   @memory[at..at + bytes.size].copy_from(bytes)
 }
 
+// Adds `count` zeros to the open object, and returns them to be written over. Followed by
+// `truncate`, this is faster than `push` in a hot loop whose output has a known bound.
+pub inline fn Region.extend_zeros(edit self, arena: Arena, count: Size) -> edit [u8] fails Refusal {
+  at = @grow(arena, count)
+  @memory[at..at + count].fill(0)
+  @memory[at..at + count]
+}
+
 // Adds a finished object's bytes to the arena's open object. It may be another arena's.
 pub fn Region.extend_object(edit self, arena: Arena, object: Object) fails Refusal {
   if not @is_open(object.arena) { fail :arena_closed }

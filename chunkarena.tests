@@ -253,6 +253,7 @@ type Step =
   | store(Length)
   | push(Length)
   | extend(Length)
+  | extend_zeros(Length)
   | truncate(Length)
   | finish
   | close
@@ -277,7 +278,8 @@ test "a long run in a crowded region agrees with the model" (
       0 => :allocate(length)
       1..=3 => :store(length)
       4..=6 => :push(length)
-      7..=9 => :extend(length)
+      7..=8 => :extend(length)
+      9 => :extend_zeros(length)
       10 => :truncate(length)
       11..=14 => :finish
       else => :close
@@ -311,6 +313,13 @@ fn Model.run(edit self, number: RequestNumber, step: Step) {
     :extend(size) => {
       bytes = @random_bytes(size)
       @check_growth(number, bytes, (edit region) => region.extend(arena, bytes))
+    }
+    :extend_zeros(size) => {
+      zeros = List.filled(size, u8(0))
+      @check_growth(number, zeros, (edit region) => {
+        added = region.extend_zeros(arena, size)
+        expect added == zeros
+      })
     }
     :truncate(size) => {
       @region.truncate(arena, size)

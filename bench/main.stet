@@ -29,6 +29,19 @@ fn push_each(edit region: Region, arena: Arena, word: [u8]) -> Object {
   region.finish(arena)
 }
 
+fn write_in_place(edit region: Region, arena: Arena, word: [u8]) -> Object {
+  edit out = region.extend_zeros(arena, word.size)
+  var size = 0
+  for byte in word {
+    if byte == '\\' { continue }
+    out[size] = byte
+    size += 1
+  }
+
+  region.truncate(arena, size)
+  region.finish(arena)
+}
+
 fn push_each_to_list(word: [u8]) -> List<u8> {
   var list = List<u8>()
   for byte in word {
@@ -46,6 +59,7 @@ fn main() {
     bench.time("arena store", requests, request => serve(edit region, request, Region.store))
     bench.time("heap copy", requests, request => serve_from_heap(request, word => copy word))
     bench.time("arena push", requests, request => serve(edit region, request, push_each))
+    bench.time("arena in place", requests, request => serve(edit region, request, write_in_place))
     bench.time("heap push", requests, request => serve_from_heap(request, push_each_to_list))
   })
 
