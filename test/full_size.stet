@@ -1,0 +1,67 @@
+// Runs the package at a size where a quadratic step or a leaked chunk would show.
+import random
+
+import chunkarena { Arena, Object, Region }
+
+const megabyte = 1 << 20
+
+data Wrong { what: Text }
+
+fn check_all_free(edit region: Region) {
+  if region.free_bytes() != region.total_bytes() { fail Wrong { what: "a chunk leaked" } }
+  _ = region.with_arena((edit memory, arena) => memory.allocate(arena, memory.total_bytes()))
+}
+
+// Two objects grow a byte at a time, so each keeps getting in the other's way.
+fn grow_side_by_side(edit region: Region) {
+  size = 16 * megabyte
+  arenas = [region.open(), region.open()]
+  for at in 0..size {
+    for number, arena in arenas { region.push(arena, u8((at + number) % 251)) }
+  }
+
+  for number, arena in arenas {
+    object = region.finish(arena)
+    if region.bytes(object) != List.filled_by(size, at => u8((at + number) % 251)) {
+      fail Wrong { what: "an open object lost a byte" }
+    }
+
+    region.close(arena)
+  }
+}
+
+data Request { arena: Arena, objects: List<(Object, u8)> = [] }
+
+fn end_request(edit region: Region, request: Request) {
+  for (object, mark) in request.objects {
+    if region.bytes(object).any(byte => byte != mark) { fail Wrong { what: "an object changed" } }
+  }
+
+  region.close(request.arena)
+}
+
+// Ten thousand requests are open at once, and make objects and end in a random order.
+fn serve_crowd(edit region: Region) {
+  var rng = random.new(1), requests = List.filled_by(10_000, _ => Request { arena: region.open() })
+  for step in 0..1_000_000 {
+    edit request = requests[rng.below(requests.size)]
+    object = region.allocate(request.arena, rng.below(if step % 200 == 0 { 40_000 } else { 100 }))
+    mark = u8(step % 251)
+    region.bytes(object).fill(mark)
+    request.objects.push((object, mark))
+    if rng.below(50) == 0 {
+      end_request(edit region, request)
+      request = Request { arena: region.open() }
+    }
+  }
+
+  for request in requests { end_request(edit region, request) }
+}
+
+fn main() {
+  var region = Region.new(256 * megabyte / 4096)
+  grow_side_by_side(edit region)
+  check_all_free(edit region)
+  serve_crowd(edit region)
+  check_all_free(edit region)
+}
