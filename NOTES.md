@@ -19,3 +19,12 @@
 6. A call that's refused changes nothing, and I'm only refused memory when no stretch of free
    chunks is long enough.
 7. Allocating in the current chunk takes a few additions, and no allocation uses the heap.
+
+## Other rules
+- Closing an arena twice does nothing, and closing it drops any open object.
+- A new arena and an empty object take no chunk.
+- An object is open only while it has bytes. `finish` with none returns an empty object.
+- An open object that's truncated to fit the current chunk moves back into it.
+- Objects are packed with no alignment, since they can only be used as bytes.
+- Finished objects never move, so an oversized one can be refused while `free_bytes` is larger than
+  it, if the free chunks aren't adjacent.

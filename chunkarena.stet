@@ -6,8 +6,6 @@
 
 pub module
 
-import hint
-
 import ./pool { Pool, Run }
 
 // A slot that reaches this generation is retired, since wrapping would revive its old handles.
@@ -23,6 +21,17 @@ pub unique type Region {
   slots: List<Slot> = [],
   first_vacant: u32? = none,
 }
+  claim @memory.size == @older_chunk.size * @chunk_size and @older_chunk.size == @pool.block_count()
+  claim every slot in @slots { slot.start <= slot.end <= slot.limit <= @memory.size }
+  claim every slot in @slots { slot.free_space().1 <= @memory.size }
+  // A spilled object begins its chunk, and is never empty.
+  claim every slot in @slots {
+    if slot.spill is some(spill) {
+      slot.start == spill.chunk.first * @chunk_size and slot.start < slot.end
+    }
+  }
+  // A current chunk is always a standard one, so an oversized object never fits in it.
+  claim every slot in @slots { 0 <= slot.room() <= @chunk_size }
 
 // One request's share of a region.
 pub type Arena { slot: u32, generation: u32 }
@@ -87,6 +96,9 @@ pub fn Region.open(edit self) -> Arena {
 
 // Returns all of an arena's chunks to the region. Closing it again does nothing.
 pub fn Region.close(edit self, arena: Arena) {
+  claim never allocates
+  claim not @is_open(arena)
+
   if not @is_open(arena) { return }
 
   if @slots[arena.slot].spill is some(spill) { @pool.release(spill.chunk) }
@@ -126,6 +138,15 @@ pub fn Region.room(self, arena: Arena) -> Size fails Refusal {
 
 // Makes an object of `size` zeros.
 pub inline fn Region.allocate(edit self, arena: Arena, size: Size) -> Object fails Refusal {
+  claim never allocates
+  claim if fails { identical(self, old self) }
+  claim if (old self).can_bump(arena, size) { succeeds and identical(@pool, old @pool) }
+  claim if succeeds {
+    result.size == size and every byte in @bytes(result) { byte == 0 }
+  }
+
+  claim if succeeds and result.size > @chunk_size { same_free_space(old self, self, arena) }
+
   object = @place(arena, size)
   @memory[object.offset..object.offset + size].fill(0)
   object
@@ -133,6 +154,12 @@ pub inline fn Region.allocate(edit self, arena: Arena, size: Size) -> Object fai
 
 // Makes an object that holds a copy of `bytes`.
 pub inline fn Region.store(edit self, arena: Arena, bytes: [u8]) -> Object fails Refusal {
+  claim never allocates
+  claim if fails { identical(self, old self) }
+  claim if (old self).can_bump(arena, bytes.size) { succeeds and identical(@pool, old @pool) }
+  claim if succeeds { @bytes(result) == bytes }
+  claim if succeeds and result.size > @chunk_size { same_free_space(old self, self, arena) }
+
   object = @place(arena, bytes.size)
   @memory[object.offset..object.offset + bytes.size].copy_from(bytes)
   object
@@ -152,12 +179,24 @@ pub fn Region.append_to(self, object: Object, edit out: List<u8>) fails Refusal 
 // Adds a byte to the arena's open object. An object is open for as long as it has unfinished bytes,
 // and until then the arena refuses `allocate` and `store`.
 pub inline fn Region.push(edit self, arena: Arena, byte: u8) fails Refusal {
+  claim never allocates
+  claim if fails { identical(self, old self) }
+  claim if (old self).can_grow_in_place(arena, 1) { succeeds }
+  claim if succeeds { @open_bytes(arena) == (old self).open_bytes(arena) + [byte] }
+  claim if succeeds { same_free_space(old self, self, arena) }
+
   at = @grow(arena, 1)
   @memory[at] = byte
 }
 
 // Adds bytes to the arena's open object.
 pub inline fn Region.extend(edit self, arena: Arena, bytes: [u8]) fails Refusal {
+  claim never allocates
+  claim if fails { identical(self, old self) }
+  claim if (old self).can_grow_in_place(arena, bytes.size) { succeeds }
+  claim if succeeds { @open_bytes(arena) == (old self).open_bytes(arena) + bytes }
+  claim if succeeds { same_free_space(old self, self, arena) }
+
   at = @grow(arena, bytes.size)
   @memory[at..at + bytes.size].copy_from(bytes)
 }
@@ -172,6 +211,14 @@ pub inline fn Region.extend_zeros(edit self, arena: Arena, count: Size) -> edit 
 
 // Adds a finished object's bytes to the arena's open object. It may be another arena's.
 pub fn Region.extend_object(edit self, arena: Arena, object: Object) fails Refusal {
+  claim never allocates
+  claim if fails { identical(self, old self) }
+  claim if succeeds {
+    @open_bytes(arena).size == (old self).open_bytes(arena).size + object.size
+  }
+
+  claim if succeeds { same_free_space(old self, self, arena) }
+
   if not @is_open(object.arena) { fail :arena_closed }
   at = @grow(arena, object.size)
   @memory.copy_items(object.offset, at, object.size)
@@ -185,6 +232,14 @@ pub fn Region.open_bytes(self, arena: Arena) -> edit [u8] fails Refusal {
 
 // Keeps at most the first `size` bytes of the open object.
 pub fn Region.truncate(edit self, arena: Arena, size: Size) fails Refusal {
+  claim never allocates
+  claim if fails { identical(self, old self) }
+  claim if succeeds {
+    @open_bytes(arena) == (old self).open_bytes(arena).first_items(size)
+  }
+
+  claim if succeeds { same_free_space(old self, self, arena) }
+
   if not @is_open(arena) { fail :arena_closed }
   edit slot = @slots[arena.slot]
   if size >= slot.end - slot.start { return }
@@ -204,6 +259,12 @@ pub fn Region.discard(edit self, arena: Arena) fails Refusal { @truncate(arena, 
 
 // Fixes the open object's size and offset. If nothing was added, the result is an empty object.
 pub inline fn Region.finish(edit self, arena: Arena) -> Object fails Refusal {
+  claim never allocates
+  claim if fails { identical(self, old self) }
+  claim succeeds == (old self).is_open(arena)
+  claim if succeeds { @bytes(result) == (old self).open_bytes(arena) }
+  claim if succeeds and result.size > @chunk_size { same_free_space(old self, self, arena) }
+
   if not @is_open(arena) { fail :arena_closed }
   edit slot = @slots[arena.slot]
   object = Object { arena, offset: slot.start, size: slot.end - slot.start }
@@ -230,7 +291,8 @@ inline fn Region.place(edit self, arena: Arena, size: Size) -> Object fails Refu
 }
 
 fn Region.place_in_new_chunk(edit self, arena: Arena, size: Size) -> Object fails Refusal {
-  hint.no_inline()
+  proved require arena.slot < @slots.size and @slots[arena.slot].spill is none
+
   chunk = @pool.acquire(size.ceil_div(@chunk_size)) else fail :out_of_memory
   @adopt(arena, chunk, size)
   Object { arena, offset: chunk.first * @chunk_size, size }
@@ -239,17 +301,18 @@ fn Region.place_in_new_chunk(edit self, arena: Arena, size: Size) -> Object fail
 // Lengthens the open object, and returns the offset of its new bytes for the caller to overwrite.
 inline fn Region.grow(edit self, arena: Arena, extra: Size) -> Size fails Refusal {
   if not @is_open(arena) { fail :arena_closed }
-  if @slots[arena.slot].end + extra > @slots[arena.slot].limit { @make_room(arena, extra) }
-
   edit slot = @slots[arena.slot]
   at = slot.end
+  if at + extra > slot.limit { return @grow_past_limit(arena, extra) }
+
   slot.end = at + extra
   at
 }
 
-// Gives the open object a chunk that can hold `extra` more bytes.
-fn Region.make_room(edit self, arena: Arena, extra: Size) fails Refusal {
-  hint.no_inline()
+// Does what `grow` does, when the open object needs a new chunk or a longer one.
+fn Region.grow_past_limit(edit self, arena: Arena, extra: Size) -> Size fails Refusal {
+  proved require extra > 0
+
   edit slot = @slots[arena.slot]
   size = slot.end - slot.start
   count = (size + extra).ceil_div(@chunk_size)
@@ -264,13 +327,13 @@ fn Region.make_room(edit self, arena: Arena, extra: Size) fails Refusal {
 
   offset = spill.chunk.first * @chunk_size
   if offset != slot.start { @memory.copy_items(slot.start, offset, size) }
-  (slot.start, slot.end, slot.limit) = (offset, offset + size, spill.chunk.end() * @chunk_size)
-  slot.spill = spill
+  limit = spill.chunk.end() * @chunk_size
+  (slot.start, slot.end, slot.limit, slot.spill) = (offset, offset + size + extra, limit, spill)
+  offset + size
 }
 
 // Keeps the blocks that a spilled object of this size covers, and gives back the rest.
 fn Region.settle_spill(edit self, arena: Arena, size: Size) {
-  hint.no_inline()
   chunk = @slots[arena.slot].unpark() else panic("the open object has spilled")
   used = Run { ..chunk, count: size.ceil_div(@chunk_size) }
   spare = Run { first: used.end(), count: chunk.count - used.count }
@@ -281,6 +344,8 @@ fn Region.settle_spill(edit self, arena: Arena, size: Size) {
 // Chains a chunk that begins with a finished object of this size. The arena goes on in the chunk
 // with more room, which is never an oversized object's.
 fn Region.adopt(edit self, arena: Arena, chunk: Run, size: Size) {
+  proved require arena.slot < @slots.size and @slots[arena.slot].spill is none
+
   edit slot = @slots[arena.slot]
   @older_chunk[chunk.first] = replace(edit slot.newest_chunk, chunk)
   if @chunk_size - size > slot.room() {
@@ -302,4 +367,22 @@ fn Slot.unpark(edit self) -> Run? {
 
 fn Slot.continue_in(edit self, start: Size, limit: Size) {
   (@start, @end, @limit) = (start, start, limit)
+}
+
+// Whether the part of an arena's current chunk that no finished object uses is the same in both.
+spec fn same_free_space(before: Region, after: Region, arena: Arena) -> Bool {
+  before.slots[arena.slot].free_space() == after.slots[arena.slot].free_space()
+}
+
+spec fn Slot.free_space(self) -> (Int, Int) {
+  if @spill is some(spill) { (spill.parked_start, spill.parked_limit) } else { (@start, @limit) }
+}
+
+spec fn Region.can_grow_in_place(self, arena: Arena, extra: Int) -> Bool {
+  @is_open(arena) and @slots[arena.slot].end + extra <= @slots[arena.slot].limit
+}
+
+// Whether no object is open, and one of this size fits in the current chunk.
+spec fn Region.can_bump(self, arena: Arena, size: Int) -> Bool {
+  @can_grow_in_place(arena, size) and @slots[arena.slot].start == @slots[arena.slot].end
 }

@@ -32,6 +32,8 @@ pub fn Pool.new(block_count: Size) -> Pool {
   pool
 }
 
+pub spec fn Pool.block_count(self) -> Int { @tags.size }
+
 // Takes `count` adjacent blocks, or returns none if no free run is that long.
 pub fn Pool.acquire(edit self, count: Size) -> Run? {
   require count > 0
