@@ -1,0 +1,151 @@
+// The region as it was before it was tuned. Every call goes through its arena's slot, and copies
+// exactly the bytes that it's asked to.
+import ./chunkarena { ChunkSize, Refusal }
+import ./pool { Pool, Run }
+
+pub type Region {
+  chunk_size: ChunkSize,
+  memory: List<u8>,
+  pool: Pool,
+  slots: List<Slot> = [],  // One for each arena that was ever opened.
+}
+
+pub data Object { arena: Size, offset: Size, size: Size }
+
+type Slot {
+  is_open: Bool = true,
+  start: Size = 0,
+  end: Size = 0,
+  limit: Size = 0,
+  spill: Spill? = none,
+  chunks: List<Run> = [],
+}
+
+type Spill { chunk: Run, parked_start: Size, parked_limit: Size }
+
+pub fn Region.new(chunk_count: Size, chunk_size: ChunkSize) -> Region {
+  memory = List.filled(chunk_count * chunk_size, u8(0))
+  Region { chunk_size, memory, pool: Pool.new(chunk_count) }
+}
+
+pub fn Region.free_bytes(self) -> Size { @pool.free_blocks * @chunk_size }
+
+pub fn Region.open(edit self) -> Size {
+  @slots.push(Slot {})
+  @slots.size - 1
+}
+
+pub fn Region.close(edit self, arena: Size) {
+  if @slots[arena].spill is some(spill) { @pool.release(spill.chunk) }
+  for chunk in reverse @slots[arena].chunks { @pool.release(chunk) }
+  @slots[arena] = Slot { is_open: false }
+}
+
+pub fn Region.room(self, arena: Size) -> Size fails Refusal {
+  @check_open(arena)
+  @slots[arena].room()
+}
+
+pub fn Region.bytes(self, object: Object) -> List<u8> fails Refusal {
+  @check_open(object.arena)
+  @memory[object.offset..object.offset + object.size]
+}
+
+pub fn Region.open_bytes(self, arena: Size) -> List<u8> fails Refusal {
+  @check_open(arena)
+  @memory[@slots[arena].start..@slots[arena].end]
+}
+
+pub fn Region.store(edit self, arena: Size, bytes: [u8]) -> Object fails Refusal {
+  @check_open(arena)
+  edit slot = @slots[arena]
+  var offset = slot.start
+  if slot.end != offset { fail :object_open }
+  if offset + bytes.size <= slot.limit {
+    slot.continue_in(offset + bytes.size, slot.limit)
+  } else {
+    chunk = @pool.acquire(bytes.size.ceil_div(@chunk_size)) else fail :out_of_memory
+    slot.adopt(chunk, bytes.size, @chunk_size)
+    offset = chunk.first * @chunk_size
+  }
+
+  @memory[offset..offset + bytes.size].copy_from(bytes)
+  Object { arena, offset, size: bytes.size }
+}
+
+pub fn Region.extend(edit self, arena: Size, bytes: [u8]) fails Refusal {
+  @check_open(arena)
+  edit slot = @slots[arena]
+  if slot.end + bytes.size > slot.limit {
+    size = slot.end - slot.start
+    count = (size + bytes.size).ceil_div(@chunk_size)
+    spill = match slot.spill {
+      some(last) => Spill { ..last, chunk: @pool.grow(last.chunk, count) else fail :out_of_memory }
+      none => Spill {
+        chunk: @pool.acquire(count) else fail :out_of_memory,
+        parked_start: slot.start,
+        parked_limit: slot.limit,
+      }
+    }
+
+    offset = spill.chunk.first * @chunk_size
+    @memory.copy_items(slot.start, offset, size)
+    limit = spill.chunk.end() * @chunk_size
+    (slot.start, slot.end, slot.limit, slot.spill) = (offset, offset + size, limit, spill)
+  }
+
+  @memory[slot.end..slot.end + bytes.size].copy_from(bytes)
+  slot.end += bytes.size
+}
+
+pub fn Region.truncate(edit self, arena: Size, size: Size) fails Refusal {
+  @check_open(arena)
+  edit slot = @slots[arena]
+  if size >= slot.end - slot.start { return }
+  if size <= slot.room() and slot.unpark() is some(chunk) {
+    @memory.copy_items(chunk.first * @chunk_size, slot.start, size)
+    @pool.release(chunk)
+  }
+
+  slot.end = slot.start + size
+}
+
+pub fn Region.finish(edit self, arena: Size) -> Object fails Refusal {
+  @check_open(arena)
+  edit slot = @slots[arena]
+  object = Object { arena, offset: slot.start, size: slot.end - slot.start }
+  if slot.unpark() is some(chunk) {
+    used = Run { ..chunk, count: object.size.ceil_div(@chunk_size) }
+    spare = Run { first: used.end(), count: chunk.count - used.count }
+    if spare.count > 0 { @pool.release(spare) }
+    slot.adopt(used, object.size, @chunk_size)
+  } else {
+    slot.start = slot.end
+  }
+
+  object
+}
+
+fn Region.check_open(self, arena: Size) fails Refusal {
+  if not @slots[arena].is_open { fail :arena_closed }
+}
+
+fn Slot.adopt(edit self, chunk: Run, size: Size, chunk_size: ChunkSize) {
+  @chunks.push(chunk)
+  offset = chunk.first * chunk_size
+  if chunk_size - size > @room() { @continue_in(offset + size, offset + chunk_size) }
+}
+
+fn Slot.room(self) -> Int {
+  if @spill is some(spill) { spill.parked_limit - spill.parked_start } else { @limit - @start }
+}
+
+fn Slot.unpark(edit self) -> Run? {
+  spill = try @spill.take()
+  @continue_in(spill.parked_start, spill.parked_limit)
+  spill.chunk
+}
+
+fn Slot.continue_in(edit self, start: Size, limit: Size) {
+  (@start, @end, @limit) = (start, start, limit)
+}

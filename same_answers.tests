@@ -1,0 +1,170 @@
+// Makes the same calls on the package's region and on the plain one. They have to agree on every
+// byte, offset, count and refusal.
+import random { Rng }
+
+import ./chunkarena { Arena, ChunkSize, Object, Refusal, Region }
+import ./plain
+
+type Request { arena: Arena, plain_arena: Size, objects: List<(Object, plain.Object)> = [] }
+
+// Request 0 is always a closed one, so that its stale handles get used too.
+type Pair { region: Region, plain: plain.Region, requests: List<Request> = [], rng: Rng }
+
+type SmallChunkSize = Int where 1 <= it <= 300
+
+test "a crowded region gives the plain one's answers" (chunk_size: SmallChunkSize, seed: u64) {
+  var pair = Pair.new(2000 / chunk_size, chunk_size, seed)
+  pair.run(turns: 60, longest_turn: 5, large_size: 600)
+}
+
+test "a server's turns give the plain one's answers" {
+  var pair = Pair.new(256, 4096, each(0..3))
+  pair.run(turns: 60, longest_turn: 50, large_size: 20_000)
+}
+
+fn Pair.new(chunk_count: Size, chunk_size: ChunkSize, seed: i128) -> Pair {
+  var pair = Pair {
+    region: Region.new(chunk_count, chunk_size),
+    plain: plain.Region.new(chunk_count, chunk_size),
+    rng: random.new(seed),
+  }
+
+  for _ in 0..5 { pair.requests.push(pair.open()) }
+  pair.close(0)
+  pair
+}
+
+fn Pair.open(edit self) -> Request {
+  Request { arena: @region.open(), plain_arena: @plain.open() }
+}
+
+fn Pair.close(edit self, number: Size) {
+  @compare_bytes(@requests[number])
+  @region.close(@requests[number].arena)
+  @plain.close(@requests[number].plain_arena)
+  if number > 0 { @requests[0] = replace(edit @requests[number], @open()) }
+}
+
+fn Pair.run(edit self, turns: Size, longest_turn: Size, large_size: Size) {
+  for _ in 0..turns {
+    number = @rng.below(@requests.size)
+    for _ in 0..@rng.between(1, longest_turn) {
+      @step(number, @rng.below(if @rng.below(10) == 0 { large_size } else { 70 }))
+      expect @region.free_bytes() == @plain.free_bytes()
+      @compare_position(@requests[number])
+    }
+
+    for request in @requests { @compare_position(request) }
+    if @rng.below(8) == 0 { @close(@rng.below(@requests.size)) }
+  }
+
+  for request in @requests { @compare_bytes(request) }
+}
+
+fn Pair.step(edit self, number: Size, size: Size) {
+  Request { arena, plain_arena, .. } = @requests[number]
+  bytes = @rng.bytes(size)
+  zeros = List.filled(size, u8(0))
+  match @rng.below(14) {
+    0..=1 => @make(
+      number,
+      (edit region) => region.store(arena, bytes),
+      (edit region) => region.store(plain_arena, bytes),
+    )
+    2 => @make(
+      number,
+      (edit region) => region.allocate(arena, size),
+      (edit region) => region.store(plain_arena, zeros),
+    )
+    3 => @change(
+      (edit region) => {
+        for byte in bytes.first_items(100) { region.push(arena, byte) }
+      },
+      (edit region) => {
+        for byte in bytes.first_items(100) { region.extend(plain_arena, [byte]) }
+      },
+    )
+    4..=5 => @change(
+      (edit region) => region.extend(arena, bytes),
+      (edit region) => region.extend(plain_arena, bytes),
+    )
+    6 => @change(
+      (edit region) => {
+        added = region.extend_zeros(arena, size)
+        expect added == zeros
+      },
+      (edit region) => region.extend(plain_arena, zeros),
+    )
+    7..=8 => {
+      owner = if @rng.below(3) == 0 { @rng.below(@requests.size) } else { number }
+      objects = @requests[owner].objects.last_items(if @rng.below(2) == 0 { 1 } else { 20 })
+      (object, plain_object) = @rng.choice(objects) else return
+      @change(
+        (edit region) => region.extend_object(arena, object),
+        (edit region) => region.extend(plain_arena, region.bytes(plain_object)),
+      )
+    }
+    9 => @change(
+      (edit region) => region.truncate(arena, size),
+      (edit region) => region.truncate(plain_arena, size),
+    )
+    else => @make(
+      number,
+      (edit region) => region.finish(arena),
+      (edit region) => region.finish(plain_arena),
+    )
+  }
+}
+
+fn Pair.make(
+  edit self,
+  number: Size,
+  call: fn(edit Region) -> Object fails Refusal,
+  plain_call: fn(edit plain.Region) -> plain.Object fails Refusal,
+) {
+  plain_object = plain_call(edit @plain) catch refusal {
+    expect refusal_of(() => { _ = call(edit @region) }) == refusal
+    return
+  }
+
+  object = call(edit @region)
+  expect object.offset == plain_object.offset and object.size == plain_object.size
+  expect @region.bytes(object) == @plain.bytes(plain_object)
+  @requests[number].objects.push((object, plain_object))
+}
+
+fn Pair.change(
+  edit self,
+  call: fn(edit Region) fails Refusal,
+  plain_call: fn(edit plain.Region) fails Refusal,
+) {
+  expect refusal_of(() => call(edit @region)) == refusal_of(() => plain_call(edit @plain))
+}
+
+fn refusal_of(call: fn() fails Refusal) -> Refusal? {
+  call() catch refusal { return refusal }
+  none
+}
+
+fn Pair.compare_position(self, request: Request) {
+  room = @plain.room(request.plain_arena) catch _ {
+    expect not @region.is_open(request.arena)
+    expect @region.room(request.arena) fails :arena_closed
+    expect @region.open_bytes(request.arena) fails :arena_closed
+    return
+  }
+
+  expect @region.is_open(request.arena) and @region.room(request.arena) == room
+  expect @region.open_bytes(request.arena) == @plain.open_bytes(request.plain_arena)
+}
+
+fn Pair.compare_bytes(self, request: Request) {
+  for (object, plain_object) in request.objects {
+    bytes = @plain.bytes(plain_object) catch _ {
+      expect @region.bytes(object) fails :arena_closed
+      continue
+    }
+
+    expect @region.bytes(object) == bytes
+  }
+}
