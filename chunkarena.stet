@@ -6,35 +6,24 @@
 
 pub module
 
-import ./pool { Pool, Run }
+part ledger
 
-// A slot that reaches this generation is retired, since wrapping would revive its old handles.
-const last_generation = u32.max_value() - 1
+import ./pool { Pool, Run }
 
 pub type ChunkSize = Size where it > 0
 
 pub unique type Region {
   pub readonly chunk_size: ChunkSize,
   memory: List<u8>,
-  pool: Pool,
-  older_chunk: List<Run?>,  // By a chunk's first block, the next chunk in its arena's chain.
-  slots: List<Slot> = [],
-  first_vacant: u32? = none,
-}
-  claim @memory.size == @older_chunk.size * @chunk_size and @older_chunk.size == @pool.block_count()
-  claim every slot in @slots { slot.start <= slot.end <= slot.limit <= @memory.size }
-  claim every slot in @slots { slot.free_space().1 <= @memory.size }
-  // A spilled object begins its chunk, and is never empty.
-  claim every slot in @slots {
-    if slot.spill is some(spill) {
-      slot.start == spill.chunk.first * @chunk_size and slot.start < slot.end
-    }
-  }
-  // A current chunk is always a standard one, so an oversized object never fits in it.
-  claim every slot in @slots { 0 <= slot.room() <= @chunk_size }
+  // The cursor of the active arena, which is the last one that was changed. A request makes many
+  // calls in a row, and one comparison then both checks its handle and finds its position.
+  cursor: Cursor = Cursor { id: no_arena },
+  ledger: Ledger,
+} where cursor.limit <= memory.size
+  tested claim @chunk_size == @ledger.chunk_size and @ledger.fits(@cursor, @memory.size)
 
 // One request's share of a region.
-pub type Arena { slot: u32, generation: u32 }
+pub type Arena { id: u64 } where id != no_arena
 
 // A finished object. It stays at this offset in the region until its arena is closed.
 pub type Object { arena: Arena, pub readonly offset: Size, pub readonly size: Size }
@@ -52,65 +41,32 @@ Refusal is Shown {
   }
 }
 
-// An arena's state. It's kept in the region, so that a cleanup that has only the handle can close
-// the arena of a request that panicked.
-type Slot {
-  generation: u32,  // This counts both opens and closes, so no handle matches a vacant slot.
-  start: Size = 0,  // The open object is start..end, and can grow up to limit without moving.
-  end: Size = 0,
-  limit: Size = 0,
-  spill: Spill? = none,
-  newest_chunk: Run? = none,
-  next_vacant: u32? = none,
-}
-
-// The chunk that an open object moved to when it outgrew the current one. Until it's finished,
-// nobody knows whether it will be oversized, so the current chunk's free space is parked here.
-type Spill { chunk: Run, parked_start: Size, parked_limit: Size }
-
 // Makes a region of `chunk_count * chunk_size` bytes. An object of more than `chunk_size` bytes is
 // oversized.
 pub fn Region.new(chunk_count: Size, chunk_size: ChunkSize = 4096) -> Region {
   Region {
     chunk_size,
     memory: List.filled(chunk_count * chunk_size, u8(0)),
-    pool: Pool.new(chunk_count),
-    older_chunk: List.filled(chunk_count, none),
+    ledger: Ledger.new(chunk_count, chunk_size),
   }
 }
 
 pub fn Region.total_bytes(self) -> Size { @memory.size }
 
 // The bytes in chunks that no arena holds.
-pub fn Region.free_bytes(self) -> Size { @pool.free_blocks * @chunk_size }
+pub fn Region.free_bytes(self) -> Size { @ledger.pool.free_blocks * @chunk_size }
 
 // Opens an arena, which takes no chunk until it needs one. This uses the heap only if more arenas
 // are open at once than ever before.
-pub fn Region.open(edit self) -> Arena {
-  index = @first_vacant else { @add_slot() }
-  edit slot = @slots[index]
-  @first_vacant = slot.next_vacant
-  slot.generation += 1
-  Arena { slot: index, generation: slot.generation }
-}
+pub fn Region.open(edit self) -> Arena { @ledger.open() }
 
 // Returns all of an arena's chunks to the region. Closing it again does nothing.
 pub fn Region.close(edit self, arena: Arena) {
   claim never allocates
-  claim not @is_open(arena)
+  tested claim not @is_open(arena)
 
-  if not @is_open(arena) { return }
-
-  if @slots[arena.slot].spill is some(spill) { @pool.release(spill.chunk) }
-  var next = @slots[arena.slot].newest_chunk
-  while next is some(chunk) {
-    next = @older_chunk[chunk.first]
-    @pool.release(chunk)
-  }
-
-  generation = arena.generation + 1
-  @slots[arena.slot] = Slot { generation, next_vacant: @first_vacant }
-  if generation < last_generation { @first_vacant = arena.slot }
+  if @is_active(arena) { @cursor = Cursor { id: no_arena } }
+  @ledger.close(arena)
 }
 
 // Runs `work` with a new arena, and closes it whether `work` returns or fails.
@@ -126,26 +82,26 @@ pub fn Region.with_arena<T: Owned, E>(edit self, work: fn(edit Region, Arena) ->
   answer
 }
 
-pub fn Region.is_open(self, arena: Arena) -> Bool {
-  arena.slot < @slots.size and @slots[arena.slot].generation == arena.generation
-}
+pub fn Region.is_open(self, arena: Arena) -> Bool { @is_active(arena) or @ledger.is_open(arena) }
 
 // The bytes of the arena's current chunk that no finished object uses.
 pub fn Region.room(self, arena: Arena) -> Size fails Refusal {
-  if not @is_open(arena) { fail :arena_closed }
-  @slots[arena.slot].room()
+  @ledger.room(@ledger.cursor_of(@cursor, arena))
 }
 
 // Makes an object of `size` zeros.
 pub inline fn Region.allocate(edit self, arena: Arena, size: Size) -> Object fails Refusal {
   claim never allocates
-  claim if fails { identical(self, old self) }
-  claim if (old self).can_bump(arena, size) { succeeds and identical(@pool, old @pool) }
-  claim if succeeds {
+  tested claim if fails { identical(self, old self) }
+  tested claim if (old self).can_bump(arena, size) {
+    succeeds and identical(@ledger.pool, old @ledger.pool)
+  }
+
+  tested claim if succeeds {
     result.size == size and every byte in @bytes(result) { byte == 0 }
   }
 
-  claim if succeeds and result.size > @chunk_size { same_free_space(old self, self, arena) }
+  tested claim if succeeds and result.size > @chunk_size { same_free_space(old self, self, arena) }
 
   object = @place(arena, size)
   @memory[object.offset..object.offset + size].fill(0)
@@ -155,10 +111,13 @@ pub inline fn Region.allocate(edit self, arena: Arena, size: Size) -> Object fai
 // Makes an object that holds a copy of `bytes`.
 pub inline fn Region.store(edit self, arena: Arena, bytes: [u8]) -> Object fails Refusal {
   claim never allocates
-  claim if fails { identical(self, old self) }
-  claim if (old self).can_bump(arena, bytes.size) { succeeds and identical(@pool, old @pool) }
-  claim if succeeds { @bytes(result) == bytes }
-  claim if succeeds and result.size > @chunk_size { same_free_space(old self, self, arena) }
+  tested claim if fails { identical(self, old self) }
+  tested claim if (old self).can_bump(arena, bytes.size) {
+    succeeds and identical(@ledger.pool, old @ledger.pool)
+  }
+
+  tested claim if succeeds { @bytes(result) == bytes }
+  tested claim if succeeds and result.size > @chunk_size { same_free_space(old self, self, arena) }
 
   object = @place(arena, bytes.size)
   @memory[object.offset..object.offset + bytes.size].copy_from(bytes)
@@ -180,22 +139,27 @@ pub fn Region.append_to(self, object: Object, edit out: List<u8>) fails Refusal 
 // and until then the arena refuses `allocate` and `store`.
 pub inline fn Region.push(edit self, arena: Arena, byte: u8) fails Refusal {
   claim never allocates
-  claim if fails { identical(self, old self) }
-  claim if (old self).can_grow_in_place(arena, 1) { succeeds }
-  claim if succeeds { @open_bytes(arena) == (old self).open_bytes(arena) + [byte] }
-  claim if succeeds { same_free_space(old self, self, arena) }
+  tested claim if fails { identical(self, old self) }
+  tested claim if (old self).can_grow_in_place(arena, 1) { succeeds }
+  tested claim if succeeds { @open_bytes(arena) == (old self).open_bytes(arena) + [byte] }
+  tested claim if succeeds { same_free_space(old self, self, arena) }
 
-  at = @grow(arena, 1)
+  at = @cursor.end
+  if not @is_active(arena) or at >= @cursor.limit {
+    return @ledger.push(edit @cursor, edit @memory[..], arena, byte)
+  }
+
   @memory[at] = byte
+  @cursor.end = at + 1
 }
 
 // Adds bytes to the arena's open object.
 pub inline fn Region.extend(edit self, arena: Arena, bytes: [u8]) fails Refusal {
   claim never allocates
-  claim if fails { identical(self, old self) }
-  claim if (old self).can_grow_in_place(arena, bytes.size) { succeeds }
-  claim if succeeds { @open_bytes(arena) == (old self).open_bytes(arena) + bytes }
-  claim if succeeds { same_free_space(old self, self, arena) }
+  tested claim if fails { identical(self, old self) }
+  tested claim if (old self).can_grow_in_place(arena, bytes.size) { succeeds }
+  tested claim if succeeds { @open_bytes(arena) == (old self).open_bytes(arena) + bytes }
+  tested claim if succeeds { same_free_space(old self, self, arena) }
 
   at = @grow(arena, bytes.size)
   @memory[at..at + bytes.size].copy_from(bytes)
@@ -210,14 +174,14 @@ pub inline fn Region.extend_zeros(edit self, arena: Arena, count: Size) -> edit 
 }
 
 // Adds a finished object's bytes to the arena's open object. It may be another arena's.
-pub fn Region.extend_object(edit self, arena: Arena, object: Object) fails Refusal {
+pub inline fn Region.extend_object(edit self, arena: Arena, object: Object) fails Refusal {
   claim never allocates
-  claim if fails { identical(self, old self) }
-  claim if succeeds {
+  tested claim if fails { identical(self, old self) }
+  tested claim if succeeds {
     @open_bytes(arena).size == (old self).open_bytes(arena).size + object.size
   }
 
-  claim if succeeds { same_free_space(old self, self, arena) }
+  tested claim if succeeds { same_free_space(old self, self, arena) }
 
   if not @is_open(object.arena) { fail :arena_closed }
   at = @grow(arena, object.size)
@@ -226,32 +190,25 @@ pub fn Region.extend_object(edit self, arena: Arena, object: Object) fails Refus
 
 // Returns the open object's bytes so far, which can be changed as a finished object's can.
 pub fn Region.open_bytes(self, arena: Arena) -> edit [u8] fails Refusal {
-  if not @is_open(arena) { fail :arena_closed }
-  @memory[@slots[arena.slot].start..@slots[arena.slot].end]
+  cursor = @ledger.cursor_of(@cursor, arena)
+  @memory[cursor.start..cursor.end]
 }
 
 // Keeps at most the first `size` bytes of the open object.
-pub fn Region.truncate(edit self, arena: Arena, size: Size) fails Refusal {
+pub inline fn Region.truncate(edit self, arena: Arena, size: Size) fails Refusal {
   claim never allocates
-  claim if fails { identical(self, old self) }
-  claim if succeeds {
+  tested claim if fails { identical(self, old self) }
+  tested claim if succeeds {
     @open_bytes(arena) == (old self).open_bytes(arena).first_items(size)
   }
 
-  claim if succeeds { same_free_space(old self, self, arena) }
+  tested claim if succeeds { same_free_space(old self, self, arena) }
 
-  if not @is_open(arena) { fail :arena_closed }
-  edit slot = @slots[arena.slot]
-  if size >= slot.end - slot.start { return }
-
-  // An object that fits the current chunk again moves back, or a few bytes could hold a whole
-  // chunk.
-  if size <= slot.room() and slot.unpark() is some(chunk) {
-    @memory.copy_items(chunk.first * @chunk_size, slot.start, size)
-    @pool.release(chunk)
+  if not @is_active(arena) or @cursor.has_spilled {
+    return @ledger.truncate(edit @cursor, edit @memory[..], arena, size)
   }
 
-  slot.end = slot.start + size
+  @cursor.end = min(@cursor.end, @cursor.start + size)
 }
 
 // Drops the open object, and gives back any chunk that it moved to.
@@ -260,129 +217,60 @@ pub fn Region.discard(edit self, arena: Arena) fails Refusal { @truncate(arena, 
 // Fixes the open object's size and offset. If nothing was added, the result is an empty object.
 pub inline fn Region.finish(edit self, arena: Arena) -> Object fails Refusal {
   claim never allocates
-  claim if fails { identical(self, old self) }
-  claim succeeds == (old self).is_open(arena)
-  claim if succeeds { @bytes(result) == (old self).open_bytes(arena) }
-  claim if succeeds and result.size > @chunk_size { same_free_space(old self, self, arena) }
+  tested claim if fails { identical(self, old self) }
+  tested claim succeeds == (old self).is_open(arena)
+  tested claim if succeeds { @bytes(result) == (old self).open_bytes(arena) }
+  tested claim if succeeds and result.size > @chunk_size { same_free_space(old self, self, arena) }
 
-  if not @is_open(arena) { fail :arena_closed }
-  edit slot = @slots[arena.slot]
-  object = Object { arena, offset: slot.start, size: slot.end - slot.start }
-  if slot.spill is none { slot.start = slot.end } else { @settle_spill(arena, object.size) }
+  if not @is_active(arena) or @cursor.has_spilled { return @ledger.finish(edit @cursor, arena) }
+
+  object = Object { arena, offset: @cursor.start, size: @cursor.end - @cursor.start }
+  @cursor.start = @cursor.end
   object
 }
 
-fn Region.add_slot(edit self) -> u32 {
-  index = u32(@slots.size)
-  @slots.push(Slot { generation: 0 })
-  index
-}
+fn Region.is_active(self, arena: Arena) -> Bool { arena.id == @cursor.id }
 
 // Makes an object that still holds an earlier request's bytes, so the caller has to overwrite it.
 inline fn Region.place(edit self, arena: Arena, size: Size) -> Object fails Refusal {
-  if not @is_open(arena) { fail :arena_closed }
-  edit slot = @slots[arena.slot]
-  offset = slot.start
-  if slot.end != offset { fail :object_open }
-  if offset + size > slot.limit { return @place_in_new_chunk(arena, size) }
+  offset = @cursor.end
+  if not @is_active(arena) or @cursor.start != offset or offset + size > @cursor.limit {
+    return Object { arena, offset: @ledger.place(edit @cursor, arena, size), size }
+  }
 
-  (slot.start, slot.end) = (offset + size, offset + size)
+  (@cursor.start, @cursor.end) = (offset + size, offset + size)
   Object { arena, offset, size }
-}
-
-fn Region.place_in_new_chunk(edit self, arena: Arena, size: Size) -> Object fails Refusal {
-  proved require arena.slot < @slots.size and @slots[arena.slot].spill is none
-
-  chunk = @pool.acquire(size.ceil_div(@chunk_size)) else fail :out_of_memory
-  @adopt(arena, chunk, size)
-  Object { arena, offset: chunk.first * @chunk_size, size }
 }
 
 // Lengthens the open object, and returns the offset of its new bytes for the caller to overwrite.
 inline fn Region.grow(edit self, arena: Arena, extra: Size) -> Size fails Refusal {
-  if not @is_open(arena) { fail :arena_closed }
-  edit slot = @slots[arena.slot]
-  at = slot.end
-  if at + extra > slot.limit { return @grow_past_limit(arena, extra) }
+  at = @cursor.end
+  if not @is_active(arena) or at + extra > @cursor.limit {
+    return @ledger.grow(edit @cursor, edit @memory[..], arena, extra)
+  }
 
-  slot.end = at + extra
+  @cursor.end = at + extra
   at
 }
 
-// Does what `grow` does, when the open object needs a new chunk or a longer one.
-fn Region.grow_past_limit(edit self, arena: Arena, extra: Size) -> Size fails Refusal {
-  proved require extra > 0
-
-  edit slot = @slots[arena.slot]
-  size = slot.end - slot.start
-  count = (size + extra).ceil_div(@chunk_size)
-  spill = match slot.spill {
-    some(last) => Spill { ..last, chunk: @pool.grow(last.chunk, count) else fail :out_of_memory }
-    none => Spill {
-      chunk: @pool.acquire(count) else fail :out_of_memory,
-      parked_start: slot.start,
-      parked_limit: slot.limit,
-    }
-  }
-
-  offset = spill.chunk.first * @chunk_size
-  if offset != slot.start { @memory.copy_items(slot.start, offset, size) }
-  limit = spill.chunk.end() * @chunk_size
-  (slot.start, slot.end, slot.limit, slot.spill) = (offset, offset + size + extra, limit, spill)
-  offset + size
-}
-
-// Keeps the blocks that a spilled object of this size covers, and gives back the rest.
-fn Region.settle_spill(edit self, arena: Arena, size: Size) {
-  chunk = @slots[arena.slot].unpark() else panic("the open object has spilled")
-  used = Run { ..chunk, count: size.ceil_div(@chunk_size) }
-  spare = Run { first: used.end(), count: chunk.count - used.count }
-  if spare.count > 0 { @pool.release(spare) }
-  @adopt(arena, used, size)
-}
-
-// Chains a chunk that begins with a finished object of this size. The arena goes on in the chunk
-// with more room, which is never an oversized object's.
-fn Region.adopt(edit self, arena: Arena, chunk: Run, size: Size) {
-  proved require arena.slot < @slots.size and @slots[arena.slot].spill is none
-
-  edit slot = @slots[arena.slot]
-  @older_chunk[chunk.first] = replace(edit slot.newest_chunk, chunk)
-  if @chunk_size - size > slot.room() {
-    offset = chunk.first * @chunk_size
-    slot.continue_in(offset + size, offset + @chunk_size)
-  }
-}
-
-fn Slot.room(self) -> Int {
-  if @spill is some(spill) { spill.parked_limit - spill.parked_start } else { @limit - @start }
-}
-
-// If the open object has spilled, goes back to the parked space and returns the object's chunk.
-fn Slot.unpark(edit self) -> Run? {
-  spill = try @spill.take()
-  @continue_in(spill.parked_start, spill.parked_limit)
-  spill.chunk
-}
-
-fn Slot.continue_in(edit self, start: Size, limit: Size) {
-  (@start, @end, @limit) = (start, start, limit)
+spec fn Region.cursor_of(self, arena: Arena) -> Cursor {
+  if @is_active(arena) { @cursor } else { @ledger.slots[slot_of(arena.id)].cursor }
 }
 
 // Whether the part of an arena's current chunk that no finished object uses is the same in both.
 spec fn same_free_space(before: Region, after: Region, arena: Arena) -> Bool {
-  before.slots[arena.slot].free_space() == after.slots[arena.slot].free_space()
+  before.free_space(arena) == after.free_space(arena)
 }
 
-spec fn Slot.free_space(self) -> (Int, Int) {
-  if @spill is some(spill) { (spill.parked_start, spill.parked_limit) } else { (@start, @limit) }
+spec fn Region.free_space(self, arena: Arena) -> (Int, Int) {
+  @cursor_of(arena).free_space(@ledger.slots[slot_of(arena.id)].spill)
 }
 
 spec fn Region.can_grow_in_place(self, arena: Arena, extra: Int) -> Bool {
-  @is_open(arena) and @slots[arena.slot].end + extra <= @slots[arena.slot].limit
+  @is_open(arena) and @cursor_of(arena).end + extra <= @cursor_of(arena).limit
 }
 
 // Whether no object is open, and one of this size fits in the current chunk.
 spec fn Region.can_bump(self, arena: Arena, size: Int) -> Bool {
-  @can_grow_in_place(arena, size) and @slots[arena.slot].start == @slots[arena.slot].end
+  @can_grow_in_place(arena, size) and @cursor_of(arena).start == @cursor_of(arena).end
 }

@@ -70,7 +70,7 @@ test "a closed arena's handles can't reach the arena that took its place" {
   region.close(closed)
   arena = region.open()
   fresh = region.store(arena, "new")
-  expect arena.slot == closed.slot and fresh.offset == stale.offset
+  expect slot_of(arena.id) == slot_of(closed.id) and fresh.offset == stale.offset
 
   expect region.bytes(stale) fails :arena_closed
   expect region.store(closed, "x") fails :arena_closed
@@ -118,16 +118,16 @@ test "a steady turnover of requests reuses their slots" {
     for arena in arenas { region.close(arena) }
   }
 
-  expect region.slots.size == 2
+  expect region.ledger.slots.size == 2
 }
 
 test "a slot is retired before its generation wraps" {
   var region = Region.new(1)
-  region.slots.push(Slot { generation: last_generation - 2 })
-  region.first_vacant = 0
+  region.ledger.slots.push(Slot { cursor: Cursor { id: last_generation - 2 } })
+  region.ledger.first_vacant = 0
   arena = region.open()
   region.close(arena)
-  expect arena.slot == 0 and region.open().slot == 1
+  expect slot_of(arena.id) == 0 and slot_of(region.open().id) == 1
 }
 
 fn numbered(size: Size) -> List<u8> { List.filled_by(size, at => u8(at % 251 + 1)) }
@@ -431,7 +431,7 @@ fn Model.holders(self) -> List<Holder> {
     }
 
     // Only the region knows how much it has set aside for an open object to grow into.
-    if @region.slots[request.arena.slot].spill is some(spill) {
+    if @region.ledger.slots[slot_of(request.arena.id)].spill is some(spill) {
       expect not request.open.is_empty()
       for block in spill.chunk.first..spill.chunk.end() {
         expect holders[block] is :nobody

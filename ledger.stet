@@ -1,0 +1,250 @@
+// Keeps track of the arenas and their chunks. A call only comes here when the region's cursor isn't
+// enough: it's for another arena than the last call was, or its object changes chunks.
+
+part of chunkarena
+
+// A slot that reaches this generation is retired, since wrapping would revive its old handles.
+const last_generation = u32.max_value() - 1
+
+// No handle has this id, since opening a slot makes its generation at least 1.
+const no_arena: u64 = 0
+
+// The ledger is only ever lent the region's bytes as a slice. That tells the compiler that they
+// stay where they are, so a caller's loop of `push` calls can keep their address in a register.
+type Ledger {
+  chunk_size: ChunkSize,
+  pool: Pool,
+  older_chunk: List<Run?>,  // By a chunk's first block, the next chunk in its arena's chain.
+  slots: List<Slot> = [],
+  first_vacant: u32? = none,
+}
+
+// An arena's state. It's kept in the region, so that a cleanup that has only the handle can close
+// the arena of a request that panicked.
+type Slot {
+  // While the arena is the active one, the region has its cursor, and only the id here is current.
+  cursor: Cursor,
+  spill: Spill? = none,
+  newest_chunk: Run? = none,
+  next_vacant: u32? = none,
+}
+
+// Where an arena goes on. Its open object is start..end, and can grow up to limit without moving.
+type Cursor {
+  id: u64,  // Its generation counts both opens and closes, so no handle matches a vacant slot.
+  start: Size = 0,
+  end: Size = 0,
+  limit: Size = 0,
+  has_spilled: Bool = false,
+}
+
+// The chunk that an open object moved to when it outgrew the current one. Until it's finished,
+// nobody knows whether it will be oversized, so the current chunk's free space is parked here.
+type Spill { chunk: Run, parked_start: Size, parked_limit: Size }
+
+// An id's high half is the number of a slot, and its low half is a generation.
+fn first_id(slot: u32) -> u64 { u64(slot) << 32 }
+
+fn slot_of(id: u64) -> u32 { u32(id >> 32) }
+
+fn generation_of(id: u64) -> u32 { u32.wrap(id) }
+
+fn Ledger.new(chunk_count: Size, chunk_size: ChunkSize) -> Ledger {
+  Ledger { chunk_size, pool: Pool.new(chunk_count), older_chunk: List.filled(chunk_count, none) }
+}
+
+fn Ledger.open(edit self) -> Arena {
+  edit slot = @slots[@first_vacant else { @add_slot() }]
+  @first_vacant = slot.next_vacant
+  slot.cursor.id += 1
+  Arena { id: slot.cursor.id }
+}
+
+fn Ledger.add_slot(edit self) -> u32 {
+  index = u32(@slots.size)
+  @slots.push(Slot { cursor: Cursor { id: first_id(index) } })
+  index
+}
+
+fn Ledger.close(edit self, arena: Arena) {
+  if not @is_open(arena) { return }
+
+  edit slot = @slots[slot_of(arena.id)]
+  if slot.spill is some(spill) { @pool.release(spill.chunk) }
+  var next = slot.newest_chunk
+  while next is some(chunk) {
+    next = @older_chunk[chunk.first]
+    @pool.release(chunk)
+  }
+
+  slot = Slot { cursor: Cursor { id: arena.id + 1 }, next_vacant: @first_vacant }
+  if generation_of(slot.cursor.id) < last_generation { @first_vacant = slot_of(arena.id) }
+}
+
+fn Ledger.is_open(self, arena: Arena) -> Bool {
+  slot_of(arena.id) < @slots.size and @slots[slot_of(arena.id)].cursor.id == arena.id
+}
+
+fn Ledger.cursor_of(self, active: Cursor, arena: Arena) -> Cursor fails Refusal {
+  if active.id == arena.id { return active }
+  if not @is_open(arena) { fail :arena_closed }
+  @slots[slot_of(arena.id)].cursor
+}
+
+// The bytes of an arena's current chunk that no finished object uses.
+fn Ledger.room(self, cursor: Cursor) -> Int {
+  spill = @slots[slot_of(cursor.id)].spill else return cursor.limit - cursor.start
+  spill.parked_limit - spill.parked_start
+}
+
+// Makes an arena the active one.
+fn Ledger.activate(edit self, edit active: Cursor, arena: Arena) fails Refusal {
+  @switch(edit active, @cursor_of(active, arena))
+}
+
+// Puts the active cursor back in its slot, and makes `next` the active one. A call that can be
+// refused does this only once it's sure to succeed.
+inline fn Ledger.switch(edit self, edit active: Cursor, next: Cursor) {
+  if active.id != no_arena { @slots[slot_of(active.id)].cursor = active }
+  active = next
+}
+
+// Makes an object in any arena, in a new chunk if need be, and returns its offset.
+fn Ledger.place(edit self, edit active: Cursor, arena: Arena, size: Size) -> Size fails Refusal {
+  cursor = @cursor_of(active, arena)
+  if cursor.end != cursor.start { fail :object_open }
+
+  end = cursor.start + size
+  if end <= cursor.limit {
+    @switch(edit active, Cursor { ..cursor, start: end, end })
+    return cursor.start
+  }
+
+  chunk = @pool.acquire(size.ceil_div(@chunk_size)) else fail :out_of_memory
+  @switch(edit active, cursor)
+  @adopt(edit active, chunk, size)
+  chunk.first * @chunk_size
+}
+
+// Lengthens any arena's open object, moving it if need be, and returns the offset of its new bytes.
+fn Ledger.grow(edit self, edit active: Cursor, edit memory: [u8], arena: Arena, extra: Size) -> Size
+    fails Refusal {
+  cursor = @cursor_of(active, arena)
+  if cursor.end + extra <= cursor.limit {
+    @switch(edit active, Cursor { ..cursor, end: cursor.end + extra })
+    return cursor.end
+  }
+
+  edit slot = @slots[slot_of(arena.id)]
+  size = cursor.end - cursor.start
+  count = (size + extra).ceil_div(@chunk_size)
+  spill = match slot.spill {
+    some(last) => Spill { ..last, chunk: @pool.grow(last.chunk, count) else fail :out_of_memory }
+    none => Spill {
+      chunk: @pool.acquire(count) else fail :out_of_memory,
+      parked_start: cursor.start,
+      parked_limit: cursor.limit,
+    }
+  }
+
+  slot.spill = spill
+  start = spill.chunk.first * @chunk_size
+  limit = spill.chunk.end() * @chunk_size
+  if start != cursor.start { memory.copy_items(cursor.start, start, size) }
+  end = start + size + extra
+  @switch(edit active, Cursor { id: arena.id, start, end, limit, has_spilled: true })
+  start + size
+}
+
+fn Ledger.push(edit self, edit active: Cursor, edit memory: [u8], arena: Arena, byte: u8)
+    fails Refusal {
+  at = @grow(edit active, edit memory, arena, 1)
+  memory[at] = byte
+}
+
+// Shortens any arena's open object.
+fn Ledger.truncate(edit self, edit active: Cursor, edit memory: [u8], arena: Arena, size: Size)
+    fails Refusal {
+  @activate(edit active, arena)
+  if size >= active.end - active.start { return }
+
+  // An object that fits the current chunk again moves back, or a few bytes could hold a whole
+  // chunk.
+  if size <= @room(active) and @unpark(edit active) is some(chunk) {
+    memory.copy_items(chunk.first * @chunk_size, active.start, size)
+    @pool.release(chunk)
+  }
+
+  active.end = active.start + size
+}
+
+// Finishes any arena's open object. If it has spilled, it keeps the blocks that it covers, and the
+// rest are given back.
+fn Ledger.finish(edit self, edit active: Cursor, arena: Arena) -> Object fails Refusal {
+  @activate(edit active, arena)
+  object = Object { arena, offset: active.start, size: active.end - active.start }
+  if @unpark(edit active) is some(chunk) {
+    used = Run { ..chunk, count: object.size.ceil_div(@chunk_size) }
+    spare = Run { first: used.end(), count: chunk.count - used.count }
+    if spare.count > 0 { @pool.release(spare) }
+    @adopt(edit active, used, object.size)
+  } else {
+    active.start = active.end
+  }
+
+  object
+}
+
+// Chains a chunk that begins with a finished object of this size. The arena goes on in the chunk
+// with more room, which is never an oversized object's.
+fn Ledger.adopt(edit self, edit active: Cursor, chunk: Run, size: Size) {
+  @older_chunk[chunk.first] = replace(edit @slots[slot_of(active.id)].newest_chunk, chunk)
+  if @chunk_size - size > active.limit - active.start {
+    offset = chunk.first * @chunk_size
+    active.continue_in(offset + size, offset + @chunk_size)
+  }
+}
+
+// If the open object has spilled, goes back to the parked space and returns the object's chunk.
+fn Ledger.unpark(edit self, edit active: Cursor) -> Run? {
+  spill = try @slots[slot_of(active.id)].spill.take()
+  active.continue_in(spill.parked_start, spill.parked_limit)
+  spill.chunk
+}
+
+fn Cursor.continue_in(edit self, start: Size, limit: Size) {
+  self = Cursor { id: @id, start, end: start, limit }
+}
+
+// Whether the ledger and the active cursor make sense for a region of this many bytes.
+spec fn Ledger.fits(self, active: Cursor, total_bytes: Int) -> Bool {
+  total_bytes == @older_chunk.size * @chunk_size
+    and @older_chunk.size == @pool.block_count()
+    and (active.id == no_arena or @holds(active, total_bytes))
+    and every number, slot in @slots {
+      slot_of(slot.cursor.id) == number
+        and ((slot.cursor.id == active.id and active.id != no_arena)
+          or slot.cursor.fits(slot.spill, @chunk_size, total_bytes))
+    }
+}
+
+spec fn Ledger.holds(self, active: Cursor, total_bytes: Int) -> Bool {
+  slot_of(active.id) < @slots.size
+    and @slots[slot_of(active.id)].cursor.id == active.id
+    and active.fits(@slots[slot_of(active.id)].spill, @chunk_size, total_bytes)
+}
+
+spec fn Cursor.fits(self, spill: Spill?, chunk_size: Int, total_bytes: Int) -> Bool {
+  (free_start, free_limit) = @free_space(spill)
+  @start <= @end <= @limit <= total_bytes
+    and free_limit <= total_bytes
+    // A current chunk is always a standard one, so an oversized object never fits in it.
+    and 0 <= free_limit - free_start <= chunk_size
+    and @has_spilled == (spill is not none)
+    // A spilled object begins its chunk, and is never empty.
+    and if spill is some(moved) { @start == moved.chunk.first * chunk_size and @start < @end }
+}
+
+spec fn Cursor.free_space(self, spill: Spill?) -> (Int, Int) {
+  if spill is some(moved) { (moved.parked_start, moved.parked_limit) } else { (@start, @limit) }
+}
