@@ -9,6 +9,7 @@ pub module
 part ledger
 
 import ./pool { Pool, Run }
+import ./short
 
 pub type ChunkSize = Size where it > 0
 
@@ -104,7 +105,7 @@ pub inline fn Region.allocate(edit self, arena: Arena, size: Size) -> Object fai
   tested claim if succeeds and result.size > @chunk_size { same_free_space(old self, self, arena) }
 
   object = @place(arena, size)
-  @memory[object.offset..object.offset + size].fill(0)
+  @clear(object.offset, size)
   object
 }
 
@@ -120,7 +121,7 @@ pub inline fn Region.store(edit self, arena: Arena, bytes: [u8]) -> Object fails
   tested claim if succeeds and result.size > @chunk_size { same_free_space(old self, self, arena) }
 
   object = @place(arena, bytes.size)
-  @memory[object.offset..object.offset + bytes.size].copy_from(bytes)
+  short.copy_bytes(edit @memory[object.offset..object.offset + bytes.size], bytes)
   object
 }
 
@@ -162,14 +163,14 @@ pub inline fn Region.extend(edit self, arena: Arena, bytes: [u8]) fails Refusal 
   tested claim if succeeds { same_free_space(old self, self, arena) }
 
   at = @grow(arena, bytes.size)
-  @memory[at..at + bytes.size].copy_from(bytes)
+  short.copy_bytes(edit @memory[at..at + bytes.size], bytes)
 }
 
 // Adds `count` zeros to the open object, and returns them to be written over. Followed by
 // `truncate`, this is faster than `push` in a hot loop whose output has a known bound.
 pub inline fn Region.extend_zeros(edit self, arena: Arena, count: Size) -> edit [u8] fails Refusal {
   at = @grow(arena, count)
-  @memory[at..at + count].fill(0)
+  @clear(at, count)
   @memory[at..at + count]
 }
 
@@ -185,7 +186,12 @@ pub inline fn Region.extend_object(edit self, arena: Arena, object: Object) fail
 
   if not @is_open(object.arena) { fail :arena_closed }
   at = @grow(arena, object.size)
-  @memory.copy_items(object.offset, at, object.size)
+  if @can_overrun(at, object.size) and object.offset + short.max_size <= @memory.size {
+    @memory.copy32(object.offset, at)
+    @memory.copy32(object.offset + 32, at + 32)
+  } else {
+    @memory.copy_items(object.offset, at, object.size)
+  }
 }
 
 // Returns the open object's bytes so far, which can be changed as a finished object's can.
@@ -251,6 +257,21 @@ inline fn Region.grow(edit self, arena: Arena, extra: Size) -> Size fails Refusa
 
   @cursor.end = at + extra
   at
+}
+
+inline fn Region.clear(edit self, at: Size, size: Size) {
+  if @can_overrun(at, size) {
+    @memory[at..at + short.max_size].fill(0)
+  } else {
+    @memory[at..at + size].fill(0)
+  }
+}
+
+// Whether these bytes are short, and are followed by so much of the active arena's free space that
+// a write of a fixed size can cover them. What lands in the free space is never seen, since every
+// call overwrites the bytes that it adds.
+inline fn Region.can_overrun(self, at: Size, size: Size) -> Bool {
+  size <= short.max_size and at + size == @cursor.end and at + short.max_size <= @cursor.limit
 }
 
 spec fn Region.cursor_of(self, arena: Arena) -> Cursor {
