@@ -66,7 +66,7 @@ pub fn Region.close(edit self, arena: Arena) {
   claim never allocates
   tested claim not @is_open(arena)
 
-  if @is_active(arena) { @cursor = Cursor { id: no_arena } }
+  if @is_active(arena) { @cursor.id = no_arena }
   @ledger.close(arena)
 }
 
@@ -228,10 +228,13 @@ pub inline fn Region.finish(edit self, arena: Arena) -> Object fails Refusal {
   tested claim if succeeds { @bytes(result) == (old self).open_bytes(arena) }
   tested claim if succeeds and result.size > @chunk_size { same_free_space(old self, self, arena) }
 
-  if not @is_active(arena) or @cursor.has_spilled { return @ledger.finish(edit @cursor, arena) }
+  if not @is_active(arena) or @cursor.has_spilled {
+    return @ledger.finish(edit @cursor, @memory, arena)
+  }
 
   object = Object { arena, offset: @cursor.start, size: @cursor.end - @cursor.start }
   @cursor.start = @cursor.end
+  @cursor.objects_in_turn += 1
   object
 }
 
@@ -241,10 +244,11 @@ fn Region.is_active(self, arena: Arena) -> Bool { arena.id == @cursor.id }
 inline fn Region.place(edit self, arena: Arena, size: Size) -> Object fails Refusal {
   offset = @cursor.end
   if not @is_active(arena) or @cursor.start != offset or offset + size > @cursor.limit {
-    return Object { arena, offset: @ledger.place(edit @cursor, arena, size), size }
+    return Object { arena, offset: @ledger.place(edit @cursor, @memory, arena, size), size }
   }
 
   (@cursor.start, @cursor.end) = (offset + size, offset + size)
+  @cursor.objects_in_turn += 1
   Object { arena, offset, size }
 }
 

@@ -9,6 +9,15 @@ const last_generation = u32.max_value() - 1
 // No handle has this id, since opening a slot makes its generation at least 1.
 const no_arena: u64 = 0
 
+// A turn is a run of calls for one arena. If the last made this many objects, the next is expected
+// to be long enough to repay a prefetch.
+const long_turn = 8
+
+// How much is prefetched on each side of an arena's position.
+const cache_line = 64
+const lines_behind = 40
+const lines_ahead = 8
+
 // The ledger is only ever lent the region's bytes as a slice. That tells the compiler that they
 // stay where they are, so a caller's loop of `push` calls can keep their address in a register.
 type Ledger {
@@ -36,6 +45,7 @@ type Cursor {
   end: Size = 0,
   limit: Size = 0,
   has_spilled: Bool = false,
+  objects_in_turn: Int = 0,  // Roughly how many it has made since it became the active one.
 }
 
 // The chunk that an open object moved to when it outgrew the current one. Until it's finished,
@@ -98,30 +108,45 @@ fn Ledger.room(self, cursor: Cursor) -> Int {
 }
 
 // Makes an arena the active one.
-fn Ledger.activate(edit self, edit active: Cursor, arena: Arena) fails Refusal {
-  @switch(edit active, @cursor_of(active, arena))
+fn Ledger.activate(edit self, edit active: Cursor, memory: [u8], arena: Arena) fails Refusal {
+  @switch(edit active, memory, @cursor_of(active, arena))
 }
 
 // Puts the active cursor back in its slot, and makes `next` the active one. A call that can be
 // refused does this only once it's sure to succeed.
-inline fn Ledger.switch(edit self, edit active: Cursor, next: Cursor) {
+inline fn Ledger.switch(edit self, edit active: Cursor, memory: [u8], next: Cursor) {
+  if active.id == next.id {
+    active = next
+    return
+  }
+
+  if active.objects_in_turn >= long_turn { prefetch_around(memory, next.end) }
   if active.id != no_arena { @slots[slot_of(active.id)].cursor = active }
-  active = next
+  active = Cursor { ..next, objects_in_turn: 0 }
+}
+
+// A request's bytes leave the cache while the others take their turns, and it's likely to read its
+// latest objects again. Fetching them all at once is much faster than missing them one by one. The
+// count is fixed, since stopping at the chunk's ends costs more in branches than it saves.
+fn prefetch_around(memory: [u8], at: Size) {
+  first = max(at - lines_behind * cache_line, 0)
+  for line in 0..lines_behind + lines_ahead { memory.prefetch(first + line * cache_line) }
 }
 
 // Makes an object in any arena, in a new chunk if need be, and returns its offset.
-fn Ledger.place(edit self, edit active: Cursor, arena: Arena, size: Size) -> Size fails Refusal {
+fn Ledger.place(edit self, edit active: Cursor, memory: [u8], arena: Arena, size: Size) -> Size
+    fails Refusal {
   cursor = @cursor_of(active, arena)
   if cursor.end != cursor.start { fail :object_open }
 
   end = cursor.start + size
   if end <= cursor.limit {
-    @switch(edit active, Cursor { ..cursor, start: end, end })
+    @switch(edit active, memory, Cursor { ..cursor, start: end, end })
     return cursor.start
   }
 
   chunk = @pool.acquire(size.ceil_div(@chunk_size)) else fail :out_of_memory
-  @switch(edit active, cursor)
+  @switch(edit active, memory, cursor)
   @adopt(edit active, chunk, size)
   chunk.first * @chunk_size
 }
@@ -131,7 +156,7 @@ fn Ledger.grow(edit self, edit active: Cursor, edit memory: [u8], arena: Arena, 
     fails Refusal {
   cursor = @cursor_of(active, arena)
   if cursor.end + extra <= cursor.limit {
-    @switch(edit active, Cursor { ..cursor, end: cursor.end + extra })
+    @switch(edit active, memory, Cursor { ..cursor, end: cursor.end + extra })
     return cursor.end
   }
 
@@ -152,7 +177,7 @@ fn Ledger.grow(edit self, edit active: Cursor, edit memory: [u8], arena: Arena, 
   limit = spill.chunk.end() * @chunk_size
   if start != cursor.start { memory.copy_items(cursor.start, start, size) }
   end = start + size + extra
-  @switch(edit active, Cursor { id: arena.id, start, end, limit, has_spilled: true })
+  @switch(edit active, memory, Cursor { ..cursor, start, end, limit, has_spilled: true })
   start + size
 }
 
@@ -165,7 +190,7 @@ fn Ledger.push(edit self, edit active: Cursor, edit memory: [u8], arena: Arena, 
 // Shortens any arena's open object.
 fn Ledger.truncate(edit self, edit active: Cursor, edit memory: [u8], arena: Arena, size: Size)
     fails Refusal {
-  @activate(edit active, arena)
+  @activate(edit active, memory, arena)
   if size >= active.end - active.start { return }
 
   // An object that fits the current chunk again moves back, or a few bytes could hold a whole
@@ -180,8 +205,9 @@ fn Ledger.truncate(edit self, edit active: Cursor, edit memory: [u8], arena: Are
 
 // Finishes any arena's open object. If it has spilled, it keeps the blocks that it covers, and the
 // rest are given back.
-fn Ledger.finish(edit self, edit active: Cursor, arena: Arena) -> Object fails Refusal {
-  @activate(edit active, arena)
+fn Ledger.finish(edit self, edit active: Cursor, memory: [u8], arena: Arena) -> Object
+    fails Refusal {
+  @activate(edit active, memory, arena)
   object = Object { arena, offset: active.start, size: active.end - active.start }
   if @unpark(edit active) is some(chunk) {
     used = Run { ..chunk, count: object.size.ceil_div(@chunk_size) }
@@ -213,7 +239,7 @@ fn Ledger.unpark(edit self, edit active: Cursor) -> Run? {
 }
 
 fn Cursor.continue_in(edit self, start: Size, limit: Size) {
-  self = Cursor { id: @id, start, end: start, limit }
+  (@start, @end, @limit, @has_spilled) = (start, start, limit, false)
 }
 
 // Whether the ledger and the active cursor make sense for a region of this many bytes.
