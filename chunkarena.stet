@@ -11,6 +11,9 @@ part ledger
 import ./pool { Pool, Run }
 import ./short
 
+// The size of the one write that stands for any shorter one, where there's room for it.
+const overrun_size = 64
+
 pub type ChunkSize = Size where it > 0
 
 pub unique type Region {
@@ -175,7 +178,7 @@ pub inline fn Region.extend_zeros(edit self, arena: Arena, count: Size) -> edit 
 }
 
 // Adds a finished object's bytes to the arena's open object. It may be another arena's.
-pub inline fn Region.extend_object(edit self, arena: Arena, object: Object) fails Refusal {
+pub fn Region.extend_object(edit self, arena: Arena, object: Object) fails Refusal {
   claim never allocates
   tested claim if fails { identical(self, old self) }
   tested claim if succeeds {
@@ -186,7 +189,7 @@ pub inline fn Region.extend_object(edit self, arena: Arena, object: Object) fail
 
   if not @is_open(object.arena) { fail :arena_closed }
   at = @grow(arena, object.size)
-  if @can_overrun(at, object.size) and object.offset + short.max_size <= @memory.size {
+  if @can_overrun(at, object.size) and object.offset + overrun_size <= @memory.size {
     @memory.copy32(object.offset, at)
     @memory.copy32(object.offset + 32, at + 32)
   } else {
@@ -265,17 +268,16 @@ inline fn Region.grow(edit self, arena: Arena, extra: Size) -> Size fails Refusa
 
 inline fn Region.clear(edit self, at: Size, size: Size) {
   if @can_overrun(at, size) {
-    @memory[at..at + short.max_size].fill(0)
+    @memory[at..at + overrun_size].fill(0)
   } else {
     @memory[at..at + size].fill(0)
   }
 }
 
-// Whether these bytes are short, and are followed by so much of the active arena's free space that
-// a write of a fixed size can cover them. What lands in the free space is never seen, since every
-// call overwrites the bytes that it adds.
+// Whether a write of `overrun_size` would cover these bytes, and put the rest in the active arena's
+// free space. What lands there is never seen, since every call overwrites the bytes that it adds.
 inline fn Region.can_overrun(self, at: Size, size: Size) -> Bool {
-  size <= short.max_size and at + size == @cursor.end and at + short.max_size <= @cursor.limit
+  size <= overrun_size and at + size == @cursor.end and at + overrun_size <= @cursor.limit
 }
 
 spec fn Region.cursor_of(self, arena: Arena) -> Cursor {

@@ -120,7 +120,11 @@ inline fn Ledger.switch(edit self, edit active: Cursor, memory: [u8], next: Curs
     return
   }
 
+  // The next write goes here, however short the turn is.
+  memory.prefetch(next.end)
+  memory.prefetch(next.end + cache_line)
   if active.objects_in_turn >= long_turn { prefetch_around(memory, next.end) }
+
   if active.id != no_arena { @slots[slot_of(active.id)].cursor = active }
   active = Cursor { ..next, objects_in_turn: 0 }
 }

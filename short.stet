@@ -1,16 +1,19 @@
 // Copies short strings with few branches. Their sizes are too varied for the processor to predict,
 // and an ordinary copy branches at every power of two.
 
-// The most bytes that count as short.
-pub const max_size = 64
-
 // Does what `to.copy_from(from)` does.
 pub inline fn copy_bytes(edit to: [u8], from: [u8]) {
   require to.size == from.size
 
   size = from.size
   if size >= 16 {
-    if size <= max_size { copy_in_four(edit to, from, 16) } else { to.copy_from(from) }
+    if size <= 64 {
+      copy_in_four(edit to, from, 16)
+    } else if size <= 256 {
+      copy_in_four(edit to, from, 64)
+    } else {
+      to.copy_from(from)
+    }
   } else if size >= 4 {
     copy_in_four(edit to, from, 4)
   } else if size > 0 {
