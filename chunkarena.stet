@@ -24,7 +24,7 @@ pub unique type Region {
   cursor: Cursor = Cursor { id: no_arena },
   ledger: Ledger,
 } where cursor.limit <= memory.size
-  tested claim @chunk_size == @ledger.chunk_size and @ledger.fits(@cursor, @memory.size)
+  claim @chunk_size == @ledger.chunk_size and @ledger.fits(@cursor, @memory.size)
 
 // One request's share of a region.
 pub type Arena { id: u64 } where id != no_arena
@@ -62,12 +62,12 @@ pub fn Region.free_bytes(self) -> Size { @ledger.pool.free_blocks * @chunk_size 
 
 // Opens an arena, which takes no chunk until it needs one. This uses the heap only if more arenas
 // are open at once than ever before.
-pub fn Region.open(edit self) -> Arena { @ledger.open() }
+pub fn Region.open(edit self) -> Arena { @ledger.open(edit @cursor) }
 
 // Returns all of an arena's chunks to the region. Closing it again does nothing.
 pub fn Region.close(edit self, arena: Arena) {
   claim never allocates
-  tested claim not @is_open(arena)
+  claim not @is_open(arena)
 
   if @is_active(arena) { @cursor.id = no_arena }
   @ledger.close(arena)
@@ -96,16 +96,16 @@ pub fn Region.room(self, arena: Arena) -> Size fails Refusal {
 // Makes an object of `size` zeros.
 pub inline fn Region.allocate(edit self, arena: Arena, size: Size) -> Object fails Refusal {
   claim never allocates
-  tested claim if fails { identical(self, old self) }
-  tested claim if (old self).can_bump(arena, size) {
+  claim if fails { identical(self, old self) }
+  claim if (old self).can_bump(arena, size) {
     succeeds and identical(@ledger.pool, old @ledger.pool)
   }
 
-  tested claim if succeeds {
+  claim if succeeds {
     result.size == size and every byte in @bytes(result) { byte == 0 }
   }
 
-  tested claim if succeeds and result.size > @chunk_size { same_free_space(old self, self, arena) }
+  claim if succeeds and result.size > @chunk_size { same_free_space(old self, self, arena) }
 
   object = @place(arena, size)
   @clear(object.offset, size)
@@ -115,13 +115,13 @@ pub inline fn Region.allocate(edit self, arena: Arena, size: Size) -> Object fai
 // Makes an object that holds a copy of `bytes`.
 pub inline fn Region.store(edit self, arena: Arena, bytes: [u8]) -> Object fails Refusal {
   claim never allocates
-  tested claim if fails { identical(self, old self) }
-  tested claim if (old self).can_bump(arena, bytes.size) {
+  claim if fails { identical(self, old self) }
+  claim if (old self).can_bump(arena, bytes.size) {
     succeeds and identical(@ledger.pool, old @ledger.pool)
   }
 
-  tested claim if succeeds { @bytes(result) == bytes }
-  tested claim if succeeds and result.size > @chunk_size { same_free_space(old self, self, arena) }
+  claim if succeeds { @bytes(result) == bytes }
+  claim if succeeds and result.size > @chunk_size { same_free_space(old self, self, arena) }
 
   object = @place(arena, bytes.size)
   short.copy_bytes(edit @memory[object.offset..object.offset + bytes.size], bytes)
@@ -143,10 +143,10 @@ pub fn Region.append_to(self, object: Object, edit out: List<u8>) fails Refusal 
 // and until then the arena refuses `allocate` and `store`.
 pub inline fn Region.push(edit self, arena: Arena, byte: u8) fails Refusal {
   claim never allocates
-  tested claim if fails { identical(self, old self) }
-  tested claim if (old self).can_grow_in_place(arena, 1) { succeeds }
-  tested claim if succeeds { @open_bytes(arena) == (old self).open_bytes(arena) + [byte] }
-  tested claim if succeeds { same_free_space(old self, self, arena) }
+  claim if fails { identical(self, old self) }
+  claim if (old self).can_grow_in_place(arena, 1) { succeeds }
+  claim if succeeds { @open_bytes(arena) == (old self).open_bytes(arena) + [byte] }
+  claim if succeeds { same_free_space(old self, self, arena) }
 
   at = @cursor.end
   if not @is_active(arena) or at >= @cursor.limit {
@@ -160,10 +160,10 @@ pub inline fn Region.push(edit self, arena: Arena, byte: u8) fails Refusal {
 // Adds bytes to the arena's open object.
 pub inline fn Region.extend(edit self, arena: Arena, bytes: [u8]) fails Refusal {
   claim never allocates
-  tested claim if fails { identical(self, old self) }
-  tested claim if (old self).can_grow_in_place(arena, bytes.size) { succeeds }
-  tested claim if succeeds { @open_bytes(arena) == (old self).open_bytes(arena) + bytes }
-  tested claim if succeeds { same_free_space(old self, self, arena) }
+  claim if fails { identical(self, old self) }
+  claim if (old self).can_grow_in_place(arena, bytes.size) { succeeds }
+  claim if succeeds { @open_bytes(arena) == (old self).open_bytes(arena) + bytes }
+  claim if succeeds { same_free_space(old self, self, arena) }
 
   at = @grow(arena, bytes.size)
   short.copy_bytes(edit @memory[at..at + bytes.size], bytes)
@@ -180,12 +180,12 @@ pub inline fn Region.extend_zeros(edit self, arena: Arena, count: Size) -> edit 
 // Adds a finished object's bytes to the arena's open object. It may be another arena's.
 pub fn Region.extend_object(edit self, arena: Arena, object: Object) fails Refusal {
   claim never allocates
-  tested claim if fails { identical(self, old self) }
-  tested claim if succeeds {
+  claim if fails { identical(self, old self) }
+  claim if succeeds {
     @open_bytes(arena).size == (old self).open_bytes(arena).size + object.size
   }
 
-  tested claim if succeeds { same_free_space(old self, self, arena) }
+  claim if succeeds { same_free_space(old self, self, arena) }
 
   if not @is_open(object.arena) { fail :arena_closed }
   at = @grow(arena, object.size)
@@ -206,12 +206,12 @@ pub fn Region.open_bytes(self, arena: Arena) -> edit [u8] fails Refusal {
 // Keeps at most the first `size` bytes of the open object.
 pub inline fn Region.truncate(edit self, arena: Arena, size: Size) fails Refusal {
   claim never allocates
-  tested claim if fails { identical(self, old self) }
-  tested claim if succeeds {
+  claim if fails { identical(self, old self) }
+  claim if succeeds {
     @open_bytes(arena) == (old self).open_bytes(arena).first_items(size)
   }
 
-  tested claim if succeeds { same_free_space(old self, self, arena) }
+  claim if succeeds { same_free_space(old self, self, arena) }
 
   if not @is_active(arena) or @cursor.has_spilled {
     return @ledger.truncate(edit @cursor, edit @memory[..], arena, size)
@@ -226,10 +226,10 @@ pub fn Region.discard(edit self, arena: Arena) fails Refusal { @truncate(arena, 
 // Fixes the open object's size and offset. If nothing was added, the result is an empty object.
 pub inline fn Region.finish(edit self, arena: Arena) -> Object fails Refusal {
   claim never allocates
-  tested claim if fails { identical(self, old self) }
-  tested claim succeeds == (old self).is_open(arena)
-  tested claim if succeeds { @bytes(result) == (old self).open_bytes(arena) }
-  tested claim if succeeds and result.size > @chunk_size { same_free_space(old self, self, arena) }
+  claim if fails { identical(self, old self) }
+  claim succeeds == (old self).is_open(arena)
+  claim if succeeds { @bytes(result) == (old self).open_bytes(arena) }
+  claim if succeeds and result.size > @chunk_size { same_free_space(old self, self, arena) }
 
   if not @is_active(arena) or @cursor.has_spilled {
     return @ledger.finish(edit @cursor, @memory, arena)

@@ -59,14 +59,17 @@ fn slot_of(id: u64) -> u32 { u32(id >> 32) }
 
 fn generation_of(id: u64) -> u32 { u32.wrap(id) }
 
+fn next_generation(id: u64) -> u64 { first_id(slot_of(id)) + u64(generation_of(id) + 1) }
+
 fn Ledger.new(chunk_count: Size, chunk_size: ChunkSize) -> Ledger {
   Ledger { chunk_size, pool: Pool.new(chunk_count), older_chunk: List.filled(chunk_count, none) }
 }
 
-fn Ledger.open(edit self) -> Arena {
+fn Ledger.open(edit self, edit active: Cursor) -> Arena {
+  @deactivate(edit active)
   edit slot = @slots[@first_vacant else { @add_slot() }]
   @first_vacant = slot.next_vacant
-  slot.cursor.id += 1
+  slot.cursor.id = next_generation(slot.cursor.id)
   Arena { id: slot.cursor.id }
 }
 
@@ -87,7 +90,7 @@ fn Ledger.close(edit self, arena: Arena) {
     @pool.release(chunk)
   }
 
-  slot = Slot { cursor: Cursor { id: arena.id + 1 }, next_vacant: @first_vacant }
+  slot = Slot { cursor: Cursor { id: next_generation(arena.id) }, next_vacant: @first_vacant }
   if generation_of(slot.cursor.id) < last_generation { @first_vacant = slot_of(arena.id) }
 }
 
@@ -112,8 +115,14 @@ fn Ledger.activate(edit self, edit active: Cursor, memory: [u8], arena: Arena) f
   @switch(edit active, memory, @cursor_of(active, arena))
 }
 
-// Puts the active cursor back in its slot, and makes `next` the active one. A call that can be
-// refused does this only once it's sure to succeed.
+// Puts the active cursor back in its slot.
+inline fn Ledger.deactivate(edit self, edit active: Cursor) {
+  if active.id != no_arena { @slots[slot_of(active.id)].cursor = active }
+  active.id = no_arena
+}
+
+// Makes `next` the active cursor. A call that can be refused does this only once it's sure to
+// succeed.
 inline fn Ledger.switch(edit self, edit active: Cursor, memory: [u8], next: Cursor) {
   if active.id == next.id {
     active = next
@@ -125,7 +134,7 @@ inline fn Ledger.switch(edit self, edit active: Cursor, memory: [u8], next: Curs
   memory.prefetch(next.end + cache_line)
   if active.objects_in_turn >= long_turn { prefetch_around(memory, next.end) }
 
-  if active.id != no_arena { @slots[slot_of(active.id)].cursor = active }
+  @deactivate(edit active)
   active = Cursor { ..next, objects_in_turn: 0 }
 }
 
@@ -158,7 +167,11 @@ fn Ledger.place(edit self, edit active: Cursor, memory: [u8], arena: Arena, size
 // Lengthens any arena's open object, moving it if need be, and returns the offset of its new bytes.
 fn Ledger.grow(edit self, edit active: Cursor, edit memory: [u8], arena: Arena, extra: Size) -> Size
     fails Refusal {
+  proved require @fits(active, memory.size)
+  claim @fits(active, memory.size)
+
   cursor = @cursor_of(active, arena)
+  prove cursor.id == arena.id and @holds(cursor, memory.size)
   if cursor.end + extra <= cursor.limit {
     @switch(edit active, memory, Cursor { ..cursor, end: cursor.end + extra })
     return cursor.end
@@ -181,12 +194,16 @@ fn Ledger.grow(edit self, edit active: Cursor, edit memory: [u8], arena: Arena, 
   limit = spill.chunk.end() * @chunk_size
   if start != cursor.start { memory.copy_items(cursor.start, start, size) }
   end = start + size + extra
-  @switch(edit active, memory, Cursor { ..cursor, start, end, limit, has_spilled: true })
+  moved = Cursor { ..cursor, start, end, limit, has_spilled: true }
+  prove moved.fits(spill, @chunk_size, memory.size)
+  @switch(edit active, memory, moved)
   start + size
 }
 
 fn Ledger.push(edit self, edit active: Cursor, edit memory: [u8], arena: Arena, byte: u8)
     fails Refusal {
+  proved require @fits(active, memory.size)
+
   at = @grow(edit active, edit memory, arena, 1)
   memory[at] = byte
 }
