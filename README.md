@@ -47,15 +47,19 @@ An object of more than `chunk_size` bytes is *oversized*. It gets adjacent chunk
 - demo/concurrent.stet shares a region among tasks, and closes an arena even if its request panics. Start from this one for a server.
 
 ## Speed
-`stet build bench/main.stet -o tmp/bench && tmp/bench` times a request that makes 1,000 strings of 4 to 47 bytes, reads them and drops them. These are the best times for each string, on a 2.5 GHz Xeon.
+Build a benchmark with `stet build bench/NAME.stet -o tmp/bench`. These times are from a shared 2.1 GHz Xeon.
+
+bench/traffic.stet serves 300,000 requests from a 256 MiB region, with 1,000 open at once. Each makes 50 to 400 strings and a reply, and one in fifty takes a large body. That takes 6 to 8 s, much of it in the benchmark's own code, and 44 MB. Of that, 27 MB is the region, whose pages take no memory until they're used. A program that calls `cores.use_huge_pages()` at the start of `main` ran it 5% faster, in 7 MB more.
+
+bench/main.stet times one request that makes 1,000 strings of 4 to 47 bytes, reads them and drops them. These are the best times for each string.
 
 | The string is | Arena | A heap list for each |
 |-|-:|-:|
-| Copied whole | 8 ns | 10 ns |
-| Built by `push` | 59 ns | 50 ns |
-| Built by `extend_zeros` and `truncate` | 32 ns | |
+| Copied whole | 8 ns | 8 ns |
+| Built by `push` | 26 ns | 28 ns |
+| Built by `extend_zeros` and `truncate` | 23 ns | |
 
-`push` checks its handle and saves its position for every byte, so prefer the last way in a hot loop.
+A region is fastest when a request makes several calls in a row. A call for another arena than the last costs about 5 ns more, which bench/unusual.stet times.
 
 ## What's proved
 These hold for calls that return or fail. Indexes and sums that aren't proved safe are checked at run time.
@@ -72,4 +76,4 @@ These are checked against a plain model with interleaved requests. The first two
 - Memory is refused only when no stretch of free chunks is long enough.
 - A closed arena's objects can't be read, and `extend_zeros` adds only zeros.
 
-What `extend_object` copies, `with_arena`, and sharing among tasks and cores have example tests.
+Generated calls are also made on a plain version of the region, in plain.tests, and the two have to agree on every byte, offset, count and refusal. That covers what `extend_object` copies. `with_arena`, and sharing among tasks and cores, have example tests.
