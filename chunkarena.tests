@@ -191,6 +191,44 @@ test "the spare chunks of an open object come back however it ends" {
   expect region.free_bytes() == if ending == 0 { 160 - 8 - 40 } else { 160 - 8 }
 }
 
+const huge_sizes: List<Size> = [
+  1 << 32,
+  Size.max_items(),
+  Size.largest() - 64,
+  Size.largest() - 1,
+  Size.largest(),
+]
+
+test "a size near the largest is refused, whatever state the arena is in" {
+  var region = Region.new(40, chunk_size: each(1, 2, 8, 4096))
+  arena = region.open()
+  first = region.store(arena, "GET")
+  open = numbered(each(0, 1, 20))
+  region.extend(arena, open)
+  if each(false, true) { _ = region.open() }  // The arena is then no longer the active one.
+  (room, free_bytes) = (region.room(arena), region.free_bytes())
+
+  size = each(huge_sizes)
+  expect region.extend_zeros(arena, size) fails :out_of_memory
+  if open.is_empty() {
+    expect region.allocate(arena, size) fails :out_of_memory
+  } else {
+    expect region.allocate(arena, size) fails :object_open
+  }
+
+  region.truncate(arena, size)
+  expect region.room(arena) == room and region.free_bytes() == free_bytes
+  expect region.bytes(first) == "GET" and region.open_bytes(arena) == open
+}
+
+test "a region with no chunks refuses every size, however large a chunk would be" {
+  var region = Region.new(0, chunk_size: each(1, Size.largest()))
+  arena = region.open()
+  size = each(1, Size.largest())
+  expect region.allocate(arena, size) fails :out_of_memory
+  expect region.extend_zeros(arena, size) fails :out_of_memory
+}
+
 test "only the newest object can be open" {
   var region = Region.new(1)
   arena = region.open()

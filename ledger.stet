@@ -179,6 +179,8 @@ fn Ledger.grow(edit self, edit active: Cursor, edit memory: [u8], arena: Arena, 
 
   edit slot = @slots[slot_of(arena.id)]
   size = cursor.end - cursor.start
+  if size + extra > memory.size { fail :out_of_memory }  // The sum may not even be a Size.
+
   count = (size + extra).ceil_div(@chunk_size)
   spill = match slot.spill {
     some(last) => Spill { ..last, chunk: @pool.grow(last.chunk, count) else fail :out_of_memory }
