@@ -316,22 +316,28 @@ type Length = Int where 0 <= it <= 40
 type RequestNumber = Int where 0 <= it < 3
 type SmallChunkSize = Int where 1 <= it <= 16
 
-type Step =
-  | allocate(Length)
-  | store(Length)
-  | push(Length)
-  | extend(Length)
-  | extend_zeros(Length)
-  | truncate(Length)
+// Only chunks like these have room for the write that stands for a shorter one.
+type RoomyChunkSize = Int where overrun_size - 1 <= it <= 4 * overrun_size
+
+type Call =
+  | allocate
+  | store
+  | push
+  | extend
+  | extend_zeros
+  | extend_object
+  | overwrite
+  | truncate
+  | discard
   | finish
   | close
 
 test "interleaved requests agree with the model" (
   chunk_size: SmallChunkSize,
-  steps: List<(RequestNumber, Step)>,
+  steps: List<(RequestNumber, Call, Length)>,
 ) {
   var model = Model.new(96 / chunk_size, chunk_size)
-  for (number, step) in steps { model.run(number, step) }
+  for (number, call, size) in steps { model.run(number, call, size) }
   model.close_all()
 }
 
@@ -339,59 +345,90 @@ test "a long run in a crowded region agrees with the model" (
   chunk_size: SmallChunkSize,
   seed: u64,
 ) {
-  var model = Model.new(256 / chunk_size, chunk_size), rng = random.new(seed)
-  for _ in 0..300 {
-    length = rng.below(if rng.below(4) == 0 { 41 } else { chunk_size + 1 })
-    step: Step = match rng.below(16) {
-      0 => :allocate(length)
-      1..=3 => :store(length)
-      4..=6 => :push(length)
-      7..=8 => :extend(length)
-      9 => :extend_zeros(length)
-      10 => :truncate(length)
-      11..=14 => :finish
-      else => :close
-    }
+  var model = Model.new(256 / chunk_size, chunk_size)
+  model.run_at_random(seed, usual_size: chunk_size, large_size: 40)
+}
 
-    model.run(rng.below(3), step)
-  }
-
-  model.close_all()
+test "short writes in roomy chunks agree with the model" (chunk_size: RoomyChunkSize, seed: u64) {
+  var model = Model.new(12, chunk_size)
+  model.run_at_random(seed, usual_size: overrun_size + 1, large_size: 2 * chunk_size)
 }
 
 fn Model.new(chunk_count: Size, chunk_size: ChunkSize) -> Model {
   var region = Region.new(chunk_count, chunk_size)
+  region.memory.fill(0xff)  // A byte that should have been cleared then shows from the first call.
   requests = List.filled_by(3, _ => Request { arena: region.open() })
   Model { region, requests, rng: random.new(1) }
 }
 
-fn Model.run(edit self, number: RequestNumber, step: Step) {
+fn Model.run_at_random(edit self, seed: u64, usual_size: Size, large_size: Size) {
+  var rng = random.new(seed)
+  for _ in 0..300 {
+    size = rng.between(0, if rng.below(4) == 0 { large_size } else { usual_size })
+    call: Call = match rng.below(20) {
+      0 => :allocate
+      1..=3 => :store
+      4..=6 => :push
+      7..=8 => :extend
+      9 => :extend_zeros
+      10..=11 => :extend_object
+      12 => :overwrite
+      13 => :truncate
+      14 => :discard
+      15..=18 => :finish
+      else => :close
+    }
+
+    @run(rng.below(3), call, size)
+  }
+
+  @close_all()
+}
+
+fn Model.run(edit self, number: RequestNumber, call: Call, size: Size) {
   arena = @requests[number].arena
-  match step {
-    :allocate(size) => {
+  match call {
+    :allocate => {
       @check_new(number, List.filled(size, u8(0)), (edit region) => region.allocate(arena, size))
     }
-    :store(size) => {
+    :store => {
       bytes = @random_bytes(size)
       @check_new(number, bytes, (edit region) => region.store(arena, bytes))
     }
-    :push(size) => for byte in @random_bytes(size) {
+    :push => for byte in @random_bytes(size) {
       @check_growth(number, [byte], (edit region) => region.push(arena, byte))
     }
-    :extend(size) => {
+    :extend => {
       bytes = @random_bytes(size)
       @check_growth(number, bytes, (edit region) => region.extend(arena, bytes))
     }
-    :extend_zeros(size) => {
+    :extend_zeros => {
       zeros = List.filled(size, u8(0))
       @check_growth(number, zeros, (edit region) => {
         added = region.extend_zeros(arena, size)
         expect added == zeros
       })
     }
-    :truncate(size) => {
+    :extend_object => {
+      (object, bytes) = @rng.choice(@requests[@rng.below(3)].finished) else return
+      @check_growth(number, bytes, (edit region) => region.extend_object(arena, object))
+    }
+    :overwrite => {
+      open = @random_bytes(@requests[number].open.size)
+      @region.open_bytes(arena).copy_from(open)
+      @requests[number].open = open
+      for edit (object, bytes) in @requests[number].finished {
+        bytes = @rng.bytes(object.size)
+        @region.bytes(object).copy_from(bytes)
+      }
+    }
+    :truncate => {
       @region.truncate(arena, size)
       @requests[number].open.truncate(size)
+    }
+    :discard => {
+      @region.discard(arena)
+      @requests[number].open.clear()
     }
     :finish => {
       room = @region.room(arena)
