@@ -1,7 +1,7 @@
 // The region as it was before it was tuned. Every call goes through its arena's slot, and copies
 // exactly the bytes that it's asked to.
 import ./chunkarena { ChunkSize, Refusal }
-import ./pool { Pool, Run }
+import ./plain_pool { Pool, Run }
 
 pub type Region {
   chunk_size: ChunkSize,
@@ -28,7 +28,7 @@ pub fn Region.new(chunk_count: Size, chunk_size: ChunkSize) -> Region {
   Region { chunk_size, memory, pool: Pool.new(chunk_count) }
 }
 
-pub fn Region.free_bytes(self) -> Size { @pool.free_blocks * @chunk_size }
+pub fn Region.free_bytes(self) -> Size { @pool.free_blocks() * @chunk_size }
 
 pub fn Region.open(edit self) -> Size {
   @slots.push(Slot {})

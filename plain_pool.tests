@@ -1,0 +1,67 @@
+// A pool that chooses the same blocks as the real one, from a single list that it searches in full.
+// It shares no code with the real one, so a slip there can't hide by being in both.
+
+pub data Run { first: Size, count: Size }
+
+pub fn Run.end(self) -> Int { @first + @count }
+
+pub type Pool { free_runs: List<Run> = [] }  // The newest comes first.
+
+pub fn Pool.new(block_count: Size) -> Pool {
+  var pool = Pool {}
+  if block_count > 0 { pool.release(Run { first: 0, count: block_count }) }
+  pool
+}
+
+pub fn Pool.free_blocks(self) -> Size { @free_runs.sum(run => run.count) }
+
+pub fn Pool.acquire(edit self, count: Size) -> Run? {
+  similar = @free_runs.filter(run => run.count.bit_width() == count.bit_width())
+  longer = @free_runs.filter(run => run.count.bit_width() > count.bit_width())
+  choices = similar.first_items(1) + longer.sorted_by(run => run.count.bit_width()) + similar
+  chosen = try choices.first_where(run => run.count >= count)
+  @take_front(chosen, count)
+}
+
+pub fn Pool.release(edit self, run: Run) {
+  (before, after) = @free_neighbors(run)
+  @free_runs.retain(other => other != before and other != after)
+  @free_runs.insert(0, Run { first: before.first, count: after.end() - before.first })
+}
+
+pub fn Pool.grow(edit self, run: Run, count: Size) -> Run? {
+  (before, after) = @free_neighbors(run)
+  if run.count + after.count >= count {
+    _ = @take_front(after, count - run.count)
+    return Run { first: run.first, count }
+  }
+
+  if (@acquire(max(count, 2 * run.count)) else @acquire(count)) is some(moved) {
+    @release(run)
+    return moved
+  }
+
+  if before.count + run.count + after.count < count { return none }
+  @release(run)
+  @take_front(@free_runs[0], count)
+}
+
+// The free runs just before and after this one, which may be empty.
+fn Pool.free_neighbors(self, run: Run) -> (Run, Run) {
+  var before = Run { first: run.first, count: 0 }, after = Run { first: run.end(), count: 0 }
+  for other in @free_runs {
+    if other.end() == run.first { before = other }
+    if other.first == run.end() { after = other }
+  }
+
+  (before, after)
+}
+
+fn Pool.take_front(edit self, run: Run, count: Size) -> Run {
+  @free_runs.retain(other => other != run)
+  if count < run.count {
+    @release(Run { first: run.first + count, count: run.count - count })
+  }
+
+  Run { first: run.first, count }
+}
