@@ -4,10 +4,16 @@
 // Free runs are kept in doubly linked lists, one for each power of two, and a run that's released
 // merges with its free neighbors at once. None of this is stored in the region's own bytes.
 
+part proofs/pool
+
+must only panic explicitly
+
 // Adjacent blocks, by number.
 pub data Run { first: Size, count: Size }
 
 pub fn Run.end(self) -> Int { @first + @count }
+
+pub spec fn Run.has(self, block: Int) -> Bool { @first <= block < @first + @count }
 
 // The first and last blocks of a free run hold its count, and every other block holds 0. Only the
 // first block's links mean anything.
@@ -18,14 +24,29 @@ pub type Pool {
   heads: [Size?; 64],  // The first free run of each size class.
   classes: u64,        // A bit for each size class that has a free run.
   pub readonly free_blocks: Size,
+  run_at: ProofOnly<List<Run?>>,  // By block, the free run that it's in.
+  ranks: ProofOnly<List<Rank>>,   // By a free run's first block.
 }
+  claim @run_at.size == @tags.size and @ranks.size == @tags.size
+  claim @free_blocks == count_free(@run_at)
+  claim runs_are_whole(@run_at)
+  claim counts_agree(@tags, @run_at)
+  claim heads_agree(@tags, @heads, @run_at, @ranks)
+  claim links_agree(@tags, @run_at, @ranks)
+  claim links_skip_nothing(@tags, @run_at, @ranks)
+  claim bits_agree(@classes, @heads)
 
 pub fn Pool.new(block_count: Size) -> Pool {
+  claim result.block_count() == block_count and result.free_blocks == block_count
+  claim every block in 0..block_count { result.is_free(block) }
+
   var pool = Pool {
     tags: List.filled(block_count, Tag {}),
     heads: [none; 64],
     classes: 0,
-    free_blocks: block_count,
+    free_blocks: 0,
+    run_at: proof_only(repeated<Run?>(none, block_count)),
+    ranks: proof_only(repeated(Rank { value: 0 }, block_count)),
   }
 
   if block_count > 0 { pool.link(Run { first: 0, count: block_count }) }
@@ -34,9 +55,35 @@ pub fn Pool.new(block_count: Size) -> Pool {
 
 pub spec fn Pool.block_count(self) -> Int { @tags.size }
 
+pub spec fn Pool.is_free(self, block: Int) -> Bool { run_of(@run_at, block) is not none }
+
+pub spec fn Pool.is_in_use(self, run: Run) -> Bool {
+  run.end() <= @block_count() and every block in run.first..run.end() { not @is_free(block) }
+}
+
+// Whether each of the `count` blocks from `first` on is free, or is part of `own`.
+pub spec fn Pool.is_available(self, first: Int, count: Int, own: Run?) -> Bool {
+  every block in first..first + count { @is_free(block) or (own is some(run) and run.has(block)) }
+}
+
+pub spec fn Pool.has_stretch(self, count: Int, own: Run?) -> Bool {
+  any first in 0..@block_count() { @is_available(first, count, own) }
+}
+
 // Takes `count` adjacent blocks, or returns none if no free run is that long.
 pub fn Pool.acquire(edit self, count: Size) -> Run? {
   require count > 0
+  claim @block_count() == (old self).block_count()
+  claim if result is some(run) {
+    run.count == count
+      and run.end() <= @block_count()
+      and (old self).is_available(run.first, count, none)
+      and every block in 0..@block_count() {
+        @is_free(block) == ((old self).is_free(block) and not run.has(block))
+      }
+  } else {
+    identical(self, old self) and not @has_stretch(count, none)
+  }
 
   @carve(try @find(count), count)
 }
@@ -44,18 +91,34 @@ pub fn Pool.acquire(edit self, count: Size) -> Run? {
 // Frees a run that was acquired, or any part of one.
 pub fn Pool.release(edit self, run: Run) {
   require run.count > 0
+  proved require @is_in_use(run)
+  claim @block_count() == (old self).block_count()
+  claim every block in 0..@block_count() {
+    @is_free(block) == ((old self).is_free(block) or run.has(block))
+  }
 
   merged = @with_free_neighbors(run)
   if merged.first < run.first { @unlink(merged.first) }
   if merged.end() > run.end() { @unlink(run.end()) }
   @link(merged)
-  @free_blocks += run.count
 }
 
 // Trades a run for one of at least `count` blocks, or returns none and changes nothing. The new run
 // may overlap the old one.
 pub fn Pool.grow(edit self, run: Run, count: Size) -> Run? {
   require 0 < run.count < count
+  proved require @is_in_use(run)
+  claim @block_count() == (old self).block_count()
+  claim if result is some(grown) {
+    count <= grown.count < 2 * count
+      and grown.end() <= @block_count()
+      and (old self).is_available(grown.first, grown.count, run)
+      and every block in 0..@block_count() {
+        @is_free(block) == (((old self).is_free(block) or run.has(block)) and not grown.has(block))
+      }
+  } else {
+    identical(self, old self) and not @has_stretch(count, run)
+  }
 
   around = @with_free_neighbors(run)
   if run.first + count <= around.end() {
@@ -76,6 +139,21 @@ pub fn Pool.grow(edit self, run: Run, count: Size) -> Run? {
 
 // Widens a run that's in use to cover the free runs on both sides of it.
 fn Pool.with_free_neighbors(self, run: Run) -> Run {
+  proved require run.count > 0 and @is_in_use(run)
+  claim result.first <= run.first and run.end() <= result.end() <= @block_count()
+  claim not @is_free(result.first - 1) and not @is_free(result.end())
+  claim if result.first < run.first {
+    run_of(@run_at, result.first) is some(free)
+      and free.first == result.first
+      and free.end() == run.first
+  }
+
+  claim if result.end() > run.end() {
+    run_of(@run_at, run.end()) is some(free)
+      and free.first == run.end()
+      and free.end() == result.end()
+  }
+
   before = if run.first > 0 { @tags[run.first - 1].count } else { 0 }
   after = if run.end() < @tags.size { @tags[run.end()].count } else { 0 }
   Run { first: run.first - before, count: before + run.count + after }
@@ -85,6 +163,14 @@ fn Pool.with_free_neighbors(self, run: Run) -> Run {
 // the long ones for oversized objects.
 fn Pool.find(self, count: Size) -> Size? {
   require count > 0
+  claim terminates
+  claim if result is some(first) {
+    class_at(@run_at, first) >= 0 and @tags[first].count >= count
+  }
+
+  claim if result is none {
+    every block in 0..@tags.size { class_at(@run_at, block) < 0 or @tags[block].count < count }
+  }
 
   class = size_class(count)
   if @heads[class] is some(head) and @tags[head].count >= count { return head }
@@ -95,6 +181,15 @@ fn Pool.find(self, count: Size) -> Size? {
   // Only a run of the same class can be long enough now. A single block never needs this search.
   var candidate = @heads[class]
   while candidate is some(first) {
+    invariant if candidate is some(block) { class_at(@run_at, block) == class }
+    invariant every block in 0..@tags.size {
+      if class_at(@run_at, block) == class and @tags[block].count >= count {
+        rank_of(@ranks, block) < rank_above(@ranks, candidate).value
+      }
+    }
+
+    decreases rank_above(@ranks, candidate).value
+
     if @tags[first].count >= count { return first }
     candidate = @tags[first].next
   }
@@ -104,15 +199,25 @@ fn Pool.find(self, count: Size) -> Size? {
 
 // Takes `count` blocks from the front of the free run that starts at `first`.
 fn Pool.carve(edit self, first: Size, count: Size) -> Run {
+  proved require class_at(@run_at, first) >= 0 and 0 < count <= @tags[first].count
+  claim @block_count() == (old self).block_count()
+  claim result == Run { first, count }
+    and result.end() <= @block_count()
+    and (old self).is_available(first, count, none)
+  claim every block in 0..@block_count() {
+    @is_free(block) == ((old self).is_free(block) and not result.has(block))
+  }
+
   rest = Run { first: first + count, count: @tags[first].count - count }
   @unlink(first)
   if rest.count > 0 { @link(rest) }
-  @free_blocks -= count
   Run { first, count }
 }
 
 fn Pool.link(edit self, run: Run) {
   require run.count > 0
+  proved require @is_in_use(run) and not @is_free(run.first - 1) and not @is_free(run.end())
+  claim @run_at == with_run(old @run_at, run, some(run))
 
   class = size_class(run.count)
   next = @heads[class]
@@ -121,9 +226,16 @@ fn Pool.link(edit self, run: Run) {
   @tags[run.end() - 1].count = run.count
   @heads[class] = run.first
   @classes |= u64(1) << class
+  @free_blocks += run.count
+  proof count_after(@run_at, run, run)
+  @run_at = proof_only(with_run(@run_at, run, some(run)))
+  @ranks = proof_only(@ranks.with_item_at(run.first, rank_above(@ranks, next)))
 }
 
 fn Pool.unlink(edit self, first: Size) {
+  proved require class_at(@run_at, first) >= 0
+  claim @run_at == with_run(old @run_at, Run { first, count: old @tags[first].count }, none)
+
   Tag { count, previous, next } = @tags[first]
   class = size_class(count)
   if next is some(block) { @tags[block].previous = previous }
@@ -131,11 +243,15 @@ fn Pool.unlink(edit self, first: Size) {
   if @heads[class] is none { @classes &= ~(u64(1) << class) }
   @tags[first].count = 0
   @tags[first + count - 1].count = 0
+  @free_blocks -= count
+  proof count_after(@run_at, Run { first, count }, none)
+  @run_at = proof_only(with_run(@run_at, Run { first, count }, none))
 }
 
 // Class k has the runs of at least 2^k blocks, and fewer than 2^(k + 1).
 fn size_class(count: Size) -> Int {
   require count > 0
+  claim result == class_of(count)
 
   count.bit_width() - 1
 }

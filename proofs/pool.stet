@@ -1,0 +1,164 @@
+// What a Pool's claims mean, and the lemmas that prove them. None of this is compiled.
+
+part of pool
+
+// Ranks fall along each list of free runs, which rules out a cycle.
+spec data Rank { value: Int }
+
+spec fn rank_above(ranks: [Rank], block: Size?) -> Rank {
+  Rank { value: if block is some(at) { rank_of(ranks, at) + 1 } else { 0 } }
+}
+
+spec fn rank_of(ranks: [Rank], block: Int) -> Int {
+  if 0 <= block < ranks.size { ranks[block].value } else { 0 }
+}
+
+spec fn run_of(run_at: [Run?], block: Int) -> Run? {
+  if 0 <= block < run_at.size { run_at[block] } else { none }
+}
+
+spec fn class_of(count: Size) -> Int {
+  opaque
+
+  claim if count > 0 { 0 <= result <= 56 }
+
+  count.bit_width() - 1
+}
+
+// The size class of the free run that starts at this block, or -1 if none does.
+spec fn class_at(run_at: [Run?], block: Int) -> Int {
+  if run_of(run_at, block) is some(run) and run.first == block { class_of(run.count) } else { -1 }
+}
+
+spec fn count_free(run_at: [Run?]) -> Int {
+  opaque
+  run_at.count(run => run is not none)
+}
+
+// A free run has all of its blocks, and never touches another.
+spec fn runs_are_whole(run_at: [Run?]) -> Bool {
+  opaque
+  every block in 0..run_at.size {
+    if run_at[block] is some(run) {
+      run.has(block)
+        and run.end() <= run_at.size
+        and run_of(run_at, run.first - 1) is none
+        and run_of(run_at, run.end()) is none
+        and every other in run.first..run.end() { run_at[other] == run }
+    }
+  }
+}
+
+spec fn counts_agree(tags: [Tag], run_at: [Run?]) -> Bool {
+  opaque
+  every block in 0..tags.size {
+    tags[block].count
+      == if run_of(run_at, block) is some(run) and (block == run.first or block == run.end() - 1) {
+        run.count
+      } else {
+        0
+      }
+  }
+}
+
+// A class's list starts at its highest rank, which is its only run with nothing before it.
+spec fn heads_agree(tags: [Tag], heads: [Size?; 64], run_at: [Run?], ranks: [Rank]) -> Bool {
+  opaque
+  (every class in 0..64 {
+    if heads[class] is some(head) {
+      head < tags.size and class_at(run_at, head) == class and tags[head].previous is none
+    }
+  })
+    and every block in 0..tags.size {
+      class = class_at(run_at, block)
+      if 0 <= class < 64 {
+        heads[class] is some(head)
+          and 0 <= rank_of(ranks, block)
+          and (head == block
+            or (rank_of(ranks, block) < rank_of(ranks, head) and tags[block].previous is not none))
+      }
+    }
+}
+
+// A free run only links to others of its class, and they link back.
+spec fn links_agree(tags: [Tag], run_at: [Run?], ranks: [Rank]) -> Bool {
+  opaque
+  (every block in 0..tags.size {
+    if class_at(run_at, block) >= 0 and tags[block].next is some(next) {
+      next < tags.size
+        and class_at(run_at, next) == class_at(run_at, block)
+        and tags[next].previous == block
+        and rank_of(ranks, next) < rank_of(ranks, block)
+    }
+  })
+    and every block in 0..tags.size {
+      if class_at(run_at, block) >= 0 and tags[block].previous is some(previous) {
+        previous < tags.size
+          and class_at(run_at, previous) == class_at(run_at, block)
+          and tags[previous].next == block
+      }
+    }
+}
+
+// A link never passes over a free run of the same class.
+spec fn links_skip_nothing(tags: [Tag], run_at: [Run?], ranks: [Rank]) -> Bool {
+  opaque
+  every block in 0..tags.size {
+    every other in 0..tags.size {
+      if class_at(run_at, block) >= 0
+          and class_at(run_at, other) == class_at(run_at, block)
+          and other != block
+          and rank_of(ranks, other) <= rank_of(ranks, block) {
+        tags[block].next is some(next) and rank_of(ranks, other) <= rank_of(ranks, next)
+      }
+    }
+  }
+}
+
+spec fn has_bit(bits: u64, at: Int) -> Bool {
+  opaque
+  0 <= at < 64 and (bits >> at) & 1 == 1
+}
+
+spec fn bits_agree(classes: u64, heads: [Size?; 64]) -> Bool {
+  opaque
+  every class in 0..64 { has_bit(classes, class) == (heads[class] is not none) }
+}
+
+pub spec fn repeated<T: Exact>(item: T, count: Int) -> List<T> {
+  opaque
+
+  claim result.size == max(count, 0)
+  claim every at in 0..count { identical(result[at], item) }
+
+  range_list(0, count).map(_ => item)
+}
+
+// Returns the list with `item` at each of a run's blocks.
+pub spec fn with_run<T: Exact>(items: [T], run: Run, item: T) -> List<T> {
+  opaque
+
+  claim result.size == items.size
+  claim every at in 0..items.size {
+    identical(result[at], if run.has(at) { item } else { items[at] })
+  }
+
+  range_list(0, items.size).map(at => if run.has(at) { item } else { items[at] })
+}
+
+proof fn count_after(run_at: [Run?], run: Run, item: Run?) {
+  require run.end() <= run_at.size
+  require every block in run.first..run.end() { (run_at[block] is none) != (item is none) }
+  decreases run.count
+  claim count_free(with_run(run_at, run, item))
+    == count_free(run_at) + if item is none { -run.count } else { run.count }
+
+  if run.count == 0 {
+    prove with_run(run_at, run, item) == run_at
+  } else {
+    shorter = Run { ..run, count: run.count - 1 }
+    count_after(run_at, shorter, item)
+    prove with_run(run_at, run, item)
+      == with_run(run_at, shorter, item).with_item_at(shorter.end(), item)
+  }
+}
