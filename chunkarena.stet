@@ -6,9 +6,9 @@
 
 pub module
 
-part ledger
+part ledger, proofs/ledger
 
-import ./pool { Pool, Run }
+import ./pool { Pool, Run, repeated, with_run }
 import ./short
 
 // The size of the one write that stands for any shorter one, where there's room for it.
@@ -24,10 +24,11 @@ pub unique type Region {
   cursor: Cursor = Cursor { id: no_arena },
   ledger: Ledger,
 } where cursor.limit <= memory.size
-  claim @chunk_size == @ledger.chunk_size and @ledger.fits(@cursor, @memory.size)
+  claim @chunk_size == @ledger.chunk_size and @memory.size == @ledger.total_bytes()
+  claim @ledger.is_sound(@cursor) and pool_agrees(@ledger.pool, @ledger.owners)
 
 // One request's share of a region.
-pub type Arena { id: u64 } where id != no_arena
+pub type Arena { id: u64 } where is_live(id)
 
 // A finished object. It stays at this offset in the region until its arena is closed.
 pub type Object { arena: Arena, pub readonly offset: Size, pub readonly size: Size }
@@ -48,6 +49,10 @@ Refusal is Shown {
 // Makes a region of `chunk_count * chunk_size` bytes. An object of more than `chunk_size` bytes is
 // oversized.
 pub fn Region.new(chunk_count: Size, chunk_size: ChunkSize = 4096) -> Region {
+  claim result.total_bytes() == chunk_count * chunk_size
+  claim result.free_bytes() == result.total_bytes()
+  claim every arena: Arena { not result.is_open(arena) }
+
   Region {
     chunk_size,
     memory: List.filled(chunk_count * chunk_size, u8(0)),
@@ -60,6 +65,22 @@ pub fn Region.total_bytes(self) -> Size { @memory.size }
 // The bytes in chunks that no arena holds.
 pub fn Region.free_bytes(self) -> Size { @ledger.pool.free_blocks * @chunk_size }
 
+// Whatever calls came before, a region with no open arena has all of its bytes free, in one
+// stretch.
+pub proof fn nothing_leaks(region: Region) {
+  require every arena: Arena { not region.is_open(arena) }
+  claim region.free_bytes() == region.total_bytes()
+  claim region.ledger.pool.is_available(0, region.ledger.pool.block_count(), none)
+
+  prove every slot in region.ledger.slots { not is_live(slot.cursor.id) } by {
+    if is_live(slot.cursor.id) { prove region.is_open(Arena { id: slot.cursor.id }) }
+  }
+
+  prove every owner in region.ledger.owners { owner is :nobody }
+
+  region.ledger.pool.counts_every_block()
+}
+
 // Opens an arena, which takes no chunk until it needs one. This uses the heap only if more arenas
 // are open at once than ever before.
 pub fn Region.open(edit self) -> Arena { @ledger.open(edit @cursor) }
@@ -67,10 +88,16 @@ pub fn Region.open(edit self) -> Arena { @ledger.open(edit @cursor) }
 // Returns all of an arena's chunks to the region. Closing it again does nothing.
 pub fn Region.close(edit self, arena: Arena) {
   claim never allocates
+  claim terminates
   claim not @is_open(arena)
 
-  if @is_active(arena) { @cursor.id = no_arena }
-  @ledger.close(arena)
+  // Every block that the arena held becomes free, and no other does.
+  claim every block, owner in old @ledger.owners {
+    @ledger.pool.is_free(block)
+      == (owner is :nobody or ((old self).is_open(arena) and owner.is_slot(slot_of(arena.id))))
+  }
+
+  @ledger.close(edit @cursor, arena)
 }
 
 // Runs `work` with a new arena, and closes it whether `work` returns or fails.

@@ -26,6 +26,9 @@ type Ledger {
   older_chunk: List<Run?>,  // By a chunk's first block, the next chunk in its arena's chain.
   slots: List<Slot> = [],
   first_vacant: u32? = none,
+  owners: ProofOnly<List<Owner>>,                       // By block.
+  chains: ProofOnly<List<List<Run>>> = proof_only([]),  // By slot, its chunks from the oldest on.
+  vacant: ProofOnly<List<u32>> = proof_only([]),        // The vacant slots. The last is used first.
 }
 
 // An arena's state. It's kept in the region, so that a cleanup that has only the handle can close
@@ -59,16 +62,34 @@ fn slot_of(id: u64) -> u32 { u32(id >> 32) }
 
 fn generation_of(id: u64) -> u32 { u32.wrap(id) }
 
-fn next_generation(id: u64) -> u64 { first_id(slot_of(id)) + u64(generation_of(id) + 1) }
+// A slot's generation is odd while it has an arena.
+fn is_live(id: u64) -> Bool { generation_of(id) % 2 == 1 }
+
+fn next_generation(id: u64) -> u64 {
+  proved require generation_of(id) < last_generation
+  claim slot_of(result) == slot_of(id) and generation_of(result) == generation_of(id) + 1
+  claim is_live(result) != is_live(id)
+
+  first_id(slot_of(id)) + u64(generation_of(id) + 1)
+}
 
 fn Ledger.new(chunk_count: Size, chunk_size: ChunkSize) -> Ledger {
-  Ledger { chunk_size, pool: Pool.new(chunk_count), older_chunk: List.filled(chunk_count, none) }
+  Ledger {
+    chunk_size,
+    pool: Pool.new(chunk_count),
+    older_chunk: List.filled(chunk_count, none),
+    owners: proof_only(repeated(Owner.nobody, chunk_count)),
+  }
 }
 
 fn Ledger.open(edit self, edit active: Cursor) -> Arena {
+  proved require @is_sound(active)
+  claim @is_sound(active)
+
   @deactivate(edit active)
   edit slot = @slots[@first_vacant else { @add_slot() }]
   @first_vacant = slot.next_vacant
+  @vacant = proof_only(@vacant[..max(@vacant.size - 1, 0)])
   slot.cursor.id = next_generation(slot.cursor.id)
   Arena { id: slot.cursor.id }
 }
@@ -76,22 +97,42 @@ fn Ledger.open(edit self, edit active: Cursor) -> Arena {
 fn Ledger.add_slot(edit self) -> u32 {
   index = u32(@slots.size)
   @slots.push(Slot { cursor: Cursor { id: first_id(index) } })
+  @chains = proof_only(@chains + [[]])
   index
 }
 
-fn Ledger.close(edit self, arena: Arena) {
+fn Ledger.close(edit self, edit active: Cursor, arena: Arena) {
+  spec number = slot_of(arena.id)
+  proved require @is_sound(active) and pool_agrees(@pool, @owners)
+  claim terminates
+  claim @is_sound(active) and pool_agrees(@pool, @owners)
+  claim if (old self).is_open(arena) { @owners == without_slot(old @owners, number) }
+
   if not @is_open(arena) { return }
+  if active.id == arena.id { active.id = no_arena }
 
   edit slot = @slots[slot_of(arena.id)]
   if slot.spill is some(spill) { @pool.release(spill.chunk) }
   var next = slot.newest_chunk
+  spec var left = @chains[number].size
   while next is some(chunk) {
+    invariant 0 <= left <= @chains[number].size and next == @chains[number].get(left - 1)
+    invariant has_released(@pool, @owners, number, left)
+    decreases left
+
+    spec left -= 1
+    prove is_owned(@owners, chunk, :chain(number, left))
     next = @older_chunk[chunk.first]
     @pool.release(chunk)
   }
 
   slot = Slot { cursor: Cursor { id: next_generation(arena.id) }, next_vacant: @first_vacant }
-  if generation_of(slot.cursor.id) < last_generation { @first_vacant = slot_of(arena.id) }
+  @owners = proof_only(without_slot(@owners, number))
+  @chains = proof_only(@chains.with_item_at(number, []))
+  if generation_of(slot.cursor.id) < last_generation {
+    @first_vacant = slot_of(arena.id)
+    @vacant = proof_only(@vacant + [number])
+  }
 }
 
 fn Ledger.is_open(self, arena: Arena) -> Bool {
@@ -112,6 +153,12 @@ fn Ledger.room(self, cursor: Cursor) -> Int {
 
 // Makes an arena the active one.
 fn Ledger.activate(edit self, edit active: Cursor, memory: [u8], arena: Arena) fails Refusal {
+  proved require @is_sound(active)
+  claim @is_sound(active)
+  claim if succeeds {
+    active.id == arena.id and @follows(active, old self, old active)
+  }
+
   @switch(edit active, memory, @cursor_of(active, arena))
 }
 
@@ -149,6 +196,12 @@ fn prefetch_around(memory: [u8], at: Size) {
 // Makes an object in any arena, in a new chunk if need be, and returns its offset.
 fn Ledger.place(edit self, edit active: Cursor, memory: [u8], arena: Arena, size: Size) -> Size
     fails Refusal {
+  proved require @is_sound(active) and pool_agrees(@pool, @owners)
+  claim @is_sound(active) and pool_agrees(@pool, @owners)
+  claim if succeeds {
+    active.id == arena.id and @follows(active, old self, old active)
+  }
+
   cursor = @cursor_of(active, arena)
   if cursor.end != cursor.start { fail :object_open }
 
@@ -167,11 +220,13 @@ fn Ledger.place(edit self, edit active: Cursor, memory: [u8], arena: Arena, size
 // Lengthens any arena's open object, moving it if need be, and returns the offset of its new bytes.
 fn Ledger.grow(edit self, edit active: Cursor, edit memory: [u8], arena: Arena, extra: Size) -> Size
     fails Refusal {
-  proved require @fits(active, memory.size)
-  claim @fits(active, memory.size)
+  proved require @is_sound(active) and pool_agrees(@pool, @owners) and memory.size == @total_bytes()
+  claim @is_sound(active) and pool_agrees(@pool, @owners)
+  claim if succeeds {
+    active.id == arena.id and @follows(active, old self, old active)
+  }
 
   cursor = @cursor_of(active, arena)
-  prove cursor.id == arena.id and @holds(cursor, memory.size)
   if cursor.end + extra <= cursor.limit {
     @switch(edit active, memory, Cursor { ..cursor, end: cursor.end + extra })
     return cursor.end
@@ -191,20 +246,23 @@ fn Ledger.grow(edit self, edit active: Cursor, edit memory: [u8], arena: Arena, 
     }
   }
 
+  @owners = proof_only(
+    with_run(without_spill(@owners, slot.spill), spill.chunk, Owner.spill(slot_of(arena.id)))
+  )
   slot.spill = spill
+  proof bytes_of_run(spill.chunk, @chunk_size, @owners.size)
   start = spill.chunk.first * @chunk_size
   limit = spill.chunk.end() * @chunk_size
   if start != cursor.start { memory.copy_items(cursor.start, start, size) }
   end = start + size + extra
   moved = Cursor { ..cursor, start, end, limit, has_spilled: true }
-  prove moved.fits(spill, @chunk_size, memory.size)
   @switch(edit active, memory, moved)
   start + size
 }
 
 fn Ledger.push(edit self, edit active: Cursor, edit memory: [u8], arena: Arena, byte: u8)
     fails Refusal {
-  proved require @fits(active, memory.size)
+  proved require @is_sound(active) and pool_agrees(@pool, @owners) and memory.size == @total_bytes()
 
   at = @grow(edit active, edit memory, arena, 1)
   memory[at] = byte
@@ -213,6 +271,12 @@ fn Ledger.push(edit self, edit active: Cursor, edit memory: [u8], arena: Arena, 
 // Shortens any arena's open object.
 fn Ledger.truncate(edit self, edit active: Cursor, edit memory: [u8], arena: Arena, size: Size)
     fails Refusal {
+  proved require @is_sound(active) and pool_agrees(@pool, @owners) and memory.size == @total_bytes()
+  claim @is_sound(active) and pool_agrees(@pool, @owners)
+  claim if succeeds {
+    active.id == arena.id and @follows(active, old self, old active)
+  }
+
   @activate(edit active, memory, arena)
   if size >= active.end - active.start { return }
 
@@ -230,6 +294,12 @@ fn Ledger.truncate(edit self, edit active: Cursor, edit memory: [u8], arena: Are
 // rest are given back.
 fn Ledger.finish(edit self, edit active: Cursor, memory: [u8], arena: Arena) -> Object
     fails Refusal {
+  proved require @is_sound(active) and pool_agrees(@pool, @owners)
+  claim @is_sound(active) and pool_agrees(@pool, @owners)
+  claim if succeeds {
+    active.id == arena.id and @follows(active, old self, old active)
+  }
+
   @activate(edit active, memory, arena)
   object = Object { arena, offset: active.start, size: active.end - active.start }
   if @unpark(edit active) is some(chunk) {
@@ -247,6 +317,15 @@ fn Ledger.finish(edit self, edit active: Cursor, memory: [u8], arena: Arena) -> 
 // Chains a chunk that begins with a finished object of this size. The arena goes on in the chunk
 // with more room, which is never an oversized object's.
 fn Ledger.adopt(edit self, edit active: Cursor, chunk: Run, size: Size) {
+  proved require @is_sound(active) and active.id != no_arena and not active.has_spilled
+  proved require chunk.count > 0 and is_owned(@owners, chunk, :nobody)
+  claim @is_sound(active) and @follows(active, old self, old active)
+
+  spec number = slot_of(active.id)
+  proof bytes_of_run(chunk, @chunk_size, @owners.size)
+  proof chain_grows(@chains, @older_chunk, @owners, number, chunk)
+  @owners = proof_only(with_run(@owners, chunk, Owner.chain(number, @chains[number].size)))
+  @chains = proof_only(@chains.with_item_at(number, @chains[number] + [chunk]))
   @older_chunk[chunk.first] = replace(edit @slots[slot_of(active.id)].newest_chunk, chunk)
   if @chunk_size - size > active.limit - active.start {
     offset = chunk.first * @chunk_size
@@ -256,44 +335,15 @@ fn Ledger.adopt(edit self, edit active: Cursor, chunk: Run, size: Size) {
 
 // If the open object has spilled, goes back to the parked space and returns the object's chunk.
 fn Ledger.unpark(edit self, edit active: Cursor) -> Run? {
+  proved require @is_sound(active) and active.id != no_arena
+  claim @is_sound(active) and @follows(active, old self, old active)
+
   spill = try @slots[slot_of(active.id)].spill.take()
+  @owners = proof_only(without_spill(@owners, spill))
   active.continue_in(spill.parked_start, spill.parked_limit)
   spill.chunk
 }
 
 fn Cursor.continue_in(edit self, start: Size, limit: Size) {
   (@start, @end, @limit, @has_spilled) = (start, start, limit, false)
-}
-
-// Whether the ledger and the active cursor make sense for a region of this many bytes.
-spec fn Ledger.fits(self, active: Cursor, total_bytes: Int) -> Bool {
-  total_bytes == @older_chunk.size * @chunk_size
-    and @older_chunk.size == @pool.block_count()
-    and (active.id == no_arena or @holds(active, total_bytes))
-    and every number, slot in @slots {
-      slot_of(slot.cursor.id) == number
-        and ((slot.cursor.id == active.id and active.id != no_arena)
-          or slot.cursor.fits(slot.spill, @chunk_size, total_bytes))
-    }
-}
-
-spec fn Ledger.holds(self, active: Cursor, total_bytes: Int) -> Bool {
-  slot_of(active.id) < @slots.size
-    and @slots[slot_of(active.id)].cursor.id == active.id
-    and active.fits(@slots[slot_of(active.id)].spill, @chunk_size, total_bytes)
-}
-
-spec fn Cursor.fits(self, spill: Spill?, chunk_size: Int, total_bytes: Int) -> Bool {
-  (free_start, free_limit) = @free_space(spill)
-  @start <= @end <= @limit <= total_bytes
-    and free_limit <= total_bytes
-    // A current chunk is always a standard one, so an oversized object never fits in it.
-    and 0 <= free_limit - free_start <= chunk_size
-    and @has_spilled == (spill is not none)
-    // A spilled object begins its chunk, and is never empty.
-    and if spill is some(moved) { @start == moved.chunk.first * chunk_size and @start < @end }
-}
-
-spec fn Cursor.free_space(self, spill: Spill?) -> (Int, Int) {
-  if spill is some(moved) { (moved.parked_start, moved.parked_limit) } else { (@start, @limit) }
 }

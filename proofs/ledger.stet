@@ -1,0 +1,244 @@
+// Who holds each block and byte of a region, and the lemmas about that. None of this is compiled.
+
+part of chunkarena
+
+// A block is free, or is in a slot's spill, or is in the chunk at some position in a slot's chain.
+spec type Owner = nobody | spill(Int) | chain(Int, Int)
+
+spec fn Owner.is_slot(self, number: Int) -> Bool {
+  match self {
+    :nobody => false
+    :spill(slot) | :chain(slot, _) => slot == number
+  }
+}
+
+spec fn block_of(at: Int, chunk_size: ChunkSize) -> Int {
+  opaque
+  at / chunk_size
+}
+
+spec fn owner_of(owners: [Owner], block: Int) -> Owner {
+  if 0 <= block < owners.size { owners[block] } else { :nobody }
+}
+
+spec fn is_owned(owners: [Owner], run: Run, owner: Owner) -> Bool {
+  run.end() <= owners.size and every block in run.first..run.end() { owners[block] == owner }
+}
+
+spec fn without_spill(owners: [Owner], spill: Spill?) -> [Owner] {
+  if spill is some(last) { with_run(owners, last.chunk, Owner.nobody) } else { owners }
+}
+
+spec fn Ledger.total_bytes(self) -> Int { @older_chunk.size * @chunk_size }
+
+spec fn Ledger.owner_at(self, at: Int) -> Owner { owner_of(@owners, block_of(at, @chunk_size)) }
+
+spec fn Ledger.cursor_at(self, active: Cursor, number: Int) -> Cursor {
+  require 0 <= number < @slots.size
+
+  if active.id != no_arena and slot_of(active.id) == number {
+    active
+  } else {
+    @slots[number].cursor
+  }
+}
+
+// Whether the ledger and the active cursor make sense together.
+spec fn Ledger.is_sound(self, active: Cursor) -> Bool {
+  @owners.size == @older_chunk.size
+    and @chains.size == @slots.size
+    and @total_bytes() <= Size.max_items()
+    and (active.id == no_arena
+      or (is_live(active.id)
+        and slot_of(active.id) < @slots.size
+        and @slots[slot_of(active.id)].cursor.id == active.id))
+    and ids_agree(@slots)
+    and vacancies_agree(@slots, @first_vacant, @vacant)
+    and spills_agree(@slots, @owners)
+    and chains_agree(@chains, @older_chunk, @owners)
+    and newest_chunks_agree(@slots, @chains)
+    and @cursors_fit(active)
+}
+
+// A block is free just if nobody holds it. That's briefly untrue while a chunk changes hands.
+spec fn pool_agrees(pool: Pool, owners: [Owner]) -> Bool {
+  opaque
+  pool.block_count() == owners.size
+    and every block in 0..owners.size { pool.is_free(block) == (owners[block] is :nobody) }
+}
+
+// A slot's id has its number, and a slot with no arena has no chunks.
+spec fn ids_agree(slots: [Slot]) -> Bool {
+  opaque
+  every number, slot in slots {
+    slot_of(slot.cursor.id) == number
+      and generation_of(slot.cursor.id) <= last_generation
+      and (is_live(slot.cursor.id)
+        or (slot.spill is none and slot.newest_chunk is none and slot.cursor.limit == 0))
+  }
+}
+
+// The list of vacant slots has none twice, and none that has an arena or is retired.
+spec fn vacancies_agree(slots: [Slot], first_vacant: u32?, vacant: [u32]) -> Bool {
+  opaque
+  first_vacant == vacant.last()
+    and (every at, number in vacant {
+      number < slots.size
+        and not is_live(slots[number].cursor.id)
+        and generation_of(slots[number].cursor.id) < last_generation
+        and slots[number].next_vacant == vacant.get(at - 1)
+    })
+    and every at in 0..vacant.size {
+      every earlier in 0..at { vacant[earlier] != vacant[at] }
+    }
+}
+
+spec fn spills_agree(slots: [Slot], owners: [Owner]) -> Bool {
+  opaque
+  (every number, slot in slots {
+    if slot.spill is some(spill) {
+      spill.chunk.count > 0 and is_owned(owners, spill.chunk, :spill(number))
+    }
+  })
+    and every block, owner in owners {
+      if owner is :spill(number) {
+        0 <= number < slots.size and slots[number].spill is some(spill) and spill.chunk.has(block)
+      }
+    }
+}
+
+spec fn chains_agree(chains: [List<Run>], older_chunk: [Run?], owners: [Owner]) -> Bool {
+  opaque
+  older_chunk.size == owners.size
+    and (every number, chain in chains {
+      every position, chunk in chain {
+        chunk.count > 0
+          and is_owned(owners, chunk, :chain(number, position))
+          and older_chunk[chunk.first] == chain.get(position - 1)
+      }
+    })
+    and every block, owner in owners {
+      if owner is :chain(number, position) {
+        0 <= number < chains.size
+          and 0 <= position < chains[number].size
+          and chains[number][position].has(block)
+      }
+    }
+}
+
+spec fn newest_chunks_agree(slots: [Slot], chains: [List<Run>]) -> Bool {
+  opaque
+  chains.size == slots.size
+    and every number, slot in slots { slot.newest_chunk == chains[number].last() }
+}
+
+spec fn Ledger.cursors_fit(self, active: Cursor) -> Bool {
+  opaque
+  every number, slot in @slots {
+    cursor = @cursor_at(active, number)
+    (free_start, free_limit) = cursor.free_space(slot.spill)
+    cursor.fits(slot.spill, @chunk_size, @total_bytes()) and every at in free_start..free_limit {
+      @owner_at(at) is :chain(owner, _) and owner == number
+    }
+  }
+}
+
+spec fn Cursor.fits(self, spill: Spill?, chunk_size: Int, total_bytes: Int) -> Bool {
+  (free_start, free_limit) = @free_space(spill)
+  @start <= @end <= @limit <= total_bytes
+    and free_limit <= total_bytes
+    // A current chunk is always a standard one, so an oversized object never fits in it.
+    and 0 <= free_limit - free_start <= chunk_size
+    and @has_spilled == (spill is not none)
+    // A spilled object has its chunk to itself, and is never empty.
+    and if spill is some(moved) {
+      @start == moved.chunk.first * chunk_size
+        and @limit == moved.chunk.end() * chunk_size
+        and @start < @end
+    }
+}
+
+spec fn Cursor.free_space(self, spill: Spill?) -> (Int, Int) {
+  if spill is some(moved) { (moved.parked_start, moved.parked_limit) } else { (@start, @limit) }
+}
+
+// A byte is sealed if it's in one of an arena's chunks, and the arena will never hand it out again.
+spec fn Ledger.is_sealed(self, active: Cursor, at: Int) -> Bool {
+  :chain(number, _) = @owner_at(at) else return false
+  if not 0 <= number < @slots.size { return false }
+  (free_start, free_limit) = @cursor_at(active, number).free_space(@slots[number].spill)
+  not free_start <= at < free_limit
+}
+
+// Whether a call for the arena in this slot has to leave the byte alone.
+spec fn Ledger.is_protected(self, active: Cursor, number: Int, at: Int) -> Bool {
+  @is_sealed(active, at) or not (@owner_at(at) is :nobody or @owner_at(at).is_slot(number))
+}
+
+// Whether only the arena that's now active has changed, and it has unsealed nothing.
+spec fn Ledger.follows(self, active: Cursor, before: Ledger, was_active: Cursor) -> Bool {
+  opaque
+  @chunk_size == before.chunk_size
+    and @older_chunk.size == before.older_chunk.size
+    and @slots.size == before.slots.size
+    and (every number, slot in @slots {
+      slot.cursor.id == before.slots[number].cursor.id
+        and if number != slot_of(active.id) {
+          slot.spill == before.slots[number].spill
+            and @cursor_at(active, number) == before.cursor_at(was_active, number)
+        }
+    })
+    and every at in 0..@total_bytes() {
+      if before.is_protected(was_active, slot_of(active.id), at) {
+        @owner_at(at) == before.owner_at(at)
+          and @is_sealed(active, at) == before.is_sealed(was_active, at)
+      }
+    }
+}
+
+proof fn bytes_of_run(run: Run, chunk_size: ChunkSize, block_count: Int) {
+  require run.count > 0, run.end() <= block_count
+  claim 0 <= run.first * chunk_size
+    and run.first * chunk_size + chunk_size <= run.end() * chunk_size <= block_count * chunk_size
+  claim every at in 0..block_count * chunk_size {
+    run.has(block_of(at, chunk_size)) == (run.first * chunk_size <= at < run.end() * chunk_size)
+  }
+}
+
+spec fn without_slot(owners: [Owner], number: Int) -> [Owner] {
+  opaque
+
+  claim result.size == owners.size
+  claim every block, owner in owners {
+    result[block] == if owner.is_slot(number) { :nobody } else { owner }
+  }
+
+  owners.map(owner => if owner.is_slot(number) { Owner.nobody } else { owner })
+}
+
+// Whether the pool has got back all of a slot's blocks but those of its `left` oldest chunks.
+spec fn has_released(pool: Pool, owners: [Owner], number: Int, left: Int) -> Bool {
+  pool.block_count() == owners.size and every block, owner in owners {
+    pool.is_free(block) == match owner {
+      :nobody => true
+      :spill(slot) => slot == number
+      :chain(slot, position) => slot == number and position >= left
+    }
+  }
+}
+
+proof fn chain_grows(
+  chains: [List<Run>],
+  older_chunk: [Run?],
+  owners: [Owner],
+  number: Int,
+  chunk: Run,
+) {
+  require chains_agree(chains, older_chunk, owners), 0 <= number < chains.size
+  require chunk.count > 0, is_owned(owners, chunk, :nobody)
+  claim chains_agree(
+    chains.with_item_at(number, chains[number] + [chunk]),
+    older_chunk.with_item_at(chunk.first, chains[number].last()),
+    with_run(owners, chunk, Owner.chain(number, chains[number].size)),
+  )
+}
