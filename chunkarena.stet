@@ -6,7 +6,7 @@
 
 pub module
 
-part ledger, proofs/ledger
+part ledger, proofs/ledger, proofs/region
 
 import ./pool { Pool, Run, repeated, with_run }
 import ./short
@@ -26,6 +26,11 @@ pub unique type Region {
 } where cursor.limit <= memory.size
   claim @chunk_size == @ledger.chunk_size and @memory.size == @ledger.total_bytes()
   claim @ledger.is_sound(@cursor) and pool_agrees(@ledger.pool, @ledger.owners)
+  // No call moves a finished object or changes its bytes. `close` has its own claim, and the other
+  // exceptions only change the region through calls that have this one.
+  claim every pub method except [close, with_arena, extend_zeros, bytes, open_bytes] {
+    keeps_objects(old self, self)
+  }
 
 // One request's share of a region.
 pub type Arena { id: u64 } where is_live(id)
@@ -83,13 +88,21 @@ pub proof fn nothing_leaks(region: Region) {
 
 // Opens an arena, which takes no chunk until it needs one. This uses the heap only if more arenas
 // are open at once than ever before.
-pub fn Region.open(edit self) -> Arena { @ledger.open(edit @cursor) }
+pub fn Region.open(edit self) -> Arena {
+  claim @is_open(result) and not (old self).is_open(result)
+  claim @open_bytes(result).is_empty() and @free_bytes() == (old self).free_bytes()
+  claim leaves_others_alone(old self, self, result)
+
+  @ledger.open(edit @cursor)
+}
 
 // Returns all of an arena's chunks to the region. Closing it again does nothing.
 pub fn Region.close(edit self, arena: Arena) {
   claim never allocates
   claim terminates
   claim not @is_open(arena)
+  claim leaves_others_alone(old self, self, arena)
+  claim every object: Object { object.arena == arena or keeps(old self, self, object) }
 
   // Every block that the arena held becomes free, and no other does.
   claim every block, owner in old @ledger.owners {
@@ -124,6 +137,7 @@ pub fn Region.room(self, arena: Arena) -> Size fails Refusal {
 pub inline fn Region.allocate(edit self, arena: Arena, size: Size) -> Object fails Refusal {
   claim never allocates
   claim if fails { identical(self, old self) }
+  claim leaves_others_alone(old self, self, arena)
   claim if (old self).can_bump(arena, size) {
     succeeds and identical(@ledger.pool, old @ledger.pool)
   }
@@ -132,6 +146,7 @@ pub inline fn Region.allocate(edit self, arena: Arena, size: Size) -> Object fai
     result.size == size and every byte in @bytes(result) { byte == 0 }
   }
 
+  claim if succeeds { result.arena == arena and is_new(old self, self, result) }
   claim if succeeds and result.size > @chunk_size { same_free_space(old self, self, arena) }
 
   object = @place(arena, size)
@@ -143,11 +158,13 @@ pub inline fn Region.allocate(edit self, arena: Arena, size: Size) -> Object fai
 pub inline fn Region.store(edit self, arena: Arena, bytes: [u8]) -> Object fails Refusal {
   claim never allocates
   claim if fails { identical(self, old self) }
+  claim leaves_others_alone(old self, self, arena)
   claim if (old self).can_bump(arena, bytes.size) {
     succeeds and identical(@ledger.pool, old @ledger.pool)
   }
 
   claim if succeeds { @bytes(result) == bytes }
+  claim if succeeds { result.arena == arena and is_new(old self, self, result) }
   claim if succeeds and result.size > @chunk_size { same_free_space(old self, self, arena) }
 
   object = @place(arena, bytes.size)
@@ -171,6 +188,7 @@ pub fn Region.append_to(self, object: Object, edit out: List<u8>) fails Refusal 
 pub inline fn Region.push(edit self, arena: Arena, byte: u8) fails Refusal {
   claim never allocates
   claim if fails { identical(self, old self) }
+  claim leaves_others_alone(old self, self, arena)
   claim if (old self).can_grow_in_place(arena, 1) { succeeds }
   claim if succeeds { @open_bytes(arena) == (old self).open_bytes(arena) + [byte] }
   claim if succeeds { same_free_space(old self, self, arena) }
@@ -188,6 +206,7 @@ pub inline fn Region.push(edit self, arena: Arena, byte: u8) fails Refusal {
 pub inline fn Region.extend(edit self, arena: Arena, bytes: [u8]) fails Refusal {
   claim never allocates
   claim if fails { identical(self, old self) }
+  claim leaves_others_alone(old self, self, arena)
   claim if (old self).can_grow_in_place(arena, bytes.size) { succeeds }
   claim if succeeds { @open_bytes(arena) == (old self).open_bytes(arena) + bytes }
   claim if succeeds { same_free_space(old self, self, arena) }
@@ -199,17 +218,39 @@ pub inline fn Region.extend(edit self, arena: Arena, bytes: [u8]) fails Refusal 
 // Adds `count` zeros to the open object, and returns them to be written over. Followed by
 // `truncate`, this is faster than `push` in a hot loop whose output has a known bound.
 pub inline fn Region.extend_zeros(edit self, arena: Arena, count: Size) -> edit [u8] fails Refusal {
+  at = @add_zeros(arena, count)
+  @memory[at..at + count]
+}
+
+// A function that lends a place can't have claims, so those of `extend_zeros` are here.
+inline fn Region.add_zeros(edit self, arena: Arena, count: Size) -> Size fails Refusal {
+  claim never allocates
+  claim if fails { identical(self, old self) }
+  claim keeps_objects(old self, self) and leaves_others_alone(old self, self, arena)
+  claim if (old self).can_grow_in_place(arena, count) { succeeds }
+  claim if succeeds {
+    @open_bytes(arena) == (old self).open_bytes(arena) + repeated_byte(0, count)
+  }
+
+  claim if succeeds { result + count == @cursor_of(arena).end }
+  claim if succeeds { same_free_space(old self, self, arena) }
+
   at = @grow(arena, count)
   @clear(at, count)
-  @memory[at..at + count]
+  at
 }
 
 // Adds a finished object's bytes to the arena's open object. It may be another arena's.
 pub fn Region.extend_object(edit self, arena: Arena, object: Object) fails Refusal {
   claim never allocates
   claim if fails { identical(self, old self) }
+  claim leaves_others_alone(old self, self, arena)
   claim if succeeds {
     @open_bytes(arena).size == (old self).open_bytes(arena).size + object.size
+  }
+
+  claim if succeeds and (old self).has(object) {
+    @open_bytes(arena) == (old self).open_bytes(arena) + (old self).bytes(object)
   }
 
   claim if succeeds { same_free_space(old self, self, arena) }
@@ -234,6 +275,7 @@ pub fn Region.open_bytes(self, arena: Arena) -> edit [u8] fails Refusal {
 pub inline fn Region.truncate(edit self, arena: Arena, size: Size) fails Refusal {
   claim never allocates
   claim if fails { identical(self, old self) }
+  claim leaves_others_alone(old self, self, arena)
   claim if succeeds {
     @open_bytes(arena) == (old self).open_bytes(arena).first_items(size)
   }
@@ -254,8 +296,10 @@ pub fn Region.discard(edit self, arena: Arena) fails Refusal { @truncate(arena, 
 pub inline fn Region.finish(edit self, arena: Arena) -> Object fails Refusal {
   claim never allocates
   claim if fails { identical(self, old self) }
+  claim leaves_others_alone(old self, self, arena)
   claim succeeds == (old self).is_open(arena)
   claim if succeeds { @bytes(result) == (old self).open_bytes(arena) }
+  claim if succeeds { result.arena == arena and is_new(old self, self, result) }
   claim if succeeds and result.size > @chunk_size { same_free_space(old self, self, arena) }
 
   if not @is_active(arena) or @cursor.has_spilled {
@@ -272,6 +316,17 @@ fn Region.is_active(self, arena: Arena) -> Bool { arena.id == @cursor.id }
 
 // Makes an object that still holds an earlier request's bytes, so the caller has to overwrite it.
 inline fn Region.place(edit self, arena: Arena, size: Size) -> Object fails Refusal {
+  claim if fails { identical(self, old self) }
+  claim if succeeds {
+    @is_active(arena) and @follows(old self) and @memory == old @memory
+  }
+
+  claim if succeeds {
+    result.arena == arena
+      and result.size == size
+      and @ledger.has_sealed(@cursor, old @ledger, old @cursor, result)
+  }
+
   offset = @cursor.end
   if not @is_active(arena) or @cursor.start != offset or offset + size > @cursor.limit {
     return Object { arena, offset: @ledger.place(edit @cursor, @memory, arena, size), size }
@@ -284,6 +339,15 @@ inline fn Region.place(edit self, arena: Arena, size: Size) -> Object fails Refu
 
 // Lengthens the open object, and returns the offset of its new bytes for the caller to overwrite.
 inline fn Region.grow(edit self, arena: Arena, extra: Size) -> Size fails Refusal {
+  claim if fails { identical(self, old self) }
+  claim if succeeds { @is_active(arena) and @follows(old self) }
+  claim if succeeds { @cursor.start <= result and result + extra == @cursor.end }
+  claim if succeeds {
+    @memory[@cursor.start..result] == (old self).open_bytes(arena)
+  }
+
+  claim if succeeds { same_free_space(old self, self, arena) }
+
   at = @cursor.end
   if not @is_active(arena) or at + extra > @cursor.limit {
     return @ledger.grow(edit @cursor, edit @memory[..], arena, extra)
@@ -294,6 +358,17 @@ inline fn Region.grow(edit self, arena: Arena, extra: Size) -> Size fails Refusa
 }
 
 inline fn Region.clear(edit self, at: Size, size: Size) {
+  claim identical(@ledger, old @ledger)
+    and @cursor == old @cursor
+    and @memory.size == old @memory.size
+  claim every offset, byte in @memory {
+    if at <= offset < at + size {
+      byte == 0
+    } else {
+      byte == (old @memory)[offset] or @cursor.end <= offset < @cursor.limit
+    }
+  }
+
   if @can_overrun(at, size) {
     @memory[at..at + overrun_size].fill(0)
   } else {
@@ -327,4 +402,53 @@ spec fn Region.can_grow_in_place(self, arena: Arena, extra: Int) -> Bool {
 // Whether no object is open, and one of this size fits in the current chunk.
 spec fn Region.can_bump(self, arena: Arena, size: Int) -> Bool {
   @can_grow_in_place(arena, size) and @cursor_of(arena).start == @cursor_of(arena).end
+}
+
+// Whether this is a finished object of one of the region's open arenas.
+pub spec fn Region.has(self, object: Object) -> Bool {
+  @is_open(object.arena)
+    and object.offset + object.size <= @memory.size
+    and every at in object.offset..object.offset + object.size {
+      @ledger.is_sealed(@cursor, at) and @ledger.owner_at(at).is_slot(slot_of(object.arena.id))
+    }
+}
+
+// Whether an object that the region had is still there, with the same bytes at the same offset.
+spec fn keeps(before: Region, after: Region, object: Object) -> Bool {
+  if before.has(object) {
+    after.has(object) and ((after.bytes(object) == before.bytes(object)) catch _ { false })
+  }
+}
+
+spec fn keeps_objects(before: Region, after: Region) -> Bool {
+  opaque
+  every object: Object { keeps(before, after, object) }
+}
+
+// Whether every other arena is still open or closed, with the same open object and free space.
+spec fn leaves_others_alone(before: Region, after: Region, arena: Arena) -> Bool {
+  opaque
+  every other: Arena {
+    if other != arena {
+      after.is_open(other) == before.is_open(other)
+        and if before.is_open(other) {
+          same_free_space(before, after, other)
+            and ((after.open_bytes(other) == before.open_bytes(other)) catch _ { false })
+        }
+    }
+  }
+}
+
+// Whether an object is now finished, and shares no byte with any that was finished before.
+spec fn is_new(before: Region, after: Region, object: Object) -> Bool {
+  opaque
+  after.has(object) and every other: Object {
+    if before.has(other) {
+      not other.overlaps(object.offset, object.offset + object.size)
+    }
+  }
+}
+
+spec fn Object.overlaps(self, start: Int, end: Int) -> Bool {
+  max(@offset, start) < min(@offset + @size, end)
 }

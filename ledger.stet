@@ -202,6 +202,10 @@ fn Ledger.place(edit self, edit active: Cursor, memory: [u8], arena: Arena, size
     active.id == arena.id and @follows(active, old self, old active)
   }
 
+  claim if succeeds {
+    @has_sealed(active, old self, old active, Object { arena, offset: result, size })
+  }
+
   cursor = @cursor_of(active, arena)
   if cursor.end != cursor.start { fail :object_open }
 
@@ -213,6 +217,7 @@ fn Ledger.place(edit self, edit active: Cursor, memory: [u8], arena: Arena, size
 
   chunk = @pool.acquire(size.ceil_div(@chunk_size)) else fail :out_of_memory
   @switch(edit active, memory, cursor)
+  proof bytes_of_run(chunk, @chunk_size, @owners.size)
   @adopt(edit active, chunk, size)
   chunk.first * @chunk_size
 }
@@ -225,6 +230,9 @@ fn Ledger.grow(edit self, edit active: Cursor, edit memory: [u8], arena: Arena, 
   claim if succeeds {
     active.id == arena.id and @follows(active, old self, old active)
   }
+
+  claim if succeeds { active.start <= result and result + extra == active.end }
+  claim every at, byte in memory { byte == (old memory)[at] or active.start <= at < active.end }
 
   cursor = @cursor_of(active, arena)
   if cursor.end + extra <= cursor.limit {
@@ -263,6 +271,14 @@ fn Ledger.grow(edit self, edit active: Cursor, edit memory: [u8], arena: Arena, 
 fn Ledger.push(edit self, edit active: Cursor, edit memory: [u8], arena: Arena, byte: u8)
     fails Refusal {
   proved require @is_sound(active) and pool_agrees(@pool, @owners) and memory.size == @total_bytes()
+  claim @is_sound(active) and pool_agrees(@pool, @owners)
+  claim if succeeds {
+    active.id == arena.id and @follows(active, old self, old active)
+  }
+
+  claim every offset, now in memory {
+    now == (old memory)[offset] or active.start <= offset < active.end
+  }
 
   at = @grow(edit active, edit memory, arena, 1)
   memory[at] = byte
@@ -276,6 +292,8 @@ fn Ledger.truncate(edit self, edit active: Cursor, edit memory: [u8], arena: Are
   claim if succeeds {
     active.id == arena.id and @follows(active, old self, old active)
   }
+
+  claim every at, byte in memory { byte == (old memory)[at] or active.start <= at < active.end }
 
   @activate(edit active, memory, arena)
   if size >= active.end - active.start { return }
@@ -300,12 +318,15 @@ fn Ledger.finish(edit self, edit active: Cursor, memory: [u8], arena: Arena) -> 
     active.id == arena.id and @follows(active, old self, old active)
   }
 
+  claim if succeeds { @has_sealed(active, old self, old active, result) }
+
   @activate(edit active, memory, arena)
   object = Object { arena, offset: active.start, size: active.end - active.start }
   if @unpark(edit active) is some(chunk) {
     used = Run { ..chunk, count: object.size.ceil_div(@chunk_size) }
     spare = Run { first: used.end(), count: chunk.count - used.count }
     if spare.count > 0 { @pool.release(spare) }
+    proof bytes_of_run(used, @chunk_size, @owners.size)
     @adopt(edit active, used, object.size)
   } else {
     active.start = active.end

@@ -242,3 +242,46 @@ proof fn chain_grows(
     with_run(owners, chunk, Owner.chain(number, chains[number].size)),
   )
 }
+
+// Whether the active arena has just sealed all of an object's bytes, which were its own or
+// nobody's.
+spec fn Ledger.has_sealed(
+  self,
+  active: Cursor,
+  before: Ledger,
+  was_active: Cursor,
+  object: Object,
+) -> Bool {
+  object.offset + object.size <= @total_bytes()
+    and every at in object.offset..object.offset + object.size {
+      @is_sealed(active, at)
+        and @owner_at(at).is_slot(slot_of(active.id))
+        and not before.is_protected(was_active, slot_of(active.id), at)
+    }
+}
+
+// The active arena may write anywhere from the start of its open object to its limit.
+proof fn may_write_to_limit(ledger: Ledger, active: Cursor, before: Ledger, was_active: Cursor) {
+  require ledger.is_sound(active), active.id != no_arena, ledger.follows(active, before, was_active)
+
+  about ledger.follows(active, before, was_active)
+  claim every at in active.start..active.limit {
+    not before.is_protected(was_active, slot_of(active.id), at)
+  }
+
+  owns_to_limit(ledger, active, slot_of(active.id))
+}
+
+proof fn owns_to_limit(ledger: Ledger, active: Cursor, number: Int) {
+  require ledger.is_sound(active), 0 <= number < ledger.slots.size
+
+  cursor = ledger.cursor_at(active, number)
+  claim cursor.start <= cursor.end <= cursor.limit <= ledger.total_bytes()
+  claim every at in cursor.start..cursor.limit {
+    ledger.owner_at(at).is_slot(number) and not ledger.is_sealed(active, at)
+  }
+
+  if ledger.slots[number].spill is some(spill) {
+    bytes_of_run(spill.chunk, ledger.chunk_size, ledger.owners.size)
+  }
+}
