@@ -6,6 +6,9 @@
 
 pub module
 
+// A panic behind a shared port would end the process, so every index and sum has to be proved safe.
+must only panic explicitly
+
 part ledger, proofs/ledger, proofs/region
 
 import ./pool { Pool, Run, repeated, with_run }
@@ -54,6 +57,7 @@ Refusal is Shown {
 // Makes a region of `chunk_count * chunk_size` bytes. An object of more than `chunk_size` bytes is
 // oversized.
 pub fn Region.new(chunk_count: Size, chunk_size: ChunkSize = 4096) -> Region {
+  require chunk_count * chunk_size <= Size.max_items()
   claim result.total_bytes() == chunk_count * chunk_size
   claim result.free_bytes() == result.total_bytes()
   claim every arena: Arena { not result.is_open(arena) }
@@ -174,7 +178,7 @@ pub inline fn Region.store(edit self, arena: Arena, bytes: [u8]) -> Object fails
 
 // Returns an object's own bytes, which the caller can change if it can change the region.
 pub fn Region.bytes(self, object: Object) -> edit [u8] fails Refusal {
-  if not @is_open(object.arena) { fail :arena_closed }
+  if not @can_read(object) { fail :arena_closed }
   @memory[object.offset..object.offset + object.size]
 }
 
@@ -255,7 +259,7 @@ pub fn Region.extend_object(edit self, arena: Arena, object: Object) fails Refus
 
   claim if succeeds { same_free_space(old self, self, arena) }
 
-  if not @is_open(object.arena) { fail :arena_closed }
+  if not @can_read(object) { fail :arena_closed }
   at = @grow(arena, object.size)
   if @can_overrun(at, object.size) and object.offset + overrun_size <= @memory.size {
     @memory.copy32(object.offset, at)
@@ -308,11 +312,16 @@ pub inline fn Region.finish(edit self, arena: Arena) -> Object fails Refusal {
 
   object = Object { arena, offset: @cursor.start, size: @cursor.end - @cursor.start }
   @cursor.start = @cursor.end
-  @cursor.objects_in_turn += 1
+  @cursor.objects_in_turn +%= 1
   object
 }
 
 fn Region.is_active(self, arena: Arena) -> Bool { arena.id == @cursor.id }
+
+// An object that lies past the end came from another region, so its arena isn't open in this one.
+inline fn Region.can_read(self, object: Object) -> Bool {
+  @is_open(object.arena) and object.offset + object.size <= @memory.size
+}
 
 // Makes an object that still holds an earlier request's bytes, so the caller has to overwrite it.
 inline fn Region.place(edit self, arena: Arena, size: Size) -> Object fails Refusal {
@@ -333,7 +342,7 @@ inline fn Region.place(edit self, arena: Arena, size: Size) -> Object fails Refu
   }
 
   (@cursor.start, @cursor.end) = (offset + size, offset + size)
-  @cursor.objects_in_turn += 1
+  @cursor.objects_in_turn +%= 1
   Object { arena, offset, size }
 }
 
@@ -358,6 +367,7 @@ inline fn Region.grow(edit self, arena: Arena, extra: Size) -> Size fails Refusa
 }
 
 inline fn Region.clear(edit self, at: Size, size: Size) {
+  proved require at + size <= @memory.size
   claim identical(@ledger, old @ledger)
     and @cursor == old @cursor
     and @memory.size == old @memory.size

@@ -87,6 +87,21 @@ test "a closed arena's handles can't reach the arena that took its place" {
   expect region.bytes(fresh) == "new" and region.free_bytes() == 0
 }
 
+test "another region's object is refused if it lies past this one's end" {
+  var large = Region.new(1, chunk_size: 100), small = Region.new(1, chunk_size: 8)
+  owner = large.open()
+  _ = large.allocate(owner, each(6, 90))
+  foreign = large.store(owner, "tea")
+  arena = small.open()
+  expect arena == owner
+
+  var out = List<u8>()
+  expect small.bytes(foreign) fails :arena_closed
+  expect small.append_to(foreign, edit out) fails :arena_closed
+  expect small.extend_object(arena, foreign) fails :arena_closed
+  expect out.is_empty() and small.open_bytes(arena).is_empty() and small.free_bytes() == 8
+}
+
 test "an object can be written in place" {
   var region = Region.new(1)
   arena = region.open()

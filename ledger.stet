@@ -48,7 +48,8 @@ type Cursor {
   end: Size = 0,
   limit: Size = 0,
   has_spilled: Bool = false,
-  objects_in_turn: Int = 0,  // Roughly how many it has made since it became the active one.
+  // Roughly how many it has made since it became the active one. It's only a hint, so it may wrap.
+  objects_in_turn: Int = 0,
 }
 
 // The chunk that an open object moved to when it outgrew the current one. Until it's finished,
@@ -95,7 +96,7 @@ fn Ledger.open(edit self, edit active: Cursor) -> Arena {
 }
 
 fn Ledger.add_slot(edit self) -> u32 {
-  index = u32(@slots.size)
+  index = u32.of(@slots.size) else panic("a region has at most 2^32 slots for arenas")
   @slots.push(Slot { cursor: Cursor { id: first_id(index) } })
   @chains = proof_only(@chains + [[]])
   index
@@ -147,6 +148,8 @@ fn Ledger.cursor_of(self, active: Cursor, arena: Arena) -> Cursor fails Refusal 
 
 // The bytes of an arena's current chunk that no finished object uses.
 fn Ledger.room(self, cursor: Cursor) -> Int {
+  proved require slot_of(cursor.id) < @slots.size
+
   spill = @slots[slot_of(cursor.id)].spill else return cursor.limit - cursor.start
   spill.parked_limit - spill.parked_start
 }
