@@ -3,11 +3,11 @@
 // A Region owns all of the memory. An Arena and an Object are small handles that can be copied
 // freely, and stop working when the arena is closed. Nothing ties a handle to one region, so use it
 // only with the region that it came from.
+//
+// A panic behind a shared port would end the process, so each call claims that it never panics. A
+// `must` line would be shorter, but every importer's release would then have to repeat the proof.
 
 pub module
-
-// A panic behind a shared port would end the process, so every index and sum has to be proved safe.
-must only panic explicitly
 
 part ledger, proofs/ledger, proofs/region
 
@@ -58,6 +58,7 @@ Refusal is Shown {
 // oversized.
 pub fn Region.new(chunk_count: Size, chunk_size: ChunkSize = 4096) -> Region {
   require chunk_count * chunk_size <= Size.max_items()
+  claim never panics
   claim result.total_bytes() == chunk_count * chunk_size
   claim result.free_bytes() == result.total_bytes()
   claim every arena: Arena { not result.is_open(arena) }
@@ -72,7 +73,11 @@ pub fn Region.new(chunk_count: Size, chunk_size: ChunkSize = 4096) -> Region {
 pub fn Region.total_bytes(self) -> Size { @memory.size }
 
 // The bytes in chunks that no arena holds.
-pub fn Region.free_bytes(self) -> Size { @ledger.pool.free_blocks * @chunk_size }
+pub fn Region.free_bytes(self) -> Size {
+  claim never panics
+
+  @ledger.pool.free_blocks * @chunk_size
+}
 
 // Whatever calls came before, a region with no open arena has all of its bytes free, in one
 // stretch.
@@ -93,6 +98,7 @@ pub proof fn nothing_leaks(region: Region) {
 // Opens an arena, which takes no chunk until it needs one. This uses the heap only if more arenas
 // are open at once than ever before.
 pub fn Region.open(edit self) -> Arena {
+  claim never panics except [Ledger.add_slot]
   claim @is_open(result) and not (old self).is_open(result)
   claim @open_bytes(result).is_empty() and @free_bytes() == (old self).free_bytes()
   claim leaves_others_alone(old self, self, result)
@@ -103,6 +109,7 @@ pub fn Region.open(edit self) -> Arena {
 // Returns all of an arena's chunks to the region. Closing it again does nothing.
 pub fn Region.close(edit self, arena: Arena) {
   claim never allocates
+  claim never panics
   claim terminates
   claim not @is_open(arena)
   claim leaves_others_alone(old self, self, arena)
@@ -134,12 +141,17 @@ pub fn Region.is_open(self, arena: Arena) -> Bool { @is_active(arena) or @ledger
 
 // The bytes of the arena's current chunk that no finished object uses.
 pub fn Region.room(self, arena: Arena) -> Size fails Refusal {
+  claim never panics
+  claim succeeds == @is_open(arena)
+  claim if succeeds { result == @free_space(arena).1 - @free_space(arena).0 }
+
   @ledger.room(@ledger.cursor_of(@cursor, arena))
 }
 
 // Makes an object of `size` zeros.
 pub inline fn Region.allocate(edit self, arena: Arena, size: Size) -> Object fails Refusal {
   claim never allocates
+  claim never panics
   claim if fails { identical(self, old self) }
   claim leaves_others_alone(old self, self, arena)
   claim if (old self).can_bump(arena, size) {
@@ -161,6 +173,7 @@ pub inline fn Region.allocate(edit self, arena: Arena, size: Size) -> Object fai
 // Makes an object that holds a copy of `bytes`.
 pub inline fn Region.store(edit self, arena: Arena, bytes: [u8]) -> Object fails Refusal {
   claim never allocates
+  claim never panics
   claim if fails { identical(self, old self) }
   claim leaves_others_alone(old self, self, arena)
   claim if (old self).can_bump(arena, bytes.size) {
@@ -184,6 +197,10 @@ pub fn Region.bytes(self, object: Object) -> edit [u8] fails Refusal {
 
 // Copies an object out. Tasks that share a region need this, since a port can't return a borrow.
 pub fn Region.append_to(self, object: Object, edit out: List<u8>) fails Refusal {
+  claim never panics
+  claim if @has(object) { succeeds }
+  claim out == if succeeds { old out + @bytes(object) } else { old out }
+
   out.extend(@bytes(object))
 }
 
@@ -191,6 +208,7 @@ pub fn Region.append_to(self, object: Object, edit out: List<u8>) fails Refusal 
 // and until then the arena refuses `allocate` and `store`.
 pub inline fn Region.push(edit self, arena: Arena, byte: u8) fails Refusal {
   claim never allocates
+  claim never panics
   claim if fails { identical(self, old self) }
   claim leaves_others_alone(old self, self, arena)
   claim if (old self).can_grow_in_place(arena, 1) { succeeds }
@@ -209,6 +227,7 @@ pub inline fn Region.push(edit self, arena: Arena, byte: u8) fails Refusal {
 // Adds bytes to the arena's open object.
 pub inline fn Region.extend(edit self, arena: Arena, bytes: [u8]) fails Refusal {
   claim never allocates
+  claim never panics
   claim if fails { identical(self, old self) }
   claim leaves_others_alone(old self, self, arena)
   claim if (old self).can_grow_in_place(arena, bytes.size) { succeeds }
@@ -229,6 +248,7 @@ pub inline fn Region.extend_zeros(edit self, arena: Arena, count: Size) -> edit 
 // A function that lends a place can't have claims, so those of `extend_zeros` are here.
 inline fn Region.add_zeros(edit self, arena: Arena, count: Size) -> Size fails Refusal {
   claim never allocates
+  claim never panics
   claim if fails { identical(self, old self) }
   claim keeps_objects(old self, self) and leaves_others_alone(old self, self, arena)
   claim if (old self).can_grow_in_place(arena, count) { succeeds }
@@ -247,6 +267,7 @@ inline fn Region.add_zeros(edit self, arena: Arena, count: Size) -> Size fails R
 // Adds a finished object's bytes to the arena's open object. It may be another arena's.
 pub fn Region.extend_object(edit self, arena: Arena, object: Object) fails Refusal {
   claim never allocates
+  claim never panics
   claim if fails { identical(self, old self) }
   claim leaves_others_alone(old self, self, arena)
   claim if succeeds {
@@ -278,6 +299,7 @@ pub fn Region.open_bytes(self, arena: Arena) -> edit [u8] fails Refusal {
 // Keeps at most the first `size` bytes of the open object.
 pub inline fn Region.truncate(edit self, arena: Arena, size: Size) fails Refusal {
   claim never allocates
+  claim never panics
   claim if fails { identical(self, old self) }
   claim leaves_others_alone(old self, self, arena)
   claim if succeeds {
@@ -294,11 +316,22 @@ pub inline fn Region.truncate(edit self, arena: Arena, size: Size) fails Refusal
 }
 
 // Drops the open object, and gives back any chunk that it moved to.
-pub fn Region.discard(edit self, arena: Arena) fails Refusal { @truncate(arena, 0) }
+pub fn Region.discard(edit self, arena: Arena) fails Refusal {
+  claim never allocates
+  claim never panics
+  claim if fails { identical(self, old self) }
+  claim leaves_others_alone(old self, self, arena)
+  claim if succeeds {
+    @open_bytes(arena).is_empty() and same_free_space(old self, self, arena)
+  }
+
+  @truncate(arena, 0)
+}
 
 // Fixes the open object's size and offset. If nothing was added, the result is an empty object.
 pub inline fn Region.finish(edit self, arena: Arena) -> Object fails Refusal {
   claim never allocates
+  claim never panics
   claim if fails { identical(self, old self) }
   claim leaves_others_alone(old self, self, arena)
   claim succeeds == (old self).is_open(arena)

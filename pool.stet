@@ -3,23 +3,24 @@
 //
 // Free runs are kept in doubly linked lists, one for each power of two, and a run that's released
 // merges with its free neighbors at once. None of this is stored in the region's own bytes.
+//
+// Its names are `internal`, since every importer would have to prove a `pub` function's
+// `proved require` again.
 
 part proofs/pool
 
-must only panic explicitly
-
 // Adjacent blocks, by number.
-pub data Run { first: Size, count: Size }
+internal data Run { first: Size, count: Size }
 
-pub fn Run.end(self) -> Int { @first + @count }
+internal fn Run.end(self) -> Int { @first + @count }
 
-pub spec fn Run.has(self, block: Int) -> Bool { @first <= block < @first + @count }
+internal spec fn Run.has(self, block: Int) -> Bool { @first <= block < @first + @count }
 
 // The first and last blocks of a free run hold its count, and every other block holds 0. Only the
 // first block's links mean anything.
 type Tag { count: Size = 0, previous: Size? = none, next: Size? = none }
 
-pub type Pool {
+internal type Pool {
   tags: List<Tag>,
   heads: [Size?; 64],  // The first free run of each size class.
   classes: u64,        // A bit for each size class that has a free run.
@@ -36,7 +37,7 @@ pub type Pool {
   claim links_skip_nothing(@tags, @run_at, @ranks)
   claim bits_agree(@classes, @heads)
 
-pub fn Pool.new(block_count: Size) -> Pool {
+internal fn Pool.new(block_count: Size) -> Pool {
   claim result.block_count() == block_count and result.free_blocks == block_count
   claim every block in 0..block_count { result.is_free(block) }
 
@@ -53,30 +54,30 @@ pub fn Pool.new(block_count: Size) -> Pool {
   pool
 }
 
-pub spec fn Pool.block_count(self) -> Int { @tags.size }
+internal spec fn Pool.block_count(self) -> Int { @tags.size }
 
-pub spec fn Pool.is_free(self, block: Int) -> Bool { run_of(@run_at, block) is not none }
+internal spec fn Pool.is_free(self, block: Int) -> Bool { run_of(@run_at, block) is not none }
 
-pub spec fn Pool.is_in_use(self, run: Run) -> Bool {
+internal spec fn Pool.is_in_use(self, run: Run) -> Bool {
   run.end() <= @block_count() and every block in run.first..run.end() { not @is_free(block) }
 }
 
 // Whether each of the `count` blocks from `first` on is free, or is part of `own`.
-pub spec fn Pool.is_available(self, first: Int, count: Int, own: Run?) -> Bool {
+internal spec fn Pool.is_available(self, first: Int, count: Int, own: Run?) -> Bool {
   every block in first..first + count { @is_free(block) or (own is some(run) and run.has(block)) }
 }
 
-pub spec fn Pool.has_stretch(self, count: Int, own: Run?) -> Bool {
+internal spec fn Pool.has_stretch(self, count: Int, own: Run?) -> Bool {
   any first in 0..@block_count() { @is_available(first, count, own) }
 }
 
-pub proof fn Pool.counts_every_block(self) {
+internal proof fn Pool.counts_every_block(self) {
   require @is_available(0, @block_count(), none)
   claim @free_blocks == @block_count()
 }
 
 // Takes `count` adjacent blocks, or returns none if no free run is that long.
-pub fn Pool.acquire(edit self, count: Size) -> Run? {
+internal fn Pool.acquire(edit self, count: Size) -> Run? {
   require count > 0
   claim @block_count() == (old self).block_count()
   claim if result is some(run) {
@@ -94,7 +95,7 @@ pub fn Pool.acquire(edit self, count: Size) -> Run? {
 }
 
 // Frees a run that was acquired, or any part of one.
-pub fn Pool.release(edit self, run: Run) {
+internal fn Pool.release(edit self, run: Run) {
   require run.count > 0
   proved require @is_in_use(run)
   claim @block_count() == (old self).block_count()
@@ -110,7 +111,7 @@ pub fn Pool.release(edit self, run: Run) {
 
 // Trades a run for one of at least `count` blocks, or returns none and changes nothing. The new run
 // may overlap the old one.
-pub fn Pool.grow(edit self, run: Run, count: Size) -> Run? {
+internal fn Pool.grow(edit self, run: Run, count: Size) -> Run? {
   require 0 < run.count < count
   proved require @is_in_use(run)
   claim @block_count() == (old self).block_count()

@@ -125,7 +125,7 @@ spec fn bits_agree(classes: u64, heads: [Size?; 64]) -> Bool {
   every class in 0..64 { has_bit(classes, class) == (heads[class] is not none) }
 }
 
-pub spec fn repeated<T: Exact>(item: T, count: Int) -> List<T> {
+internal spec fn repeated<T: Exact>(item: T, count: Int) -> List<T> {
   opaque
 
   claim result.size == max(count, 0)
@@ -135,7 +135,7 @@ pub spec fn repeated<T: Exact>(item: T, count: Int) -> List<T> {
 }
 
 // Returns the list with `item` at each of a run's blocks.
-pub spec fn with_run<T: Exact>(items: [T], run: Run, item: T) -> List<T> {
+internal spec fn with_run<T: Exact>(items: [T], run: Run, item: T) -> List<T> {
   opaque
 
   claim result.size == items.size
