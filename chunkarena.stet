@@ -34,6 +34,11 @@ pub unique type Region {
   claim every pub method except [close, with_arena, extend_zeros, bytes, open_bytes] {
     keeps_objects(old self, self)
   }
+  claim every pub method except [with_arena, extend_zeros, bytes, open_bytes] {
+    @total_bytes() == (old self).total_bytes() and every closed: Arena {
+      if (old self).has_closed(closed) { @has_closed(closed) }
+    }
+  }
 
 // One request's share of a region.
 pub type Arena { id: u64 } where is_live(id)
@@ -112,6 +117,7 @@ pub fn Region.close(edit self, arena: Arena) {
   claim never panics
   claim terminates
   claim not @is_open(arena)
+  claim if (old self).is_open(arena) { @has_closed(arena) } else { identical(self, old self) }
   claim leaves_others_alone(old self, self, arena)
   claim every object: Object { object.arena == arena or keeps(old self, self, object) }
 
@@ -154,6 +160,7 @@ pub inline fn Region.allocate(edit self, arena: Arena, size: Size) -> Object fai
   claim never panics
   claim if fails { identical(self, old self) }
   claim leaves_others_alone(old self, self, arena)
+  claim if fails refusal { (old self).may_refuse_new(arena, size, refusal) }
   claim if (old self).can_bump(arena, size) {
     succeeds and identical(@ledger.pool, old @ledger.pool)
   }
@@ -176,6 +183,7 @@ pub inline fn Region.store(edit self, arena: Arena, bytes: [u8]) -> Object fails
   claim never panics
   claim if fails { identical(self, old self) }
   claim leaves_others_alone(old self, self, arena)
+  claim if fails refusal { (old self).may_refuse_new(arena, bytes.size, refusal) }
   claim if (old self).can_bump(arena, bytes.size) {
     succeeds and identical(@ledger.pool, old @ledger.pool)
   }
@@ -211,6 +219,7 @@ pub inline fn Region.push(edit self, arena: Arena, byte: u8) fails Refusal {
   claim never panics
   claim if fails { identical(self, old self) }
   claim leaves_others_alone(old self, self, arena)
+  claim if fails refusal { (old self).may_refuse(arena, 1, refusal) }
   claim if (old self).can_grow_in_place(arena, 1) { succeeds }
   claim if succeeds { @open_bytes(arena) == (old self).open_bytes(arena) + [byte] }
   claim if succeeds { same_free_space(old self, self, arena) }
@@ -230,6 +239,7 @@ pub inline fn Region.extend(edit self, arena: Arena, bytes: [u8]) fails Refusal 
   claim never panics
   claim if fails { identical(self, old self) }
   claim leaves_others_alone(old self, self, arena)
+  claim if fails refusal { (old self).may_refuse(arena, bytes.size, refusal) }
   claim if (old self).can_grow_in_place(arena, bytes.size) { succeeds }
   claim if succeeds { @open_bytes(arena) == (old self).open_bytes(arena) + bytes }
   claim if succeeds { same_free_space(old self, self, arena) }
@@ -251,6 +261,7 @@ inline fn Region.add_zeros(edit self, arena: Arena, count: Size) -> Size fails R
   claim never panics
   claim if fails { identical(self, old self) }
   claim keeps_objects(old self, self) and leaves_others_alone(old self, self, arena)
+  claim if fails refusal { (old self).may_refuse(arena, count, refusal) }
   claim if (old self).can_grow_in_place(arena, count) { succeeds }
   claim if succeeds {
     @open_bytes(arena) == (old self).open_bytes(arena) + repeated_byte(0, count)
@@ -270,6 +281,11 @@ pub fn Region.extend_object(edit self, arena: Arena, object: Object) fails Refus
   claim never panics
   claim if fails { identical(self, old self) }
   claim leaves_others_alone(old self, self, arena)
+  claim if not (old self).is_open(object.arena) { fails :arena_closed }
+  claim if fails refusal and (old self).has(object) {
+    (old self).may_refuse(arena, object.size, refusal)
+  }
+
   claim if succeeds {
     @open_bytes(arena).size == (old self).open_bytes(arena).size + object.size
   }
@@ -302,6 +318,7 @@ pub inline fn Region.truncate(edit self, arena: Arena, size: Size) fails Refusal
   claim never panics
   claim if fails { identical(self, old self) }
   claim leaves_others_alone(old self, self, arena)
+  claim succeeds == (old self).is_open(arena)
   claim if succeeds {
     @open_bytes(arena) == (old self).open_bytes(arena).first_items(size)
   }
@@ -321,6 +338,7 @@ pub fn Region.discard(edit self, arena: Arena) fails Refusal {
   claim never panics
   claim if fails { identical(self, old self) }
   claim leaves_others_alone(old self, self, arena)
+  claim succeeds == (old self).is_open(arena)
   claim if succeeds {
     @open_bytes(arena).is_empty() and same_free_space(old self, self, arena)
   }
@@ -359,6 +377,8 @@ inline fn Region.can_read(self, object: Object) -> Bool {
 // Makes an object that still holds an earlier request's bytes, so the caller has to overwrite it.
 inline fn Region.place(edit self, arena: Arena, size: Size) -> Object fails Refusal {
   claim if fails { identical(self, old self) }
+  claim if fails refusal { (old self).may_refuse_new(arena, size, refusal) }
+  claim if succeeds and size > @chunk_size { same_free_space(old self, self, arena) }
   claim if succeeds {
     @is_active(arena) and @follows(old self) and @memory == old @memory
   }
@@ -382,6 +402,7 @@ inline fn Region.place(edit self, arena: Arena, size: Size) -> Object fails Refu
 // Lengthens the open object, and returns the offset of its new bytes for the caller to overwrite.
 inline fn Region.grow(edit self, arena: Arena, extra: Size) -> Size fails Refusal {
   claim if fails { identical(self, old self) }
+  claim if fails refusal { (old self).may_refuse(arena, extra, refusal) }
   claim if succeeds { @is_active(arena) and @follows(old self) }
   claim if succeeds { @cursor.start <= result and result + extra == @cursor.end }
   claim if succeeds {
@@ -447,8 +468,40 @@ spec fn Region.can_bump(self, arena: Arena, size: Int) -> Bool {
   @can_grow_in_place(arena, size) and @cursor_of(arena).start == @cursor_of(arena).end
 }
 
+// Whether there's good reason to refuse an arena `extra` more bytes for its open object.
+spec fn Region.may_refuse(self, arena: Arena, extra: Int, refusal: Refusal) -> Bool {
+  if not @is_open(arena) { return refusal is :arena_closed }
+  refusal is :out_of_memory and @ledger.lacks_room(@cursor_of(arena), extra)
+}
+
+// The same, for a new object of this size.
+spec fn Region.may_refuse_new(self, arena: Arena, size: Int, refusal: Refusal) -> Bool {
+  if @is_open(arena) and @cursor_of(arena).start < @cursor_of(arena).end {
+    refusal is :object_open
+  } else {
+    @may_refuse(arena, size, refusal)
+  }
+}
+
+// Whether no stretch of free chunks could hold a cursor's open object and `extra` more bytes. A
+// chunk that the object has already moved to counts as free, since it can be used again.
+spec fn Ledger.lacks_room(self, cursor: Cursor, extra: Int) -> Bool {
+  opaque
+  slot = @slots.get(slot_of(cursor.id)) else return false
+  not @pool.has_stretch(
+    (cursor.end - cursor.start + extra).ceil_div(@chunk_size),
+    slot.spill?.chunk,
+  )
+}
+
+// Whether an arena's slot has moved on to a later generation, so that it can never be open again.
+internal spec fn Region.has_closed(self, arena: Arena) -> Bool {
+  slot_of(arena.id) < @ledger.slots.size
+    and generation_of(arena.id) < generation_of(@ledger.slots[slot_of(arena.id)].cursor.id)
+}
+
 // Whether this is a finished object of one of the region's open arenas.
-pub spec fn Region.has(self, object: Object) -> Bool {
+internal spec fn Region.has(self, object: Object) -> Bool {
   @is_open(object.arena)
     and object.offset + object.size <= @memory.size
     and every at in object.offset..object.offset + object.size {

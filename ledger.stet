@@ -209,6 +209,8 @@ fn Ledger.place(edit self, edit active: Cursor, memory: [u8], arena: Arena, size
     @has_sealed(active, old self, old active, Object { arena, offset: result, size })
   }
 
+  claim if fails :out_of_memory { @lacks_room(@cursor_of(active, arena), size) }
+
   cursor = @cursor_of(active, arena)
   if cursor.end != cursor.start { fail :object_open }
 
@@ -236,6 +238,7 @@ fn Ledger.grow(edit self, edit active: Cursor, edit memory: [u8], arena: Arena, 
 
   claim if succeeds { active.start <= result and result + extra == active.end }
   claim every at, byte in memory { byte == (old memory)[at] or active.start <= at < active.end }
+  claim if fails :out_of_memory { @lacks_room(@cursor_of(active, arena), extra) }
 
   cursor = @cursor_of(active, arena)
   if cursor.end + extra <= cursor.limit {
@@ -245,6 +248,7 @@ fn Ledger.grow(edit self, edit active: Cursor, edit memory: [u8], arena: Arena, 
 
   edit slot = @slots[slot_of(arena.id)]
   size = cursor.end - cursor.start
+  proof @pool.stretches_fit((size + extra).ceil_div(@chunk_size), slot.spill?.chunk)
   if size + extra > memory.size { fail :out_of_memory }  // The sum may not even be a Size.
 
   count = (size + extra).ceil_div(@chunk_size)

@@ -71,11 +71,6 @@ internal spec fn Pool.has_stretch(self, count: Int, own: Run?) -> Bool {
   any first in 0..@block_count() { @is_available(first, count, own) }
 }
 
-internal proof fn Pool.counts_every_block(self) {
-  require @is_available(0, @block_count(), none)
-  claim @free_blocks == @block_count()
-}
-
 // Takes `count` adjacent blocks, or returns none if no free run is that long.
 internal fn Pool.acquire(edit self, count: Size) -> Run? {
   require count > 0

@@ -162,3 +162,19 @@ proof fn count_after(run_at: [Run?], run: Run, item: Run?) {
       == with_run(run_at, shorter, item).with_item_at(shorter.end(), item)
   }
 }
+
+internal proof fn Pool.counts_every_block(self) {
+  require @is_available(0, @block_count(), none)
+  claim @free_blocks == @block_count()
+}
+
+internal proof fn Pool.stretches_fit(self, count: Int, own: Run?) {
+  require if own is some(run) { run.end() <= @block_count() }
+  claim if @has_stretch(count, own) { count <= @block_count() }
+
+  prove every first in 0..@block_count() {
+    if count > @block_count() { not @is_available(first, count, own) }
+  } by {
+    prove not @is_free(first + count - 1)
+  }
+}
