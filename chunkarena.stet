@@ -9,7 +9,7 @@
 
 pub module
 
-part ledger, proofs/ledger, proofs/region
+part ledger, rules, proofs/ledger, proofs/region
 
 import ./pool { Pool, Run, repeated, with_run }
 import ./short
@@ -82,22 +82,6 @@ pub fn Region.free_bytes(self) -> Size {
   claim never panics
 
   @ledger.pool.free_blocks * @chunk_size
-}
-
-// Whatever calls came before, a region with no open arena has all of its bytes free, in one
-// stretch.
-pub proof fn nothing_leaks(region: Region) {
-  require every arena: Arena { not region.is_open(arena) }
-  claim region.free_bytes() == region.total_bytes()
-  claim region.ledger.pool.is_available(0, region.ledger.pool.block_count(), none)
-
-  prove every slot in region.ledger.slots { not is_live(slot.cursor.id) } by {
-    if is_live(slot.cursor.id) { prove region.is_open(Arena { id: slot.cursor.id }) }
-  }
-
-  prove every owner in region.ledger.owners { owner is :nobody }
-
-  region.ledger.pool.counts_every_block()
 }
 
 // Opens an arena, which takes no chunk until it needs one. This uses the heap only if more arenas
@@ -444,107 +428,4 @@ inline fn Region.clear(edit self, at: Size, size: Size) {
 // free space. What lands there is never seen, since every call overwrites the bytes that it adds.
 inline fn Region.can_overrun(self, at: Size, size: Size) -> Bool {
   size <= overrun_size and at + size == @cursor.end and at + overrun_size <= @cursor.limit
-}
-
-spec fn Region.cursor_of(self, arena: Arena) -> Cursor {
-  if @is_active(arena) { @cursor } else { @ledger.slots[slot_of(arena.id)].cursor }
-}
-
-// Whether the part of an arena's current chunk that no finished object uses is the same in both.
-spec fn same_free_space(before: Region, after: Region, arena: Arena) -> Bool {
-  before.free_space(arena) == after.free_space(arena)
-}
-
-spec fn Region.free_space(self, arena: Arena) -> (Int, Int) {
-  @cursor_of(arena).free_space(@ledger.slots[slot_of(arena.id)].spill)
-}
-
-spec fn Region.can_grow_in_place(self, arena: Arena, extra: Int) -> Bool {
-  @is_open(arena) and @cursor_of(arena).end + extra <= @cursor_of(arena).limit
-}
-
-// Whether no object is open, and one of this size fits in the current chunk.
-spec fn Region.can_bump(self, arena: Arena, size: Int) -> Bool {
-  @can_grow_in_place(arena, size) and @cursor_of(arena).start == @cursor_of(arena).end
-}
-
-// Whether there's good reason to refuse an arena `extra` more bytes for its open object.
-spec fn Region.may_refuse(self, arena: Arena, extra: Int, refusal: Refusal) -> Bool {
-  if not @is_open(arena) { return refusal is :arena_closed }
-  refusal is :out_of_memory and @ledger.lacks_room(@cursor_of(arena), extra)
-}
-
-// The same, for a new object of this size.
-spec fn Region.may_refuse_new(self, arena: Arena, size: Int, refusal: Refusal) -> Bool {
-  if @is_open(arena) and @cursor_of(arena).start < @cursor_of(arena).end {
-    refusal is :object_open
-  } else {
-    @may_refuse(arena, size, refusal)
-  }
-}
-
-// Whether no stretch of free chunks could hold a cursor's open object and `extra` more bytes. A
-// chunk that the object has already moved to counts as free, since it can be used again.
-spec fn Ledger.lacks_room(self, cursor: Cursor, extra: Int) -> Bool {
-  opaque
-  slot = @slots.get(slot_of(cursor.id)) else return false
-  not @pool.has_stretch(
-    (cursor.end - cursor.start + extra).ceil_div(@chunk_size),
-    slot.spill?.chunk,
-  )
-}
-
-// Whether an arena's slot has moved on to a later generation, so that it can never be open again.
-internal spec fn Region.has_closed(self, arena: Arena) -> Bool {
-  slot_of(arena.id) < @ledger.slots.size
-    and generation_of(arena.id) < generation_of(@ledger.slots[slot_of(arena.id)].cursor.id)
-}
-
-// Whether this is a finished object of one of the region's open arenas.
-internal spec fn Region.has(self, object: Object) -> Bool {
-  @is_open(object.arena)
-    and object.offset + object.size <= @memory.size
-    and every at in object.offset..object.offset + object.size {
-      @ledger.is_sealed(@cursor, at) and @ledger.owner_at(at).is_slot(slot_of(object.arena.id))
-    }
-}
-
-// Whether an object that the region had is still there, with the same bytes at the same offset.
-spec fn keeps(before: Region, after: Region, object: Object) -> Bool {
-  if before.has(object) {
-    after.has(object) and ((after.bytes(object) == before.bytes(object)) catch _ { false })
-  }
-}
-
-spec fn keeps_objects(before: Region, after: Region) -> Bool {
-  opaque
-  every object: Object { keeps(before, after, object) }
-}
-
-// Whether every other arena is still open or closed, with the same open object and free space.
-spec fn leaves_others_alone(before: Region, after: Region, arena: Arena) -> Bool {
-  opaque
-  every other: Arena {
-    if other != arena {
-      after.is_open(other) == before.is_open(other)
-        and if before.is_open(other) {
-          same_free_space(before, after, other)
-            and ((after.open_bytes(other) == before.open_bytes(other)) catch _ { false })
-        }
-    }
-  }
-}
-
-// Whether an object is now finished, and shares no byte with any that was finished before.
-spec fn is_new(before: Region, after: Region, object: Object) -> Bool {
-  opaque
-  after.has(object) and every other: Object {
-    if before.has(other) {
-      not other.overlaps(object.offset, object.offset + object.size)
-    }
-  }
-}
-
-spec fn Object.overlaps(self, start: Int, end: Int) -> Bool {
-  max(@offset, start) < min(@offset + @size, end)
 }
