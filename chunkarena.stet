@@ -145,6 +145,7 @@ pub inline fn Region.allocate(edit self, arena: Arena, size: Size) -> Object fai
   claim if fails { identical(self, old self) }
   claim leaves_others_alone(old self, self, arena)
   claim if fails refusal { (old self).may_refuse_new(arena, size, refusal) }
+  claim if (old self).has_open_object(arena) { fails :object_open }
   claim if (old self).can_bump(arena, size) {
     succeeds and identical(@ledger.pool, old @ledger.pool)
   }
@@ -153,6 +154,7 @@ pub inline fn Region.allocate(edit self, arena: Arena, size: Size) -> Object fai
     result.size == size and every byte in @bytes(result) { byte == 0 }
   }
 
+  claim if succeeds { not @has_open_object(arena) }
   claim if succeeds { result.arena == arena and is_new(old self, self, result) }
   claim if succeeds and result.size > @chunk_size { same_free_space(old self, self, arena) }
 
@@ -168,11 +170,13 @@ pub inline fn Region.store(edit self, arena: Arena, bytes: [u8]) -> Object fails
   claim if fails { identical(self, old self) }
   claim leaves_others_alone(old self, self, arena)
   claim if fails refusal { (old self).may_refuse_new(arena, bytes.size, refusal) }
+  claim if (old self).has_open_object(arena) { fails :object_open }
   claim if (old self).can_bump(arena, bytes.size) {
     succeeds and identical(@ledger.pool, old @ledger.pool)
   }
 
   claim if succeeds { @bytes(result) == bytes }
+  claim if succeeds { not @has_open_object(arena) }
   claim if succeeds { result.arena == arena and is_new(old self, self, result) }
   claim if succeeds and result.size > @chunk_size { same_free_space(old self, self, arena) }
 
@@ -338,6 +342,7 @@ pub inline fn Region.finish(edit self, arena: Arena) -> Object fails Refusal {
   claim leaves_others_alone(old self, self, arena)
   claim succeeds == (old self).is_open(arena)
   claim if succeeds { @bytes(result) == (old self).open_bytes(arena) }
+  claim if succeeds { not @has_open_object(arena) }
   claim if succeeds { result.arena == arena and is_new(old self, self, result) }
   claim if succeeds and result.size > @chunk_size { same_free_space(old self, self, arena) }
 

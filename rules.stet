@@ -18,6 +18,28 @@ pub proof fn nothing_leaks(region: Region) {
   region.ledger.pool.counts_every_block()
 }
 
+// An open object, and the space that it can grow into, share no byte with a finished object or with
+// another arena's open one.
+pub proof fn open_space_is_private(region: Region, arena: Arena) {
+  cursor = if region.is_open(arena) { region.cursor_of(arena) } else { Cursor { id: no_arena } }
+  claim every object: Object {
+    if region.has(object) { not object.overlaps(cursor.start, cursor.limit) }
+  } by {
+    cases region.ledger.is_sealed(region.cursor, max(object.offset, cursor.start))
+  }
+
+  claim every other: Arena {
+    if other != arena and region.is_open(other) { not region.cursor_of(other).overlaps(cursor) }
+  } by {
+    owns_to_limit(region.ledger, region.cursor, slot_of(other.id))
+    cases region.ledger.owner_at(max(region.cursor_of(other).start, cursor.start))
+  }
+
+  if region.is_open(arena) {
+    owns_to_limit(region.ledger, region.cursor, slot_of(arena.id))
+  }
+}
+
 spec fn Region.cursor_of(self, arena: Arena) -> Cursor {
   if @is_active(arena) { @cursor } else { @ledger.slots[slot_of(arena.id)].cursor }
 }
@@ -29,6 +51,10 @@ spec fn same_free_space(before: Region, after: Region, arena: Arena) -> Bool {
 
 spec fn Region.free_space(self, arena: Arena) -> (Int, Int) {
   @cursor_of(arena).free_space(@ledger.slots[slot_of(arena.id)].spill)
+}
+
+spec fn Region.has_open_object(self, arena: Arena) -> Bool {
+  @is_open(arena) and @cursor_of(arena).start < @cursor_of(arena).end
 }
 
 spec fn Region.can_grow_in_place(self, arena: Arena, extra: Int) -> Bool {
@@ -48,11 +74,7 @@ spec fn Region.may_refuse(self, arena: Arena, extra: Int, refusal: Refusal) -> B
 
 // The same, for a new object of this size.
 spec fn Region.may_refuse_new(self, arena: Arena, size: Int, refusal: Refusal) -> Bool {
-  if @is_open(arena) and @cursor_of(arena).start < @cursor_of(arena).end {
-    refusal is :object_open
-  } else {
-    @may_refuse(arena, size, refusal)
-  }
+  if @has_open_object(arena) { refusal is :object_open } else { @may_refuse(arena, size, refusal) }
 }
 
 // Whether no stretch of free chunks could hold a cursor's open object and `extra` more bytes. A
@@ -82,7 +104,7 @@ internal spec fn Region.has(self, object: Object) -> Bool {
 }
 
 // Whether an object that the region had is still there, with the same bytes at the same offset.
-spec fn keeps(before: Region, after: Region, object: Object) -> Bool {
+internal spec fn keeps(before: Region, after: Region, object: Object) -> Bool {
   if before.has(object) {
     after.has(object) and ((after.bytes(object) == before.bytes(object)) catch _ { false })
   }
@@ -93,17 +115,20 @@ spec fn keeps_objects(before: Region, after: Region) -> Bool {
   every object: Object { keeps(before, after, object) }
 }
 
-// Whether every other arena is still open or closed, with the same open object and free space.
+// Whether an arena that was open still is, with the same open object and free space.
+internal spec fn keeps_open(before: Region, after: Region, arena: Arena) -> Bool {
+  if before.is_open(arena) {
+    after.is_open(arena)
+      and same_free_space(before, after, arena)
+      and ((after.open_bytes(arena) == before.open_bytes(arena)) catch _ { false })
+  }
+}
+
 spec fn leaves_others_alone(before: Region, after: Region, arena: Arena) -> Bool {
   opaque
   every other: Arena {
-    if other != arena {
-      after.is_open(other) == before.is_open(other)
-        and if before.is_open(other) {
-          same_free_space(before, after, other)
-            and ((after.open_bytes(other) == before.open_bytes(other)) catch _ { false })
-        }
-    }
+    other == arena
+      or (after.is_open(other) == before.is_open(other) and keeps_open(before, after, other))
   }
 }
 
@@ -117,6 +142,12 @@ spec fn is_new(before: Region, after: Region, object: Object) -> Bool {
   }
 }
 
-spec fn Object.overlaps(self, start: Int, end: Int) -> Bool {
+internal spec fn Object.is_from(self, arena: Arena) -> Bool { @arena == arena }
+
+internal spec fn Object.overlaps(self, start: Int, end: Int) -> Bool {
   max(@offset, start) < min(@offset + @size, end)
+}
+
+spec fn Cursor.overlaps(self, other: Cursor) -> Bool {
+  max(@start, other.start) < min(@limit, other.limit)
 }

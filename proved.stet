@@ -1,0 +1,123 @@
+// Laws about any sequence of calls. Their claims use only what a caller can see, so they don't
+// depend on how rules.stet defines its terms. The package's users can't import this file.
+import ./chunkarena { Arena, Object, Refusal, Region, keeps, keeps_open, open_space_is_private }
+
+// All that a request can do. A call that holds a mark also writes it over the bytes that it gets.
+pub type Call =
+  | open
+  | close
+  | allocate(Size, u8)
+  | store(List<u8>, u8)
+  | push(u8)
+  | extend(List<u8>)
+  | extend_zeros(Size)
+  | extend_object(Object)
+  | open_bytes(u8)
+  | truncate(Size)
+  | discard
+  | finish(u8)
+
+pub data Step { arena: Arena, call: Call }
+
+// What I stored reads back until I close my arena, whatever anyone does. After that, it never does.
+pub fn store_then_serve(edit region: Region, arena: Arena, bytes: [u8], steps: [Step]) -> Object
+    fails Refusal {
+  spec closing = Step { arena, call: :close }
+  claim if succeeds and not steps.has(closing) { region.bytes(result) == bytes }
+  claim if succeeds and steps.has(closing) { region.bytes(result) fails :arena_closed }
+
+  object = region.store(arena, bytes)
+  for done, step in steps {
+    invariant if steps[..done].has(closing) {
+      region.has_closed(arena)
+    } else {
+      region.has(object) and region.bytes(object) == bytes
+    }
+
+    serve(edit region, step) catch _ {}
+  }
+
+  object
+}
+
+// Other requests can't change my open object, or take my room.
+pub fn serve_others(edit region: Region, arena: Arena, steps: [Step]) {
+  require region.is_open(arena), steps.all(step => step.arena != arena)
+  claim region.open_bytes(arena) == (old region).open_bytes(arena)
+  claim region.room(arena) == (old region).room(arena)
+
+  for step in steps {
+    invariant region.is_open(arena)
+    invariant region.open_bytes(arena) == (old region).open_bytes(arena)
+    invariant region.room(arena) == (old region).room(arena)
+
+    serve(edit region, step) catch _ {}
+  }
+}
+
+// The bytes that `extend_zeros` lends are the zeros that it added.
+pub fn extend_in_place(edit region: Region, arena: Arena, bytes: [u8]) -> List<u8> fails Refusal {
+  claim if succeeds { result == repeated_byte(0, bytes.size) }
+  claim if succeeds {
+    region.open_bytes(arena) == (old region).open_bytes(arena) + bytes
+  }
+
+  edit lent = region.extend_zeros(arena, bytes.size)
+  seen = copy lent
+  lent.copy_from(bytes)
+  seen
+}
+
+// Takes a step. This also shows that the calls which lend bytes never panic.
+fn serve(edit region: Region, step: Step) fails Refusal {
+  claim never panics except [chunkarena.Ledger.add_slot]
+  claim every object: Object {
+    (step.call is :close and object.is_from(step.arena)) or keeps(old region, region, object)
+  }
+
+  claim every other: Arena { other == step.arena or keeps_open(old region, region, other) }
+  claim every closed: Arena {
+    if (old region).has_closed(closed) { region.has_closed(closed) }
+  }
+
+  claim if step.call is :close and (old region).is_open(step.arena) {
+    region.has_closed(step.arena)
+  }
+
+  arena = step.arena
+  match step.call {
+    :open => _ = region.open()
+    :close => region.close(arena)
+    :allocate(size, mark) => overwrite(edit region, region.allocate(arena, size), mark)
+    :store(bytes, mark) => overwrite(edit region, region.store(arena, bytes), mark)
+    :finish(mark) => overwrite(edit region, region.finish(arena), mark)
+    :push(byte) => region.push(arena, byte)
+    :extend(bytes) => region.extend(arena, bytes)
+    :extend_zeros(count) => _ = region.extend_zeros(arena, count).size
+    :extend_object(object) => region.extend_object(arena, object)
+    :open_bytes(mark) => overwrite_open(edit region, arena, mark)
+    :truncate(size) => region.truncate(arena, size)
+    :discard => region.discard(arena)
+  }
+}
+
+fn overwrite(edit region: Region, object: Object, mark: u8) fails Refusal {
+  proved require region.has(object)
+  claim every other: Object {
+    other.overlaps(object.offset, object.offset + object.size) or keeps(old region, region, other)
+  }
+
+  claim every arena: Arena { keeps_open(old region, region, arena) } by {
+    open_space_is_private(old region, arena)
+  }
+
+  region.bytes(object).fill(mark)
+}
+
+fn overwrite_open(edit region: Region, arena: Arena, mark: u8) fails Refusal {
+  claim every object: Object { keeps(old region, region, object) }
+  claim every other: Arena { other == arena or keeps_open(old region, region, other) }
+
+  proof open_space_is_private(region, arena)
+  region.open_bytes(arena).fill(mark)
+}
