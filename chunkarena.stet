@@ -29,11 +29,12 @@ pub unique type Region {
 } where cursor.limit <= memory.size
   claim @chunk_size == @ledger.chunk_size and @memory.size == @ledger.total_bytes()
   claim @ledger.is_sound(@cursor) and pool_agrees(@ledger.pool, @ledger.owners)
-  // No call moves a finished object or changes its bytes. `close` has its own claim, and the other
-  // exceptions only change the region through calls that have this one.
+  // No call moves a finished object or changes its bytes. `close` has its own claim, proved.stet
+  // covers the calls that lend bytes, and `with_arena` only makes other calls.
   claim every pub method except [close, with_arena, extend_zeros, bytes, open_bytes] {
     keeps_objects(old self, self)
   }
+  // The region keeps its size, and a closed arena stays closed.
   claim every pub method except [with_arena, extend_zeros, bytes, open_bytes] {
     @total_bytes() == (old self).total_bytes() and every closed: Arena {
       if (old self).has_closed(closed) { @has_closed(closed) }
@@ -157,6 +158,9 @@ pub inline fn Region.allocate(edit self, arena: Arena, size: Size) -> Object fai
   claim if succeeds { not @has_open_object(arena) }
   claim if succeeds { result.arena == arena and is_new(old self, self, result) }
   claim if succeeds and result.size > @chunk_size { same_free_space(old self, self, arena) }
+  claim if succeeds {
+    writes_only(old self, self, result.offset, result.offset + size)
+  }
 
   object = @place(arena, size)
   @clear(object.offset, size)
@@ -257,6 +261,7 @@ inline fn Region.add_zeros(edit self, arena: Arena, count: Size) -> Size fails R
 
   claim if succeeds { result + count == @cursor_of(arena).end }
   claim if succeeds { same_free_space(old self, self, arena) }
+  claim if succeeds { writes_only(old self, self, @cursor.start, @cursor.end) }
 
   at = @grow(arena, count)
   @clear(at, count)
@@ -283,6 +288,7 @@ pub fn Region.extend_object(edit self, arena: Arena, object: Object) fails Refus
   }
 
   claim if succeeds { same_free_space(old self, self, arena) }
+  claim if succeeds { writes_only(old self, self, @cursor.start, @cursor.end) }
 
   if not @can_read(object) { fail :arena_closed }
   at = @grow(arena, object.size)
@@ -399,6 +405,7 @@ inline fn Region.grow(edit self, arena: Arena, extra: Size) -> Size fails Refusa
   }
 
   claim if succeeds { same_free_space(old self, self, arena) }
+  claim if succeeds { writes_only(old self, self, @cursor.start, @cursor.end) }
 
   at = @cursor.end
   if not @is_active(arena) or at + extra > @cursor.limit {

@@ -132,6 +132,14 @@ spec fn leaves_others_alone(before: Region, after: Region, arena: Arena) -> Bool
   }
 }
 
+// Whether each byte that changed is in start..end, or in what's still free of the active arena's
+// chunk.
+spec fn writes_only(before: Region, after: Region, start: Int, end: Int) -> Bool {
+  after.memory.size == before.memory.size and every at, byte in after.memory {
+    byte == before.memory[at] or start <= at < end or after.cursor.end <= at < after.cursor.limit
+  }
+}
+
 // Whether an object is now finished, and shares no byte with any that was finished before.
 spec fn is_new(before: Region, after: Region, object: Object) -> Bool {
   opaque

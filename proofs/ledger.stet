@@ -93,6 +93,7 @@ spec fn vacancies_agree(slots: [Slot], first_vacant: u32?, vacant: [u32]) -> Boo
     }
 }
 
+// A slot's spill has just the blocks that `owners` gives it.
 spec fn spills_agree(slots: [Slot], owners: [Owner]) -> Bool {
   opaque
   (every number, slot in slots {
@@ -107,6 +108,7 @@ spec fn spills_agree(slots: [Slot], owners: [Owner]) -> Bool {
     }
 }
 
+// So does each chunk in a chain, and it links to the chunk before it.
 spec fn chains_agree(chains: [List<Run>], older_chunk: [Run?], owners: [Owner]) -> Bool {
   opaque
   older_chunk.size == owners.size
@@ -132,6 +134,7 @@ spec fn newest_chunks_agree(slots: [Slot], chains: [List<Run>]) -> Bool {
     and every number, slot in slots { slot.newest_chunk == chains[number].last() }
 }
 
+// Each arena's free space is inside its own chunks.
 spec fn Ledger.cursors_fit(self, active: Cursor) -> Bool {
   opaque
   every number, slot in @slots {
@@ -196,6 +199,7 @@ spec fn Ledger.follows(self, active: Cursor, before: Ledger, was_active: Cursor)
     }
 }
 
+// This relates blocks to bytes, so that other proofs needn't multiply or divide.
 proof fn bytes_of_run(run: Run, chunk_size: ChunkSize, block_count: Int) {
   require run.count > 0, run.end() <= block_count
   claim 0 <= run.first * chunk_size

@@ -49,6 +49,7 @@ spec fn runs_are_whole(run_at: [Run?]) -> Bool {
   }
 }
 
+// Only the two ends of a free run hold its count.
 spec fn counts_agree(tags: [Tag], run_at: [Run?]) -> Bool {
   opaque
   every block in 0..tags.size {
