@@ -24,8 +24,6 @@ pub proof fn open_space_is_private(region: Region, arena: Arena) {
   cursor = if region.is_open(arena) { region.cursor_of(arena) } else { Cursor { id: no_arena } }
   claim every object: Object {
     if region.has(object) { not object.overlaps(cursor.start, cursor.limit) }
-  } by {
-    cases region.ledger.is_sealed(region.cursor, max(object.offset, cursor.start))
   }
 
   claim every other: Arena {

@@ -284,8 +284,4 @@ proof fn owns_to_limit(ledger: Ledger, active: Cursor, number: Int) {
   claim every at in cursor.start..cursor.limit {
     ledger.owner_at(at).is_slot(number) and not ledger.is_sealed(active, at)
   }
-
-  if ledger.slots[number].spill is some(spill) {
-    bytes_of_run(spill.chunk, ledger.chunk_size, ledger.owners.size)
-  }
 }

@@ -154,9 +154,7 @@ proof fn count_after(run_at: [Run?], run: Run, item: Run?) {
   claim count_free(with_run(run_at, run, item))
     == count_free(run_at) + if item is none { -run.count } else { run.count }
 
-  if run.count == 0 {
-    prove with_run(run_at, run, item) == run_at
-  } else {
+  if run.count > 0 {
     shorter = Run { ..run, count: run.count - 1 }
     count_after(run_at, shorter, item)
     prove with_run(run_at, run, item)
@@ -172,10 +170,4 @@ internal proof fn Pool.counts_every_block(self) {
 internal proof fn Pool.stretches_fit(self, count: Int, own: Run?) {
   require if own is some(run) { run.end() <= @block_count() }
   claim if @has_stretch(count, own) { count <= @block_count() }
-
-  prove every first in 0..@block_count() {
-    if count > @block_count() { not @is_available(first, count, own) }
-  } by {
-    prove not @is_free(first + count - 1)
-  }
 }

@@ -47,7 +47,5 @@ proof fn sealed_object_is_new(before: Region, after: Region, object: Object) {
     if before.has(other) {
       not other.overlaps(object.offset, object.offset + object.size)
     }
-  } by {
-    cases before.ledger.is_sealed(before.cursor, max(other.offset, object.offset))
   }
 }
