@@ -292,6 +292,18 @@ pub fn Region.extend_object(edit self, arena: Arena, object: Object) fails Refus
 
   if not @can_read(object) { fail :arena_closed }
   at = @grow(arena, object.size)
+
+  // Moving the open object hasn't touched the bytes that are about to be copied.
+  prove if (old self).has(object) {
+    not object.overlaps(@cursor.start, @cursor.limit)
+      and every from in object.offset..object.offset + object.size {
+        @memory[from] == (old @memory)[from]
+      }
+  } by {
+    objects_are_kept(old self, self)
+    open_space_is_private(self, arena)
+  }
+
   if @can_overrun(at, object.size) and object.offset + overrun_size <= @memory.size {
     @memory.copy32(object.offset, at)
     @memory.copy32(object.offset + 32, at + 32)

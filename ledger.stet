@@ -261,9 +261,9 @@ fn Ledger.grow(edit self, edit active: Cursor, edit memory: [u8], arena: Arena, 
     }
   }
 
-  @owners = proof_only(
-    with_run(without_spill(@owners, slot.spill), spill.chunk, Owner.spill(slot_of(arena.id)))
-  )
+  @owners = proof_only(without_spill(@owners, slot.spill))
+  prove is_owned(@owners, spill.chunk, :nobody)  // The new chunk takes nobody else's blocks.
+  @owners = proof_only(with_run(@owners, spill.chunk, Owner.spill(slot_of(arena.id))))
   slot.spill = spill
   proof bytes_of_run(spill.chunk, @chunk_size, @owners.size)
   start = spill.chunk.first * @chunk_size
@@ -272,6 +272,8 @@ fn Ledger.grow(edit self, edit active: Cursor, edit memory: [u8], arena: Arena, 
   end = start + size + extra
   moved = Cursor { ..cursor, start, end, limit, has_spilled: true }
   @switch(edit active, memory, moved)
+  prove spills_agree(@slots, @owners)  // These two are much quicker to prove one at a time.
+  prove @cursors_fit(active)
   start + size
 }
 
@@ -331,6 +333,7 @@ fn Ledger.finish(edit self, edit active: Cursor, memory: [u8], arena: Arena) -> 
   object = Object { arena, offset: active.start, size: active.end - active.start }
   if @unpark(edit active) is some(chunk) {
     used = Run { ..chunk, count: object.size.ceil_div(@chunk_size) }
+    prove 0 < used.count <= chunk.count  // This keeps the division out of the later steps.
     spare = Run { first: used.end(), count: chunk.count - used.count }
     if spare.count > 0 { @pool.release(spare) }
     proof bytes_of_run(used, @chunk_size, @owners.size)
