@@ -7,6 +7,9 @@
 - **May an allocation clear its bytes?** SPEC.md asks for "a few additions". Placing an object takes
   no more than that, but `allocate` then zeroes it, since a recycled chunk holds another request's
   data.
+- **Should a region recognize another region's handles?** SPEC.md has just one region, so a handle
+  doesn't say where it came from. A foreign one is refused with `:arena_closed` if it matches no
+  open arena or lies past the region's end. Otherwise it's taken for one of this region's.
 
 ## Rules that must always hold
 1. A finished object never moves, and nothing but a write to it changes its bytes.
@@ -19,6 +22,7 @@
 6. A call that's refused changes nothing, and I'm only refused memory when no stretch of free
    chunks is long enough.
 7. Allocating in the current chunk takes a few additions, and no allocation uses the heap.
+8. No size or handle that I pass to a region makes it panic.
 
 ## Other rules
 - Closing an arena twice does nothing, and closing it drops any open object.

@@ -27,7 +27,7 @@ fn main() {
 
 | Call | What it does |
 |-|-|
-| `Region.new(chunk_count, chunk_size: 4096)` | Makes a region, which never grows. |
+| `Region.new(chunk_count, chunk_size: 4096)` | Makes a region of at most 2^48 bytes, which never grows. |
 | `with_arena(work)`, or `open()` and `close(arena)` | Starts and ends a request. |
 | `allocate(arena, size)`, `store(arena, bytes)` | Makes a finished object, of zeros or from a copy. |
 | `push(arena, byte)`, `extend(arena, bytes)`, `extend_object(arena, object)` | Adds to the open object. |
@@ -62,18 +62,36 @@ bench/main.stet times one request that makes 1,000 strings of 4 to 47 bytes, rea
 A region is fastest when a request makes several calls in a row. A call for another arena than the last costs about 5 ns more, which bench/unusual.stet times.
 
 ## What's proved
-These hold for calls that return or fail. Indexes and sums that aren't proved safe are checked at run time.
-- `allocate` gives all zeros, and `store` gives exactly your bytes. If the object fits the current chunk of an open arena with no open object, they succeed and take no new chunk.
-- `push` and `extend` keep every byte of the open object, even when it changes chunks. `truncate` keeps the bytes that you asked for, and `finish` returns exactly what was built.
-- When `allocate`, `store` or `finish` gives you an oversized object, the current chunk's free space is just where it was. `push`, `extend`, `extend_object` and `truncate` never give that space up either.
-- If one of those seven calls is refused, it changes nothing. None of them uses the heap, and nor does `close`.
+The claims are on the calls in chunkarena.stet. rules.stet defines their terms, and proved.stet has laws about any sequence of calls.
+
+**Finished objects**
+- `allocate` gives all zeros, `store` gives exactly your bytes, and `finish` gives exactly what was built.
+- A finished object keeps its place and its bytes until its arena is closed, unless you write to it. It shares no byte with any other object, finished or open.
+- Once its arena is closed, it can never be read again.
+
+**Open objects**
+- `push`, `extend`, `extend_object` and `extend_zeros` add exactly the bytes that you asked for, and keep all the earlier ones, even when the object changes chunks. `truncate` keeps the bytes that you asked for.
+- A call for one arena doesn't change another's open object or room, or whether it's open.
+- `allocate`, `extend_zeros` and `extend_object` may write 64 bytes for a shorter object. The extra bytes land only in that arena's own free space.
+
+**Chunks**
+- `close` frees every chunk of its arena, and no other. Whenever no arena is open, `free_bytes` is exactly what it was at first, and the whole region is one free stretch.
+- When `allocate`, `store` or `finish` gives you an oversized object, the current chunk's free space is just where it was. Growing or shortening an open object never gives that space up either.
+- `allocate` and `store` take no new chunk for an object that fits the current one.
+
+**Refusals and panics**
+- A call that's refused changes nothing. It's only refused if a handle is stale, if `allocate` or `store` meets an open object, or if it needs a longer stretch of free chunks than there is.
+- No size or handle can make a call panic, so the checks that remain in the built code never fail. There are two limits: `Region.new` panics above 2^48 bytes, which is checked at run time, and `open` panics if about four billion arenas are open at once. Running out of heap isn't covered.
+- Making, growing, shortening or finishing an object doesn't use the heap, and nor does `close`.
+
+The rules about objects are for handles that this region made. Another region's handle may be taken for one of this region's, and then reach the wrong bytes.
 
 ## What's only tested
-These are checked against a plain model with interleaved requests. The first two are also run on a 256 MiB region with 10,000 open requests.
-- A finished object keeps its place and its bytes through later calls, and no arena disturbs another.
-- Closing every arena restores the free byte count exactly, and the whole region can be allocated again.
+These are checked against a model of the rules, with interleaved requests, in chunks of 1 to 16 and 63 to 256 bytes.
 - Nothing shares an oversized object's chunks.
-- Memory is refused only when no stretch of free chunks is long enough.
-- A closed arena's objects can't be read, and `extend_zeros` adds only zeros.
+- An open arena holds only the chunks that its objects use, and those reserved for its open object.
+- After a small object starts a new chunk, the arena goes on in the chunk with more room.
 
-Generated calls are also made on a plain version of the region, in plain.tests, and the two have to agree on every byte, offset, count and refusal. That covers what `extend_object` copies. `with_arena`, and sharing among tasks and cores, have example tests.
+Which chunks are chosen is tested against plain.tests, a plain region with a pool of its own. The two have to agree on every byte, offset, count and refusal.
+
+`with_arena`, and sharing among tasks and cores, have example tests. The scripts in test/ run a 256 MiB region with 10,000 open requests, and release a project that imports the package. How long a call takes is only measured.
