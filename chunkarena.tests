@@ -206,6 +206,33 @@ test "the spare chunks of an open object come back however it ends" {
   expect region.free_bytes() == if ending == 0 { 160 - 8 - 40 } else { 160 - 8 }
 }
 
+// Pushes up to `extra` bytes onto an open object of `size`, in a region of 1-byte chunks. Before
+// each push, a short request takes the place of one of the `others`. Returns how many bytes the
+// object's moves copied.
+fn copied_in_traffic(total: Size, size: Size, extra: Size, others: Size, seed: u64) -> Int {
+  var region = Region.new(total, chunk_size: 1), rng = random.new(seed), copied = 0
+  arena = region.open()
+  region.extend(arena, numbered(size))
+  var start = region.cursor.start, requests = List.filled_by(others, _ => region.open())
+  for length in size..size + extra {
+    edit request = requests[rng.below(others)]
+    region.close(request)
+    request = region.open()
+    region.push(request, 'x') catch :out_of_memory {}
+
+    region.push(arena, u8(length % 251 + 1)) catch :out_of_memory { break }
+    if replace(edit start, region.cursor.start) != start { copied += length }
+  }
+
+  open = region.open_bytes(arena)
+  expect open == numbered(open.size)
+  copied
+}
+
+test "an upload with no room to double isn't copied again for every chunk" {
+  expect copied_in_traffic(total: 1024, size: 440, extra: 60, others: 1, seed: 1) <= 3 * 500
+}
+
 const huge_sizes: List<Size> = [
   1 << 32,
   Size.max_items(),
