@@ -233,6 +233,19 @@ test "an upload with no room to double isn't copied again for every chunk" {
   expect copied_in_traffic(total: 1024, size: 440, extra: 60, others: 1, seed: 1) <= 3 * 500
 }
 
+type OtherRequests = Int where 1 <= it <= 4
+
+test "growing among short requests copies at most n log n bytes, wherever it starts" (
+  others: OtherRequests,
+  seed: u64,
+) {
+  total = 1024
+  for size in 1..total by 64 {
+    copied = copied_in_traffic(total, size, extra: total, others, seed)
+    expect copied <= total * total.bit_width()
+  }
+}
+
 const huge_sizes: List<Size> = [
   1 << 32,
   Size.max_items(),

@@ -121,6 +121,14 @@ internal fn Pool.grow(edit self, run: Run, count: Size) -> Run? {
     identical(self, old self) and not @has_stretch(count, run)
   }
 
+  // The caller copies every byte when a run moves, so a move has to be worth it. If it doesn't
+  // double the run, it reserves about a quarter to a half of what the longest stretch has to spare.
+  claim if result is some(grown) and grown.first != run.first and grown.count < 2 * run.count {
+    spare = grown.count - count
+    (old self).has_stretch(count + 2 * spare, run)
+      and not (old self).has_stretch(count + 4 * spare + 2, run)
+  }
+
   around = @with_free_neighbors(run)
   if run.first + count <= around.end() {
     _ = @carve(run.end(), count - run.count)
