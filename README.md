@@ -40,7 +40,7 @@ fn main() {
 
 A call can fail with `:out_of_memory`, with `:arena_closed` if its handle is stale, or with `:object_open` if you `allocate` or `store` while an object is open. Use a handle only with the region that made it.
 
-An object of more than `chunk_size` bytes is *oversized*. It gets adjacent chunks to itself, and the arena then carries on where it was. An open object that has to move reserves up to twice what it needs, and gives back the spare chunks when it's finished.
+An object of more than `chunk_size` bytes is *oversized*. It gets adjacent chunks to itself, and the arena then carries on where it was. An open object that has to move reserves up to twice what it needs, and gives back the spare chunks when it's finished. If there's no room for that, it reserves part of what there is.
 
 ## Demos
 - demo/main.stet decodes names of unknown length, one request at a time.
@@ -78,6 +78,7 @@ The claims are on the calls in chunkarena.stet. rules.stet defines their terms, 
 - `close` frees every chunk of its arena, and no other. Whenever no arena is open, `free_bytes` is exactly what it was at first, and the whole region is one free stretch.
 - When `allocate`, `store` or `finish` gives you an oversized object, the current chunk's free space is just where it was. Growing or shortening an open object never gives that space up either.
 - `allocate` and `store` take no new chunk for an object that fits the current one.
+- When an open object outgrows the chunks that it has moved to, and has to move again, it either doubles them or reserves about a quarter to a half of what the longest stretch has to spare.
 
 **Refusals and panics**
 - A call that's refused changes nothing. It's only refused if a handle is stale, if `allocate` or `store` meets an open object, or if it needs a longer stretch of free chunks than there is.
@@ -93,5 +94,7 @@ These are checked against a model of the rules, with interleaved requests, in ch
 - After a small object starts a new chunk, the arena goes on in the chunk with more room.
 
 Which chunks are chosen is tested against plain.tests, a plain region with a pool of its own. The two have to agree on every byte, offset, count and refusal.
+
+An object that grows among a few short requests is tested to copy at most n log n bytes, in a region of n.
 
 `with_arena`, and sharing among tasks and cores, have example tests. The scripts in test/ run a 256 MiB region with 10,000 open requests, and release a project that imports the package. How long a call takes is only measured.

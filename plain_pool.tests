@@ -36,14 +36,19 @@ pub fn Pool.grow(edit self, run: Run, count: Size) -> Run? {
     return Run { first: run.first, count }
   }
 
-  if (@acquire(max(count, 2 * run.count)) else @acquire(count)) is some(moved) {
+  longest = (@free_runs.map(free => free.count) + [after.end() - before.first]).max() else 0
+  if longest < count { return none }
+
+  doubled = max(count, 2 * run.count)
+  var spare = doubled - count
+  while spare > (longest - count) / 2 { spare /= 2 }
+  if (@acquire(doubled) else @acquire(count + spare)) is some(moved) {
     @release(run)
     return moved
   }
 
-  if before.count + run.count + after.count < count { return none }
   @release(run)
-  @take_front(@free_runs[0], count)
+  @take_front(@free_runs[0], count + spare)
 }
 
 // The free runs just before and after this one, which may be empty.

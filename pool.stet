@@ -135,15 +135,52 @@ internal fn Pool.grow(edit self, run: Run, count: Size) -> Run? {
     return Run { first: run.first, count }
   }
 
-  // A move doubles the run if it can, so that the caller's copying takes linear time in all.
-  if (@acquire(max(count, 2 * run.count)) else @acquire(count)) is some(moved) {
+  // A move doubles the run if it can, so that the caller's copying takes linear time in all. If it
+  // can't, it takes some spare blocks, or a neighbor could make it move again for the next one.
+  doubled = max(count, 2 * run.count)
+  padded = count + @spare_blocks(run, count, doubled - count)
+  if (@acquire(doubled) else @acquire(padded)) is some(moved) {
     @release(run)
     return moved
   }
 
   if around.count < count { return none }
   @release(run)
-  @carve(around.first, count)
+  @carve(around.first, padded)
+}
+
+// How many blocks a run that moves should take beyond `count`, up to `most`. It leaves at least as
+// many of the longest stretch for others.
+fn Pool.spare_blocks(self, run: Run, count: Size, most: Size) -> Size {
+  proved require run.count > 0 and @is_in_use(run)
+  claim terminates
+  claim result <= most
+  claim result == 0 or @has_stretch(count + 2 * result, run)
+  claim result == most or not @has_stretch(count + 4 * result + 2, run)
+
+  var spare = most
+  while spare > 0 and not @can_hold(count + 2 * spare, run) {
+    invariant spare == most or not @has_stretch(count + 4 * spare + 2, run)
+    decreases spare
+
+    spare /= 2
+  }
+
+  spare
+}
+
+// Whether a run could be traded for `count` blocks.
+fn Pool.can_hold(self, count: Int, run: Run) -> Bool {
+  proved require count > 0 and run.count > 0 and @is_in_use(run)
+  claim result == @has_stretch(count, run)
+
+  around = @with_free_neighbors(run)
+  if count <= around.count {
+    prove @is_available(around.first, count, run)
+    return true
+  }
+
+  count <= @tags.size and @find(count) is not none
 }
 
 // Widens a run that's in use to cover the free runs on both sides of it.

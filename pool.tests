@@ -37,6 +37,18 @@ test "a run grows in place, or else doubles, or else takes what it needs" {
   expect pool.grow(run, 4) == Run { first: 3 + taken, count: if taken == 1 { 6 } else { 4 } }
 }
 
+test "a run that can't double takes no more than half of what's to spare" {
+  var pool = Pool.new(30)
+  before = try pool.acquire(each(1, 8))
+  run = try pool.acquire(12)
+  _ = try pool.acquire(1)
+  pool.release(before)
+
+  // It needs 13 blocks. The longest stretch is the 16 at the end, or the 20 that it's in.
+  expect pool.grow(run, 13)
+    == if before.count == 1 { Run { first: 14, count: 14 } } else { Run { first: 0, count: 15 } }
+}
+
 test "a run slides back over its own blocks if nothing else is long enough" {
   var pool = Pool.new(5)
   before = try pool.acquire(1)

@@ -30,6 +30,20 @@ fn grow_side_by_side(edit region: Region) {
   }
 }
 
+// An upload that has no room to double, and a short request in its way before each packet.
+fn upload_among_requests(edit region: Region) {
+  upload = region.open()
+  _ = region.extend_zeros(upload, 90 * megabyte).size
+  while region.open_bytes(upload).size < 125 * megabyte {
+    region.with_arena((edit memory, arena) => {
+      _ = memory.store(arena, "GET /")
+      _ = memory.extend_zeros(upload, 4096).size
+    })
+  }
+
+  region.close(upload)
+}
+
 data Request { arena: Arena, objects: List<(Object, u8)> = [] }
 
 fn end_request(edit region: Region, request: Request) {
@@ -61,6 +75,8 @@ fn serve_crowd(edit region: Region) {
 fn main() {
   var region = Region.new(256 * megabyte / 4096)
   grow_side_by_side(edit region)
+  check_all_free(edit region)
+  upload_among_requests(edit region)
   check_all_free(edit region)
   serve_crowd(edit region)
   check_all_free(edit region)
