@@ -75,13 +75,14 @@ The claims are on the calls in chunkarena.stet. rules.stet defines their terms, 
 - `allocate`, `extend_zeros` and `extend_object` may write 64 bytes for a shorter object. The extra bytes land only in that arena's own free space.
 
 **Chunks**
+- `with_arena` calls `close` on its arena whether your work returns or fails.
 - `close` frees every chunk of its arena, and no other. Whenever no arena is open, `free_bytes` is exactly what it was at first, and the whole region is one free stretch.
 - When `allocate`, `store` or `finish` gives you an oversized object, the current chunk's free space is just where it was. Growing or shortening an open object never gives that space up either.
 - `allocate` and `store` take no new chunk for an object that fits the current one.
 - When an open object outgrows the chunks that it has moved to, and has to move again, it either doubles them or reserves about a quarter to a half of what the longest stretch has to spare.
 
 **Refusals and panics**
-- A call that's refused changes nothing. It's only refused if a handle is stale, if `allocate` or `store` meets an open object, or if it needs a longer stretch of free chunks than there is.
+- A call that's refused changes nothing. It's only refused if a handle is stale, if `allocate` or `store` meets an open object, or if it doesn't fit where it is and needs a longer stretch of free chunks than there is.
 - No size or handle can make a call panic, so the checks that remain in the built code never fail. There are two limits: `Region.new` panics above 2^48 bytes, which is checked at run time, and `open` panics if about four billion arenas are open at once. Running out of heap isn't covered.
 - Making, growing, shortening or finishing an object doesn't use the heap, and nor does `close`.
 
@@ -97,4 +98,4 @@ Which chunks are chosen is tested against plain.tests, a plain region with a poo
 
 An object that grows among a few short requests is tested to copy at most n log n bytes, in a region of n.
 
-`with_arena`, and sharing among tasks and cores, have example tests. The scripts in test/ run a 256 MiB region with 10,000 open requests, and release a project that imports the package. How long a call takes is only measured.
+Sharing among tasks and cores has example tests. The scripts in test/ run a 256 MiB region with 10,000 open requests, and release a project that imports the package. How long a call takes is only measured.

@@ -34,11 +34,13 @@ pub unique type Region {
   claim every pub method except [close, with_arena, extend_zeros, bytes, open_bytes] {
     keeps_objects(old self, self)
   }
-  // The region keeps its size, and a closed arena stays closed.
+  // The region keeps its sizes, and a closed arena stays closed.
   claim every pub method except [with_arena, extend_zeros, bytes, open_bytes] {
-    @total_bytes() == (old self).total_bytes() and every closed: Arena {
-      if (old self).has_closed(closed) { @has_closed(closed) }
-    }
+    @chunk_size == old @chunk_size
+      and @total_bytes() == (old self).total_bytes()
+      and every closed: Arena {
+        if (old self).has_closed(closed) { @has_closed(closed) }
+      }
   }
 
 // One request's share of a region.
@@ -65,7 +67,7 @@ Refusal is Shown {
 pub fn Region.new(chunk_count: Size, chunk_size: ChunkSize = 4096) -> Region {
   require chunk_count * chunk_size <= Size.max_items()
   claim never panics
-  claim result.total_bytes() == chunk_count * chunk_size
+  claim result.chunk_size == chunk_size and result.total_bytes() == chunk_count * chunk_size
   claim result.free_bytes() == result.total_bytes()
   claim every arena: Arena { not result.is_open(arena) }
 
@@ -118,6 +120,8 @@ pub fn Region.close(edit self, arena: Arena) {
 // Runs `work` with a new arena, and closes it whether `work` returns or fails.
 pub fn Region.with_arena<T: Owned, E>(edit self, work: fn(edit Region, Arena) -> T fails E) -> T
     fails E {
+  claim after Region.open(_) returned opened { Region.close(_, opened) called } except [work]
+
   arena = @open()
   answer = work(edit self, arena) catch failure {
     @close(arena)
@@ -133,7 +137,7 @@ pub fn Region.is_open(self, arena: Arena) -> Bool { @is_active(arena) or @ledger
 // The bytes of the arena's current chunk that no finished object uses.
 pub fn Region.room(self, arena: Arena) -> Size fails Refusal {
   claim never panics
-  claim succeeds == @is_open(arena)
+  claim if @is_open(arena) { succeeds } else { fails :arena_closed }
   claim if succeeds { result == @free_space(arena).1 - @free_space(arena).0 }
 
   @ledger.room(@ledger.cursor_of(@cursor, arena))
@@ -279,6 +283,7 @@ pub fn Region.extend_object(edit self, arena: Arena, object: Object) fails Refus
     (old self).may_refuse(arena, object.size, refusal)
   }
 
+  claim if (old self).has(object) and (old self).can_grow_in_place(arena, object.size) { succeeds }
   claim if succeeds {
     @open_bytes(arena).size == (old self).open_bytes(arena).size + object.size
   }
@@ -324,7 +329,7 @@ pub inline fn Region.truncate(edit self, arena: Arena, size: Size) fails Refusal
   claim never panics
   claim if fails { identical(self, old self) }
   claim leaves_others_alone(old self, self, arena)
-  claim succeeds == (old self).is_open(arena)
+  claim if (old self).is_open(arena) { succeeds } else { fails :arena_closed }
   claim if succeeds {
     @open_bytes(arena) == (old self).open_bytes(arena).first_items(size)
   }
@@ -344,7 +349,7 @@ pub fn Region.discard(edit self, arena: Arena) fails Refusal {
   claim never panics
   claim if fails { identical(self, old self) }
   claim leaves_others_alone(old self, self, arena)
-  claim succeeds == (old self).is_open(arena)
+  claim if (old self).is_open(arena) { succeeds } else { fails :arena_closed }
   claim if succeeds {
     @open_bytes(arena).is_empty() and same_free_space(old self, self, arena)
   }
@@ -358,7 +363,7 @@ pub inline fn Region.finish(edit self, arena: Arena) -> Object fails Refusal {
   claim never panics
   claim if fails { identical(self, old self) }
   claim leaves_others_alone(old self, self, arena)
-  claim succeeds == (old self).is_open(arena)
+  claim if (old self).is_open(arena) { succeeds } else { fails :arena_closed }
   claim if succeeds { @bytes(result) == (old self).open_bytes(arena) }
   claim if succeeds { not @has_open_object(arena) }
   claim if succeeds { result.arena == arena and is_new(old self, self, result) }
