@@ -77,6 +77,7 @@ The claims are on the calls in chunkarena.stet. rules.stet defines their terms, 
 **Chunks**
 - `with_arena` calls `close` on its arena whether your work returns or fails.
 - `close` frees every chunk of its arena, and no other. Whenever no arena is open, `free_bytes` is exactly what it was at first, and the whole region is one free stretch.
+- Nothing shares an oversized object's chunks.
 - When `allocate`, `store` or `finish` gives you an oversized object, the current chunk's free space is just where it was. Growing or shortening an open object never gives that space up either.
 - `allocate` and `store` take no new chunk for an object that fits the current one.
 - When an open object outgrows the chunks that it has moved to, and has to move again, it either doubles them or reserves about a quarter to a half of what the longest stretch has to spare.
@@ -90,7 +91,6 @@ The rules about objects are for handles that this region made. Another region's 
 
 ## What's only tested
 These are checked against a model of the rules, with interleaved requests, in chunks of 1 to 16 and 63 to 256 bytes.
-- Nothing shares an oversized object's chunks.
 - An open arena holds only the chunks that its objects use, and those reserved for its open object.
 - After a small object starts a new chunk, the arena goes on in the chunk with more room.
 

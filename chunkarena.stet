@@ -162,6 +162,7 @@ pub inline fn Region.allocate(edit self, arena: Arena, size: Size) -> Object fai
   claim if succeeds { not @has_open_object(arena) }
   claim if succeeds { result.arena == arena and is_new(old self, self, result) }
   claim if succeeds and result.size > @chunk_size { same_free_space(old self, self, arena) }
+  claim if succeeds and result.size > @chunk_size { has_own_chunks(old self, self, result) }
   claim if succeeds {
     writes_only(old self, self, result.offset, result.offset + size)
   }
@@ -187,6 +188,7 @@ pub inline fn Region.store(edit self, arena: Arena, bytes: [u8]) -> Object fails
   claim if succeeds { not @has_open_object(arena) }
   claim if succeeds { result.arena == arena and is_new(old self, self, result) }
   claim if succeeds and result.size > @chunk_size { same_free_space(old self, self, arena) }
+  claim if succeeds and result.size > @chunk_size { has_own_chunks(old self, self, result) }
 
   object = @place(arena, bytes.size)
   short.copy_bytes(edit @memory[object.offset..object.offset + bytes.size], bytes)
@@ -368,6 +370,7 @@ pub inline fn Region.finish(edit self, arena: Arena) -> Object fails Refusal {
   claim if succeeds { not @has_open_object(arena) }
   claim if succeeds { result.arena == arena and is_new(old self, self, result) }
   claim if succeeds and result.size > @chunk_size { same_free_space(old self, self, arena) }
+  claim if succeeds and result.size > @chunk_size { has_own_chunks(old self, self, result) }
 
   if not @is_active(arena) or @cursor.has_spilled {
     return @ledger.finish(edit @cursor, @memory, arena)
@@ -399,6 +402,10 @@ inline fn Region.place(edit self, arena: Arena, size: Size) -> Object fails Refu
     result.arena == arena
       and result.size == size
       and @ledger.has_sealed(@cursor, old @ledger, old @cursor, result)
+  }
+
+  claim if succeeds {
+    @ledger.has_sealed_chunks(@cursor, old @ledger, old @cursor, result)
   }
 
   offset = @cursor.end

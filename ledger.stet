@@ -209,6 +209,10 @@ fn Ledger.place(edit self, edit active: Cursor, memory: [u8], arena: Arena, size
     @has_sealed(active, old self, old active, Object { arena, offset: result, size })
   }
 
+  claim if succeeds {
+    @has_sealed_chunks(active, old self, old active, Object { arena, offset: result, size })
+  }
+
   claim if fails :out_of_memory { @lacks_room(@cursor_of(active, arena), size) }
 
   cursor = @cursor_of(active, arena)
@@ -328,6 +332,7 @@ fn Ledger.finish(edit self, edit active: Cursor, memory: [u8], arena: Arena) -> 
   }
 
   claim if succeeds { @has_sealed(active, old self, old active, result) }
+  claim if succeeds { @has_sealed_chunks(active, old self, old active, result) }
 
   @activate(edit active, memory, arena)
   object = Object { arena, offset: active.start, size: active.end - active.start }
@@ -337,6 +342,7 @@ fn Ledger.finish(edit self, edit active: Cursor, memory: [u8], arena: Arena) -> 
     spare = Run { first: used.end(), count: chunk.count - used.count }
     if spare.count > 0 { @pool.release(spare) }
     proof bytes_of_run(used, @chunk_size, @owners.size)
+    proof chunks_of_object(object, used, @chunk_size)
     @adopt(edit active, used, object.size)
   } else {
     active.start = active.end

@@ -148,6 +148,26 @@ spec fn is_new(before: Region, after: Region, object: Object) -> Bool {
   }
 }
 
+// Whether an object begins a chunk, and all of its chunks count as one new finished object. The
+// rules for those then keep every other object out of them.
+spec fn has_own_chunks(before: Region, after: Region, object: Object) -> Bool {
+  object.begins_chunk(after.chunk_size) and every whole: Object {
+    if whole.is_chunks_of(object, after.chunk_size) { is_new(before, after, whole) }
+  }
+}
+
+spec fn Object.begins_chunk(self, chunk_size: ChunkSize) -> Bool {
+  opaque
+  @offset % chunk_size == 0
+}
+
+spec fn Object.is_chunks_of(self, object: Object, chunk_size: ChunkSize) -> Bool {
+  opaque
+  @arena == object.arena
+    and @offset == object.offset
+    and @size == object.size.ceil_div(chunk_size) * chunk_size
+}
+
 internal spec fn Object.is_from(self, arena: Arena) -> Bool { @arena == arena }
 
 internal spec fn Object.overlaps(self, start: Int, end: Int) -> Bool {

@@ -209,6 +209,17 @@ proof fn bytes_of_run(run: Run, chunk_size: ChunkSize, block_count: Int) {
   }
 }
 
+// This does the same for the chunks that an object covers.
+proof fn chunks_of_object(object: Object, run: Run, chunk_size: ChunkSize) {
+  require object.offset == run.first * chunk_size, run.count == object.size.ceil_div(chunk_size)
+  claim object.begins_chunk(chunk_size)
+  claim every whole: Object {
+    if whole.is_chunks_of(object, chunk_size) {
+      whole.offset == object.offset and whole.offset + whole.size == run.end() * chunk_size
+    }
+  }
+}
+
 spec fn without_slot(owners: [Owner], number: Int) -> [Owner] {
   opaque
 
@@ -262,6 +273,21 @@ spec fn Ledger.has_sealed(
         and @owner_at(at).is_slot(slot_of(active.id))
         and not before.is_protected(was_active, slot_of(active.id), at)
     }
+}
+
+// The same, for all of an oversized object's chunks.
+spec fn Ledger.has_sealed_chunks(
+  self,
+  active: Cursor,
+  before: Ledger,
+  was_active: Cursor,
+  object: Object,
+) -> Bool {
+  if object.size > @chunk_size {
+    object.begins_chunk(@chunk_size) and every whole: Object {
+      if whole.is_chunks_of(object, @chunk_size) { @has_sealed(active, before, was_active, whole) }
+    }
+  }
 }
 
 // The active arena may write anywhere from the start of its open object to its limit.
