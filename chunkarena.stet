@@ -307,7 +307,7 @@ pub fn Region.extend_object(edit self, arena: Arena, object: Object) fails Refus
         @memory[from] == (old @memory)[from]
       }
   } by {
-    objects_are_kept(old self, self)
+    objects_are_kept(old self, self)  // `grow` left every finished object as it was.
     open_space_is_private(self, arena)
   }
 

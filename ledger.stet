@@ -252,6 +252,8 @@ fn Ledger.grow(edit self, edit active: Cursor, edit memory: [u8], arena: Arena, 
 
   edit slot = @slots[slot_of(arena.id)]
   size = cursor.end - cursor.start
+
+  // No stretch is longer than the region, so this early refusal has the same reason as the others.
   proof @pool.stretches_fit((size + extra).ceil_div(@chunk_size), slot.spill?.chunk)
   if size + extra > memory.size { fail :out_of_memory }  // The sum may not even be a Size.
 

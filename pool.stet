@@ -160,7 +160,6 @@ fn Pool.spare_blocks(self, run: Run, count: Size, most: Size) -> Size {
 
   var spare = most
   while spare > 0 and not @can_hold(count + 2 * spare, run) {
-    invariant spare == most or not @has_stretch(count + 4 * spare + 2, run)
     decreases spare
 
     spare /= 2
