@@ -40,6 +40,8 @@ fn main() {
 
 A call can fail with `:out_of_memory`, with `:arena_closed` if its handle is stale, or with `:object_open` if you `allocate` or `store` while an object is open. Use a handle only with the region that made it.
 
+A size is a `Size`, and passing an Int that's negative or above 2^56 panics in your own code. So check a length from outside with `Size.of(length)` first.
+
 An object of more than `chunk_size` bytes is *oversized*. It gets adjacent chunks to itself, and the arena then carries on where it was. An open object that has to move reserves up to twice what it needs, and gives back the spare chunks when it's finished. If there's no room for that, it reserves part of what there is.
 
 ## Demos
@@ -59,7 +61,7 @@ bench/main.stet times one request that makes 1,000 strings of 4 to 47 bytes, rea
 | Built by `push` | 26 ns | 28 ns |
 | Built by `extend_zeros` and `truncate` | 23 ns | |
 
-A region is fastest when a request makes several calls in a row. A call for another arena than the last costs about 5 ns more, which bench/unusual.stet times.
+A region is fastest when a request makes several calls in a row. A call for another arena than the last costs about 5 ns more, which bench/unusual.stet times. Oversized objects can be much slower in a region that's fragmented or nearly full, as NOTES.md describes.
 
 ## What's proved
 The claims are on the calls in chunkarena.stet. rules.stet defines their terms, and proved.stet has laws about any sequence of calls.
@@ -84,10 +86,10 @@ The claims are on the calls in chunkarena.stet. rules.stet defines their terms, 
 
 **Refusals and panics**
 - A call that's refused changes nothing. It's only refused if a handle is stale, if `allocate` or `store` meets an open object, or if it doesn't fit where it is and needs a longer stretch of free chunks than there is.
-- No size or handle can make a call panic, so the checks that remain in the built code never fail. There are two limits: `Region.new` panics above 2^48 bytes, which is checked at run time, and `open` panics if about four billion arenas are open at once. Running out of heap isn't covered.
+- No `Size` or handle can make a call panic, so the checks that remain in the built code never fail. There are two limits: `Region.new` panics above 2^48 bytes, which is checked at run time, and `open` panics if about four billion arenas are open at once. Running out of heap isn't covered.
 - Making, growing, shortening or finishing an object doesn't use the heap, and nor does `close`.
 
-The rules about objects are for handles that this region made. Another region's handle may be taken for one of this region's, and then reach the wrong bytes.
+These rules are for handles that this region made. Another region's handle is easily taken for one of this region's, and can then read, change or close another request's arena.
 
 ## What's only tested
 These are checked against a model of the rules, with interleaved requests, in chunks of 1 to 16 and 63 to 256 bytes.
