@@ -19,8 +19,11 @@ const overrun_size = 64
 
 pub type ChunkSize = Size where it > 0
 
+pub type RegionTag = Int where 0 <= it <= 65_535
+
 pub unique type Region {
   pub readonly chunk_size: ChunkSize,
+  pub readonly tag: RegionTag,
   memory: List<u8>,
   // The cursor of the active arena, which is the last one that was changed. A request makes many
   // calls in a row, and one comparison then both checks its handle and finds its position.
@@ -34,9 +37,10 @@ pub unique type Region {
   claim every pub method except [close, with_arena, extend_zeros, bytes, open_bytes] {
     keeps_objects(old self, self)
   }
-  // The region keeps its sizes, and a closed arena stays closed.
+  // The region keeps its sizes and its tag, and a closed arena stays closed.
   claim every pub method except [with_arena, extend_zeros, bytes, open_bytes] {
     @chunk_size == old @chunk_size
+      and @tag == old @tag
       and @total_bytes() == (old self).total_bytes()
       and every closed: Arena {
         if (old self).has_closed(closed) { @has_closed(closed) }
@@ -64,15 +68,17 @@ Refusal is Shown {
 
 // Makes a region of `chunk_count * chunk_size` bytes. An object of more than `chunk_size` bytes is
 // oversized.
-pub fn Region.new(chunk_count: Size, chunk_size: ChunkSize = 4096) -> Region {
+pub fn Region.new(chunk_count: Size, chunk_size: ChunkSize = 4096, tag: RegionTag = 0) -> Region {
   require chunk_count * chunk_size <= Size.max_items()
   claim never panics
   claim result.chunk_size == chunk_size and result.total_bytes() == chunk_count * chunk_size
+  claim result.tag == tag
   claim result.free_bytes() == result.total_bytes()
   claim every arena: Arena { not result.is_open(arena) }
 
   Region {
     chunk_size,
+    tag,
     memory: List.filled(chunk_count * chunk_size, u8(0)),
     ledger: Ledger.new(chunk_count, chunk_size),
   }

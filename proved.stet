@@ -71,6 +71,7 @@ pub fn extend_in_place(edit region: Region, arena: Arena, bytes: [u8]) -> List<u
 // Takes a step. This also shows that the calls which lend bytes never panic.
 fn serve(edit region: Region, step: Step) fails Refusal {
   claim never panics except [chunkarena.Ledger.add_slot]
+  claim region.tag == (old region).tag
   claim every object: Object {
     (step.call is :close and object.is_from(step.arena)) or keeps(old region, region, object)
   }

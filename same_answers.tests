@@ -2,7 +2,7 @@
 // byte, offset, count and refusal.
 import random { Rng }
 
-import ./chunkarena { Arena, ChunkSize, Object, Refusal, Region }
+import ./chunkarena { Arena, ChunkSize, Object, Refusal, Region, RegionTag }
 import ./plain
 
 type Request { arena: Arena, plain_arena: Size, objects: List<(Object, plain.Object)> = [] }
@@ -22,9 +22,19 @@ test "a server's turns give the plain one's answers" {
   pair.run(turns: 60, longest_turn: 50, large_size: 20_000)
 }
 
-fn Pair.new(chunk_count: Size, chunk_size: ChunkSize, seed: i128) -> Pair {
+test "a region gives the plain one's answers whatever its tag is" (
+  tag: RegionTag,
+  chunk_size: SmallChunkSize,
+  seed: u64,
+) {
+  var pair = Pair.new(2000 / chunk_size, chunk_size, seed, tag)
+  pair.run(turns: 60, longest_turn: 5, large_size: 600)
+  expect pair.region.tag == tag
+}
+
+fn Pair.new(chunk_count: Size, chunk_size: ChunkSize, seed: i128, tag: RegionTag = 0) -> Pair {
   var pair = Pair {
-    region: Region.new(chunk_count, chunk_size),
+    region: Region.new(chunk_count, chunk_size, tag),
     plain: plain.Region.new(chunk_count, chunk_size),
     rng: random.new(seed),
   }
