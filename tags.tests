@@ -1,5 +1,5 @@
 // Regions with tags, as a caller sees them.
-import ./chunkarena { Region }
+import ./chunkarena { Arena, Object, Region }
 
 expect Region.new(4).tag == 0
 expect Region.new(4, tag: 65_535).tag == 65_535
@@ -17,4 +17,99 @@ test "a tagged region gives an untagged one's answers" {
   expect region.free_bytes() == 64
   expect region.bytes(small) fails :arena_closed
   expect region.bytes(large) fails :arena_closed
+}
+
+// A region with one request, which has stored one object.
+type Core { region: Region, arena: Arena, object: Object }
+
+fn Core.new(take region: Region, bytes: [u8]) -> Core {
+  arena = region.open()
+  object = region.store(arena, bytes)
+  Core { region, arena, object }
+}
+
+// A test that calls this runs once for each pair of tags.
+fn two_cores() -> (Core, Core) {
+  (first, second) = match each(0..4) {
+    0 => (Region.new(4, 16, tag: 1), Region.new(4, 16, tag: 2))
+    1 => (Region.new(4, 16), Region.new(4, 16, tag: 65_535))
+    2 => (Region.new(4, 16, tag: 0), Region.new(4, 16, tag: 256))
+    else => (Region.new(4, 16, tag: 32_767), Region.new(4, 16, tag: 65_535))
+  }
+
+  (Core.new(first, "hello, world"), Core.new(second, "password=123"))
+}
+
+test "another region's object can't be read" {
+  (home, other) = two_cores()
+  var list = copy "tea".bytes
+  expect other.region.bytes(home.object) fails :arena_closed
+  expect other.region.append_to(home.object, edit list) fails :arena_closed
+  expect list == "tea"
+  expect home.region.bytes(home.object) == "hello, world"
+  expect other.region.bytes(other.object) == "password=123"
+}
+
+test "another region's arena can't close one of this region's" {
+  var (home, other) = two_cores()
+  expect not other.region.is_open(home.arena)
+  other.region.close(home.arena)
+  expect home.region.is_open(home.arena) and other.region.is_open(other.arena)
+  expect home.region.free_bytes() == 48 and other.region.free_bytes() == 48
+
+  home.region.close(home.arena)
+  other.region.close(other.arena)
+  expect home.region.free_bytes() == 64 and other.region.free_bytes() == 64
+}
+
+test "another region's arena is refused as closed, ahead of any other refusal" {
+  var (home, other) = two_cores()
+  edit region = other.region
+  region.extend(other.arena, "abc")
+
+  for size in [0, 1000] {
+    bytes = List.filled(size, u8(1))
+    expect region.allocate(home.arena, size) fails :arena_closed
+    expect region.store(home.arena, bytes) fails :arena_closed
+    expect region.extend(home.arena, bytes) fails :arena_closed
+    expect region.extend_zeros(home.arena, size) fails :arena_closed
+    expect region.truncate(home.arena, size) fails :arena_closed
+  }
+
+  expect region.push(home.arena, 'x') fails :arena_closed
+  expect region.extend_object(home.arena, other.object) fails :arena_closed
+  expect region.open_bytes(home.arena) fails :arena_closed
+  expect region.discard(home.arena) fails :arena_closed
+  expect region.finish(home.arena) fails :arena_closed
+  expect region.room(home.arena) fails :arena_closed
+
+  object = region.finish(other.arena)
+  expect region.bytes(object) == "abc" and region.room(other.arena) == 1
+}
+
+test "another region's object can't be joined, even if it's empty" {
+  var (home, other) = two_cores()
+  foreign = if each(false, true) { home.region.finish(home.arena) } else { home.object }
+  expect other.region.extend_object(other.arena, foreign) fails :arena_closed
+  expect other.region.bytes(foreign) fails :arena_closed
+  expect other.region.open_bytes(other.arena).is_empty()
+}
+
+test "handles with different tags aren't equal" {
+  (home, other) = two_cores()
+  expect home.arena != other.arena and home.object != other.object
+}
+
+test "a long turnover of arenas never makes one region's handle fit another" {
+  var (home, other) = two_cores()
+  if each(false, true) { other.region.close(other.arena) }  // The new arenas then take its place.
+  for _ in 0..70_000 {
+    arena = other.region.open()
+    expect not home.region.is_open(arena) and not other.region.is_open(home.arena)
+    expect other.region.bytes(home.object) fails :arena_closed
+
+    other.region.close(arena)
+    expect not home.region.is_open(arena) and not other.region.is_open(home.arena)
+    expect other.region.bytes(home.object) fails :arena_closed
+  }
 }
