@@ -211,6 +211,7 @@ pub fn Region.bytes(self, object: Object) -> edit [u8] fails Refusal {
 pub fn Region.append_to(self, object: Object, edit out: List<u8>) fails Refusal {
   claim never panics
   claim if @has(object) { succeeds }
+  claim if not @is_open(object.arena) { fails :arena_closed }
   claim out == if succeeds { old out + @bytes(object) } else { old out }
 
   out.extend(@bytes(object))

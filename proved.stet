@@ -55,6 +55,36 @@ pub fn serve_others(edit region: Region, arena: Arena, steps: [Step]) {
   }
 }
 
+// A handle shows nothing of a region with another tag, and equals none of its handles. `home` is
+// the handle's region as it was when it made the handle, and `other` may be in any state at all.
+pub proof fn read_elsewhere(home: Region, other: Region, arena: Arena) {
+  require home.tag != other.tag, home.is_open(arena)
+  claim not other.is_open(arena)
+  claim other.room(arena) fails :arena_closed
+  claim other.open_bytes(arena) fails :arena_closed
+  claim every object: Object {
+    if object.is_from(arena) { other.bytes(object) fails :arena_closed }
+  }
+}
+
+// Nor can it change or close anything there.
+pub fn serve_elsewhere(home: Region, edit other: Region, step: Step) fails Refusal {
+  require home.tag != other.tag
+  claim if step.uses_handle_of(home) {
+    identical(other, old other) and if step.call is :close { succeeds } else { fails :arena_closed }
+  }
+
+  serve(edit other, step)
+}
+
+spec fn Step.uses_handle_of(self, region: Region) -> Bool {
+  match @call {
+    :open => false
+    :extend_object(object) => region.is_open(@arena) or region.has(object)
+    else => region.is_open(@arena)
+  }
+}
+
 // The bytes that `extend_zeros` lends are the zeros that it added.
 pub fn extend_in_place(edit region: Region, arena: Arena, bytes: [u8]) -> List<u8> fails Refusal {
   claim if succeeds { result == repeated_byte(0, bytes.size) }

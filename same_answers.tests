@@ -32,6 +32,21 @@ test "a region gives the plain one's answers whatever its tag is" (
   expect pair.region.tag == tag
 }
 
+test "a region treats another tag's handles as a closed arena's" (tag: u16, seed: u64) {
+  // Tags that differ in just one bit are the likeliest to be confused.
+  var pair = Pair.new(100, 16, seed, tag)
+  var other = Pair.new(100, 16, seed +% 1, tag ^ (1 << pair.rng.below(16)))
+  closed = pair.requests[0].plain_arena
+  for _ in 0..10 {
+    other.run(turns: 6, longest_turn: 5, large_size: 600)
+    foreign = other.requests[pair.rng.below(other.requests.size)]
+    objects =
+      foreign.objects.map(((object, twin)) => (object, plain.Object { ..twin, arena: closed }))
+    pair.requests[0] = Request { arena: foreign.arena, plain_arena: closed, objects }
+    pair.run(turns: 6, longest_turn: 5, large_size: 600)
+  }
+}
+
 fn Pair.new(chunk_count: Size, chunk_size: ChunkSize, seed: i128, tag: RegionTag = 0) -> Pair {
   var pair = Pair {
     region: Region.new(chunk_count, chunk_size, tag),
