@@ -7,12 +7,6 @@
 - **May an allocation clear its bytes?** SPEC.md asks for "a few additions". Placing an object takes
   no more than that, but `allocate` then zeroes it, since a recycled chunk holds another request's
   data.
-- **Should a region recognize another region's handles?** SPEC.md has just one region, so a handle
-  doesn't say where it came from. A foreign one is refused with `:arena_closed` if it matches no
-  open arena or lies past the region's end. Otherwise it's taken for one of this region's, and can
-  read, change or close another request's arena. That happens easily, since all regions number
-  their arenas alike. To refuse them, each region would need a tag, either from its caller or from
-  the Random port, and each handle would have to carry it.
 - **In a fragmented region, should an oversized object be refused to save time?** Here it's never
   refused while a stretch could hold it (rule 6), which can cost far more than "a few additions":
   - If no free stretch is much longer than the object, those of about its size are searched one by
@@ -28,12 +22,15 @@
    even if it started small and grew.
 4. Closing an arena returns all its chunks. Once every arena is closed, the free byte count is
    exactly what it was at first, and all of those bytes can be used again.
-5. I never see another request's bytes, in a new object or through an old handle of this region.
+5. I never see another request's bytes, in a new object, through an old handle of this region or
+   through a handle with another tag. Nor can such a handle change or close anything, whatever calls
+   came before.
 6. A call that's refused changes nothing, and I'm only refused memory when no stretch of free
    chunks is long enough.
 7. Allocating in the current chunk takes a few additions, and no allocation uses the heap.
 8. No `Size` or handle that I pass to a region makes it panic.
 9. While there's room to spare, other requests can't make my open object move for every chunk.
+10. With its own handles, a region gives the same answers whatever its tag is.
 
 ## Other rules
 - Closing an arena twice does nothing, and closing it drops any open object.

@@ -27,7 +27,7 @@ fn main() {
 
 | Call | What it does |
 |-|-|
-| `Region.new(chunk_count, chunk_size: 4096)` | Makes a region of at most 2^48 bytes, which never grows. |
+| `Region.new(chunk_count, chunk_size: 4096, tag: 0)` | Makes a region of at most 2^48 bytes, which never grows. |
 | `with_arena(work)`, or `open()` and `close(arena)` | Starts and ends a request. |
 | `allocate(arena, size)`, `store(arena, bytes)` | Makes a finished object, of zeros or from a copy. |
 | `push(arena, byte)`, `extend(arena, bytes)`, `extend_object(arena, object)` | Adds to the open object. |
@@ -38,11 +38,34 @@ fn main() {
 | `free_bytes()`, `total_bytes()` | Counts the bytes in chunks that no arena holds, or in all of them. |
 | `room(arena)`, `is_open(arena)` | Says what's left of the current chunk, or whether the arena is open. |
 
-A call can fail with `:out_of_memory`, with `:arena_closed` if its handle is stale, or with `:object_open` if you `allocate` or `store` while an object is open. Use a handle only with the region that made it.
+A call can fail with `:out_of_memory`, with `:arena_closed` if its handle is stale or has another tag, or with `:object_open` if you `allocate` or `store` while an object is open.
 
 A size is a `Size`, and passing an Int that's negative or above 2^56 panics in your own code. So check a length from outside with `Size.of(length)` first.
 
 An object of more than `chunk_size` bytes is *oversized*. It gets adjacent chunks to itself, and the arena then carries on where it was. An open object that has to move reserves up to twice what it needs, and gives back the spare chunks when it's finished. If there's no room for that, it reserves part of what there is.
+
+## Several regions
+Give each region its own `tag`, from 0 to 65,535. You can read it as `region.tag`, and it never changes. Choosing different tags is your job: **regions with the same tag can't tell each other's handles apart**, so one's handle may read, change or close an arena in the other. A tag that's left out is 0.
+
+```stet
+import local/chunkarena { Region }
+
+test "a handle only works in its own region" {
+  var first = Region.new(1024, tag: 1), second = Region.new(1024, tag: 2)
+  (mine, theirs) = (first.open(), second.open())
+  greeting = first.store(mine, "hello, world")
+  secret = second.store(theirs, "password=123")
+
+  expect second.bytes(greeting) fails :arena_closed
+  second.close(mine)  // This does nothing.
+  expect second.bytes(secret) == "password=123"
+}
+```
+
+A region treats a handle with another tag as a closed arena's. `is_open` is false, `close` does nothing, and every other call fails with `:arena_closed`, ahead of any other refusal. Handles with different tags are never equal.
+
+## How many arenas
+A region has 16,777,216 slots for open arenas, and `open` panics if none is left. So that a closed arena's handles never work again, a slot is retired after 8,388,607 arenas, and keeps its 112 bytes of heap. Sixteen million can be open at once for a region's first six trillion arenas, and it can serve 140 trillion in all.
 
 ## Demos
 - demo/main.stet decodes names of unknown length, one request at a time.
@@ -84,19 +107,23 @@ The claims are on the calls in chunkarena.stet. rules.stet defines their terms, 
 - `allocate` and `store` take no new chunk for an object that fits the current one.
 - When an open object outgrows the chunks that it has moved to, and has to move again, it either doubles them or reserves about a quarter to a half of what the longest stretch has to spare.
 
+**Tags**
+- A region has the tag that you gave it, and no call changes that.
+- Whatever state a region is in, a handle from one with another tag isn't open there, and so equals none that is. `close` does nothing with it, and every other call fails with `:arena_closed` and changes nothing.
+
 **Refusals and panics**
-- A call that's refused changes nothing. It's only refused if a handle is stale, if `allocate` or `store` meets an open object, or if it doesn't fit where it is and needs a longer stretch of free chunks than there is.
-- No `Size` or handle can make a call panic, so the checks that remain in the built code never fail. There are two limits: `Region.new` panics above 2^48 bytes, which is checked at run time, and `open` panics if about four billion arenas are open at once. Running out of heap isn't covered.
+- A call that's refused changes nothing. It's only refused if a handle is stale or has another tag, if `allocate` or `store` meets an open object, or if it doesn't fit where it is and needs a longer stretch of free chunks than there is.
+- No `Size` or handle can make a call panic, so the checks that remain in the built code never fail. There are two limits: `Region.new` panics above 2^48 bytes, which is checked at run time, and `open` panics if the region has no slot left. Running out of heap isn't covered.
 - Making, growing, shortening or finishing an object doesn't use the heap, and nor does `close`.
 
-These rules are for handles that this region made. Another region's handle is easily taken for one of this region's, and can then read, change or close another request's arena.
+These rules hold for every tag. They don't cover a handle from another region with the same tag.
 
 ## What's only tested
 These are checked against a model of the rules, with interleaved requests, in chunks of 1 to 16 and 63 to 256 bytes.
 - An open arena holds only the chunks that its objects use, and those reserved for its open object.
 - After a small object starts a new chunk, the arena goes on in the chunk with more room.
 
-Which chunks are chosen is tested against plain.tests, a plain region with a pool of its own. The two have to agree on every byte, offset, count and refusal.
+Which chunks are chosen is tested against plain.tests, a plain region with a pool of its own. The two have to agree on every byte, offset, count and refusal. The plain region has no tag, so this is also what tests that a region's answers don't depend on its tag.
 
 An object that grows among a few short requests is tested to copy at most n log n bytes, in a region of n.
 

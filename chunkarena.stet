@@ -1,8 +1,8 @@
 // Bump arenas for a server's requests, over chunks that are drawn from one shared byte region.
 //
 // A Region owns all of the memory. An Arena and an Object are small handles that can be copied
-// freely, and stop working when the arena is closed. Nothing ties a handle to one region, so use it
-// only with the region that it came from.
+// freely, and stop working when the arena is closed. A handle carries its region's tag, and a
+// region with another tag treats it as a closed arena's.
 //
 // A panic behind a shared port would end the process, so each call claims that it never panics. A
 // `must` line would be shorter, but every importer's release would then have to repeat the proof.
@@ -10,6 +10,8 @@
 pub module
 
 part ledger, rules, proofs/ledger, proofs/region
+
+import hint
 
 import ./pool { Pool, Run, repeated, with_run }
 import ./short
@@ -19,6 +21,7 @@ const overrun_size = 64
 
 pub type ChunkSize = Size where it > 0
 
+// Regions can only tell each other's handles apart if their tags differ.
 pub type RegionTag = Int where 0 <= it <= 65_535
 
 pub unique type Region {
@@ -31,6 +34,7 @@ pub unique type Region {
   ledger: Ledger,
 } where cursor.limit <= memory.size
   claim @chunk_size == @ledger.chunk_size and @memory.size == @ledger.total_bytes()
+  claim @tag == @ledger.tag
   claim @ledger.is_sound(@cursor) and pool_agrees(@ledger.pool, @ledger.owners)
   // No call moves a finished object or changes its bytes. `close` has its own claim, proved.stet
   // covers the calls that lend bytes, and `with_arena` only makes other calls.
@@ -80,7 +84,7 @@ pub fn Region.new(chunk_count: Size, chunk_size: ChunkSize = 4096, tag: RegionTa
     chunk_size,
     tag,
     memory: List.filled(chunk_count * chunk_size, u8(0)),
-    ledger: Ledger.new(chunk_count, chunk_size),
+    ledger: Ledger.new(chunk_count, chunk_size, tag),
   }
 }
 
@@ -94,7 +98,7 @@ pub fn Region.free_bytes(self) -> Size {
 }
 
 // Opens an arena, which takes no chunk until it needs one. This uses the heap only if more arenas
-// are open at once than ever before.
+// are open at once than ever before, or to replace a slot that has had eight million of them.
 pub fn Region.open(edit self) -> Arena {
   claim never panics except [Ledger.add_slot]
   claim @is_open(result) and not (old self).is_open(result)

@@ -3,8 +3,14 @@
 
 part of chunkarena
 
+// From the top down, an id holds the number of a slot, the region's tag and a generation. So the
+// comparison that refuses a stale handle also refuses one with another tag.
+const slot_shift = 40
+const tag_shift = 24
+const max_slots = 1 << (64 - slot_shift)
+
 // A slot that reaches this generation is retired, since wrapping would revive its old handles.
-const last_generation = u32.max_value() - 1
+const last_generation = (1 << tag_shift) - 2
 
 // No handle has this id, since opening a slot makes its generation at least 1.
 const no_arena: u64 = 0
@@ -22,6 +28,7 @@ const lines_ahead = 8
 // stay where they are, so a caller's loop of `push` calls can keep their address in a register.
 type Ledger {
   chunk_size: ChunkSize,
+  tag: RegionTag,
   pool: Pool,
   older_chunk: List<Run?>,  // By a chunk's first block, the next chunk in its arena's chain.
   slots: List<Slot> = [],
@@ -56,12 +63,18 @@ type Cursor {
 // nobody knows whether it will be oversized, so the current chunk's free space is parked here.
 type Spill { chunk: Run, parked_start: Size, parked_limit: Size }
 
-// An id's high half is the number of a slot, and its low half is a generation.
-fn first_id(slot: u32) -> u64 { u64(slot) << 32 }
+fn first_id(slot: u32, tag: RegionTag) -> u64 {
+  proved require slot < max_slots
+  claim slot_of(result) == slot and tag_of(result) == tag and generation_of(result) == 0
 
-fn slot_of(id: u64) -> u32 { u32(id >> 32) }
+  (u64(slot) << slot_shift) + (u64(tag) << tag_shift)
+}
 
-fn generation_of(id: u64) -> u32 { u32.wrap(id) }
+fn slot_of(id: u64) -> u32 { u32(id >> slot_shift) }
+
+spec fn tag_of(id: u64) -> Int { u16.wrap(id >> tag_shift) }
+
+fn generation_of(id: u64) -> u32 { u32(id % (1 << tag_shift)) }
 
 // A slot's generation is odd while it has an arena.
 fn is_live(id: u64) -> Bool { generation_of(id) % 2 == 1 }
@@ -69,14 +82,16 @@ fn is_live(id: u64) -> Bool { generation_of(id) % 2 == 1 }
 fn next_generation(id: u64) -> u64 {
   proved require generation_of(id) < last_generation
   claim slot_of(result) == slot_of(id) and generation_of(result) == generation_of(id) + 1
+  claim tag_of(result) == tag_of(id)
   claim is_live(result) != is_live(id)
 
-  first_id(slot_of(id)) + u64(generation_of(id) + 1)
+  id + 1
 }
 
-fn Ledger.new(chunk_count: Size, chunk_size: ChunkSize) -> Ledger {
+fn Ledger.new(chunk_count: Size, chunk_size: ChunkSize, tag: RegionTag) -> Ledger {
   Ledger {
     chunk_size,
+    tag,
     pool: Pool.new(chunk_count),
     older_chunk: List.filled(chunk_count, none),
     owners: proof_only(repeated(Owner.nobody, chunk_count)),
@@ -87,6 +102,7 @@ fn Ledger.open(edit self, edit active: Cursor) -> Arena {
   proved require @is_sound(active)
   claim @is_sound(active)
 
+  hint.no_inline()  // If it's inlined, the tag takes up a register in the caller's hot loops.
   @deactivate(edit active)
   edit slot = @slots[@first_vacant else { @add_slot() }]
   @first_vacant = slot.next_vacant
@@ -96,8 +112,9 @@ fn Ledger.open(edit self, edit active: Cursor) -> Arena {
 }
 
 fn Ledger.add_slot(edit self) -> u32 {
-  index = u32.of(@slots.size) else panic("a region has at most 2^32 slots for arenas")
-  @slots.push(Slot { cursor: Cursor { id: first_id(index) } })
+  if @slots.size >= max_slots { panic("a region has at most 2^24 slots for arenas") }
+  index = u32(@slots.size)
+  @slots.push(Slot { cursor: Cursor { id: first_id(index, @tag) } })
   @chains = proof_only(@chains + [[]])
   index
 }

@@ -52,7 +52,7 @@ spec fn Ledger.is_sound(self, active: Cursor) -> Bool {
       or (is_live(active.id)
         and slot_of(active.id) < @slots.size
         and @slots[slot_of(active.id)].cursor.id == active.id))
-    and ids_agree(@slots)
+    and ids_agree(@slots, @tag)
     and vacancies_agree(@slots, @first_vacant, @vacant)
     and spills_agree(@slots, @owners)
     and chains_agree(@chains, @older_chunk, @owners)
@@ -67,11 +67,12 @@ spec fn pool_agrees(pool: Pool, owners: [Owner]) -> Bool {
     and every block in 0..owners.size { pool.is_free(block) == (owners[block] is :nobody) }
 }
 
-// A slot's id has its number, and a slot with no arena has no chunks.
-spec fn ids_agree(slots: [Slot]) -> Bool {
+// A slot's id has its number and the region's tag, and a slot with no arena has no chunks.
+spec fn ids_agree(slots: [Slot], tag: Int) -> Bool {
   opaque
   every number, slot in slots {
     slot_of(slot.cursor.id) == number
+      and tag_of(slot.cursor.id) == tag
       and generation_of(slot.cursor.id) <= last_generation
       and (is_live(slot.cursor.id)
         or (slot.spill is none and slot.newest_chunk is none and slot.cursor.limit == 0))
