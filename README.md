@@ -127,4 +127,4 @@ Which chunks are chosen is tested against plain.tests, a plain region with a poo
 
 An object that grows among a few short requests is tested to copy at most n log n bytes, in a region of n.
 
-Sharing among tasks and cores has example tests. The scripts in test/ run a 256 MiB region with 10,000 open requests, and release a project that imports the package. How long a call takes is only measured.
+Sharing among tasks and cores has example tests. The scripts in test/ run a 256 MiB region with 10,000 open requests, wear out two slots and then open sixteen million arenas at once, and release a project that imports the package. How long a call takes is only measured.
