@@ -84,7 +84,11 @@ bench/main.stet times one request that makes 1,000 strings of 4 to 47 bytes, rea
 | Built by `push` | 26 ns | 28 ns |
 | Built by `extend_zeros` and `truncate` | 23 ns | |
 
-A region is fastest when a request makes several calls in a row. A call for another arena than the last costs about 5 ns more, which bench/unusual.stet times. Oversized objects can be much slower in a region that's fragmented or nearly full, as NOTES.md describes.
+A region is fastest when a request makes several calls in a row. A call for another arena than the last costs about 5 ns more, which bench/unusual.stet times.
+
+An object is never refused just to save time, so an oversized one can be much slower in a region that's fragmented or nearly full:
+- If no free stretch is much longer than the object, those of about its size are searched one by one. That took 60 µs a call in 65,536 chunks, and 0.8 ms in four times as many.
+- An open object moves even if that gains it only one chunk. If a full region frees the chunks before it one at a time, it's copied for each, which took 16 ms a chunk at 128 MiB.
 
 ## What's proved
 The claims are on the calls in chunkarena.stet. rules.stet defines their terms, and proved.stet has laws about any sequence of calls.
