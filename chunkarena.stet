@@ -11,8 +11,6 @@ pub module
 
 part ledger, rules, proofs/ledger, proofs/region
 
-import hint
-
 import ./pool { Pool, Run, repeated, with_run }
 import ./short
 
@@ -26,12 +24,12 @@ pub type RegionTag = Int where 0 <= it <= 65_535
 
 pub unique type Region {
   pub readonly chunk_size: ChunkSize,
-  pub readonly tag: RegionTag,
   memory: List<u8>,
   // The cursor of the active arena, which is the last one that was changed. A request makes many
   // calls in a row, and one comparison then both checks its handle and finds its position.
   cursor: Cursor = Cursor { id: no_arena },
   ledger: Ledger,
+  pub readonly tag: RegionTag,
 } where cursor.limit <= memory.size
   claim @chunk_size == @ledger.chunk_size and @memory.size == @ledger.total_bytes()
   claim @tag == @ledger.tag
@@ -105,7 +103,7 @@ pub fn Region.open(edit self) -> Arena {
   claim @open_bytes(result).is_empty() and @free_bytes() == (old self).free_bytes()
   claim leaves_others_alone(old self, self, result)
 
-  @ledger.open(edit @cursor)
+  @ledger.open(edit @cursor, @tag)
 }
 
 // Returns all of an arena's chunks to the region. Closing it again does nothing.

@@ -28,11 +28,12 @@ const lines_ahead = 8
 // stay where they are, so a caller's loop of `push` calls can keep their address in a register.
 type Ledger {
   chunk_size: ChunkSize,
-  tag: RegionTag,
   pool: Pool,
   older_chunk: List<Run?>,  // By a chunk's first block, the next chunk in its arena's chain.
   slots: List<Slot> = [],
   first_vacant: u32? = none,
+  // The region passes its tag to `open`. A real field here would take a register in hot loops.
+  tag: ProofOnly<Int>,
   owners: ProofOnly<List<Owner>>,                       // By block.
   chains: ProofOnly<List<List<Run>>> = proof_only([]),  // By slot, its chunks from the oldest on.
   vacant: ProofOnly<List<u32>> = proof_only([]),        // The vacant slots. The last is used first.
@@ -85,36 +86,36 @@ fn next_generation(id: u64) -> u64 {
   claim tag_of(result) == tag_of(id)
   claim is_live(result) != is_live(id)
 
-  id + 1
+  // This is `id + 1`, but written that way it makes the stores in bench/main.stet a tenth slower.
+  ((id >> tag_shift) << tag_shift) + u64(generation_of(id) + 1)
 }
 
 fn Ledger.new(chunk_count: Size, chunk_size: ChunkSize, tag: RegionTag) -> Ledger {
   Ledger {
     chunk_size,
-    tag,
     pool: Pool.new(chunk_count),
     older_chunk: List.filled(chunk_count, none),
+    tag: proof_only(tag),
     owners: proof_only(repeated(Owner.nobody, chunk_count)),
   }
 }
 
-fn Ledger.open(edit self, edit active: Cursor) -> Arena {
-  proved require @is_sound(active)
+fn Ledger.open(edit self, edit active: Cursor, tag: RegionTag) -> Arena {
+  proved require @is_sound(active) and tag == @tag
   claim @is_sound(active)
 
-  hint.no_inline()  // If it's inlined, the tag takes up a register in the caller's hot loops.
   @deactivate(edit active)
-  edit slot = @slots[@first_vacant else { @add_slot() }]
+  edit slot = @slots[@first_vacant else { @add_slot(tag) }]
   @first_vacant = slot.next_vacant
   @vacant = proof_only(@vacant[..max(@vacant.size - 1, 0)])
   slot.cursor.id = next_generation(slot.cursor.id)
   Arena { id: slot.cursor.id }
 }
 
-fn Ledger.add_slot(edit self) -> u32 {
+fn Ledger.add_slot(edit self, tag: RegionTag) -> u32 {
   if @slots.size >= max_slots { panic("a region has at most 2^24 slots for arenas") }
   index = u32(@slots.size)
-  @slots.push(Slot { cursor: Cursor { id: first_id(index, @tag) } })
+  @slots.push(Slot { cursor: Cursor { id: first_id(index, tag) } })
   @chains = proof_only(@chains + [[]])
   index
 }
