@@ -1,11 +1,7 @@
 # Notes
 
 ## Open questions
-- **Is 140 trillion arenas enough for a region's whole life?** Closed handles never work again, so
-  the bits that a handle has beside its tag also limit how many arenas there can ever be. At a
-  million a second in one region, retired slots take about 1 MB of heap a day, fewer than sixteen
-  million can be open at once after 75 days, and `open` panics after four years. A wider handle
-  would lift that, but made bench/traffic.stet 7% slower.
+None.
 
 ## Rules that must always hold
 1. A finished object never moves, and nothing but a write to it changes its bytes.
@@ -17,13 +13,22 @@
 5. I never see another request's bytes, in a new object, through an old handle of this region or
    through a handle with another tag. Nor can such a handle change or close anything, whatever calls
    came before.
-6. A call that's refused changes nothing, and I'm only refused memory when no stretch of free
-   chunks is long enough, never just to save time. README.md gives what that can cost.
-7. Allocating in the current chunk takes a few additions, and no allocation uses the heap.
+6. A call that's refused changes nothing, not even my budget or my peak. I'm only refused memory
+   when what I must hold is over my limit, needs bytes that are promised to another arena, or has
+   no stretch of free chunks that's long enough. It's never for the sake of spare chunks, or just to
+   save time. README.md gives what that can cost.
+7. Allocating in the current chunk takes a few additions, with a budget or without, and no
+   allocation uses the heap.
 8. No `Size` or handle that I pass to a region makes it panic.
-9. While there's room to spare, other requests can't make my open object move for every chunk.
+9. While there's room to spare within the budgets, other requests can't make my open object move for
+   every chunk.
 10. With its own handles, a region gives the same answers whatever its tag is.
 11. `allocate` zeroes its bytes, though that takes more than a few additions.
+12. An arena never holds more than its limit.
+13. Whatever other requests do, all promises together never exceed the free bytes. So while my arena
+    holds less than its guarantee, it's never refused memory for an object of up to one chunk.
+14. The free bytes, and what all open arenas hold, add up to exactly the region's size.
+15. Counting and checking budgets take no longer with more arenas or chunks.
 
 ## Other rules
 - The choice of chunks is settled, and plain.tests and plain_pool.tests spell it out. An object that
@@ -38,3 +43,6 @@
 - Objects are packed with no alignment, since they can only be used as bytes.
 - Finished objects never move, so an oversized one can be refused while `free_bytes` is larger than
   it, if the free chunks aren't adjacent.
+- An open object that moves reserves what it would with no budgets, or else all that its limit and
+  others' promises allow, if that's less. So its spares can take the last unpromised chunk.
+- `:out_of_memory` has one message, about stretches of free chunks, even if a promise is the cause.
