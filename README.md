@@ -40,6 +40,8 @@ fn main() {
 
 A call can fail with `:out_of_memory`, with `:arena_closed` if its handle is stale or has another tag, or with `:object_open` if you `allocate` or `store` while an object is open.
 
+You can compare two arenas, or two objects, with `==`. Objects are equal if they have the same arena, offset and size, so two empty ones may be. To compare what they hold, compare their `bytes`.
+
 A size is a `Size`, and passing an Int that's negative or above 2^56 panics in your own code. So check a length from outside with `Size.of(length)` first.
 
 An object of more than `chunk_size` bytes is *oversized*. It gets adjacent chunks to itself, and the arena then carries on where it was. An open object that has to move reserves up to twice what it needs, and gives back the spare chunks when it's finished. If there's no room for that, it reserves part of what there is.
@@ -65,7 +67,7 @@ test "a handle only works in its own region" {
 A region treats a handle with another tag as a closed arena's. `is_open` is false, `close` does nothing, and every other call fails with `:arena_closed`, ahead of any other refusal. Handles with different tags are never equal.
 
 ## How many arenas
-A region has 16,777,216 slots for open arenas, and `open` panics if none is left. So that a closed arena's handles never work again, a slot is retired after 8,388,607 arenas, and keeps its 112 bytes of heap. Sixteen million can be open at once for a region's first six trillion arenas, and it can serve 140 trillion in all.
+A region has 16,777,216 slots for open arenas, and `open` panics if none is left. So that a closed arena's handles never work again, a slot is retired after 8,388,607 arenas, and keeps its 112 bytes of heap. Sixteen million can be open at once for a region's first six trillion arenas, and it can serve 140 trillion in all. That's a limit on a region's life: at a million arenas a second, retired slots take about 1 MB of heap a day, and `open` panics after four years.
 
 ## Demos
 - demo/main.stet decodes names of unknown length, one request at a time.

@@ -52,8 +52,13 @@ pub unique type Region {
 // One request's share of a region.
 pub type Arena { id: u64 } where is_live(id)
 
+pub Arena is Equal
+
 // A finished object. It stays at this offset in the region until its arena is closed.
 pub type Object { arena: Arena, pub readonly offset: Size, pub readonly size: Size }
+
+// This compares the arena, the offset and the size, and not the bytes.
+pub Object is Equal
 
 // A call that fails with one of these has changed nothing.
 pub type Refusal = out_of_memory | arena_closed | object_open
