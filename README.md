@@ -36,6 +36,7 @@ fn main() {
 | `bytes(object)`, `open_bytes(arena)` | Lends an object's bytes, to read or change. |
 | `append_to(object, edit list)` | Copies an object out. |
 | `free_bytes()`, `total_bytes()` | Counts the bytes in chunks that no arena holds, or in all of them. |
+| `held_bytes(arena)`, `peak_bytes(arena)` | Counts the bytes in an arena's chunks, spare ones included, now or at their most. |
 | `room(arena)`, `is_open(arena)` | Says what's left of the current chunk, or whether the arena is open. |
 
 A call can fail with `:out_of_memory`, with `:arena_closed` if its handle is stale or has another tag, or with `:object_open` if you `allocate` or `store` while an object is open.

@@ -9,7 +9,7 @@
 
 pub module
 
-part ledger, rules, proofs/ledger, proofs/region
+part accounts, ledger, rules, proofs/ledger, proofs/region
 
 import ./pool { Pool, Run, repeated, with_run }
 import ./short
@@ -154,6 +154,16 @@ pub fn Region.room(self, arena: Arena) -> Size fails Refusal {
   claim if succeeds { result == @free_space(arena).1 - @free_space(arena).0 }
 
   @ledger.room(@ledger.cursor_of(@cursor, arena))
+}
+
+// The bytes in all of an arena's chunks, including the spare ones reserved for its open object.
+pub fn Region.held_bytes(self, arena: Arena) -> Size fails Refusal {
+  @ledger.account_of(arena).held * @chunk_size
+}
+
+// The most bytes that an arena has held after any call.
+pub fn Region.peak_bytes(self, arena: Arena) -> Size fails Refusal {
+  @ledger.account_of(arena).peak * @chunk_size
 }
 
 // Makes an object of `size` zeros.

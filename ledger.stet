@@ -47,6 +47,7 @@ type Slot {
   spill: Spill? = none,
   newest_chunk: Run? = none,
   next_vacant: u32? = none,
+  account: Account = Account {},
 }
 
 // Where an arena goes on. Its open object is start..end, and can grow up to limit without moving.
@@ -243,6 +244,7 @@ fn Ledger.place(edit self, edit active: Cursor, memory: [u8], arena: Arena, size
   }
 
   chunk = @pool.acquire(size.ceil_div(@chunk_size)) else fail :out_of_memory
+  @charge(arena, chunk.count)
   @switch(edit active, memory, cursor)
   proof bytes_of_run(chunk, @chunk_size, @owners.size)
   @adopt(edit active, chunk, size)
@@ -276,6 +278,7 @@ fn Ledger.grow(edit self, edit active: Cursor, edit memory: [u8], arena: Arena, 
   if size + extra > memory.size { fail :out_of_memory }  // The sum may not even be a Size.
 
   count = (size + extra).ceil_div(@chunk_size)
+  reserved = slot.spill?.chunk.count else 0
   spill = match slot.spill {
     some(last) => Spill { ..last, chunk: @pool.grow(last.chunk, count) else fail :out_of_memory }
     none => Spill {
@@ -289,6 +292,7 @@ fn Ledger.grow(edit self, edit active: Cursor, edit memory: [u8], arena: Arena, 
   prove is_owned(@owners, spill.chunk, :nobody)  // The new chunk takes nobody else's blocks.
   @owners = proof_only(with_run(@owners, spill.chunk, Owner.spill(slot_of(arena.id))))
   slot.spill = spill
+  @charge(arena, spill.chunk.count - reserved)
   proof bytes_of_run(spill.chunk, @chunk_size, @owners.size)
   start = spill.chunk.first * @chunk_size
   limit = spill.chunk.end() * @chunk_size
@@ -336,6 +340,7 @@ fn Ledger.truncate(edit self, edit active: Cursor, edit memory: [u8], arena: Are
   if size <= @room(active) and @unpark(edit active) is some(chunk) {
     memory.copy_items(chunk.first * @chunk_size, active.start, size)
     @pool.release(chunk)
+    @charge(arena, -chunk.count)
   }
 
   active.end = active.start + size
@@ -361,6 +366,7 @@ fn Ledger.finish(edit self, edit active: Cursor, memory: [u8], arena: Arena) -> 
     prove 0 < used.count <= chunk.count  // This keeps the division out of the later steps.
     spare = Run { first: used.end(), count: chunk.count - used.count }
     if spare.count > 0 { @pool.release(spare) }
+    @charge(arena, -spare.count)
     proof bytes_of_run(used, @chunk_size, @owners.size)
     proof chunks_of_object(object, used, @chunk_size)
     @adopt(edit active, used, object.size)

@@ -19,6 +19,7 @@ type Slot {
   limit: Size = 0,
   spill: Spill? = none,
   chunks: List<Run> = [],
+  peak_bytes: Size = 0,
 }
 
 type Spill { chunk: Run, parked_start: Size, parked_limit: Size }
@@ -46,6 +47,16 @@ pub fn Region.room(self, arena: Size) -> Size fails Refusal {
   @slots[arena].room()
 }
 
+pub fn Region.held_bytes(self, arena: Size) -> Size fails Refusal {
+  @check_open(arena)
+  @slots[arena].held_chunks() * @chunk_size
+}
+
+pub fn Region.peak_bytes(self, arena: Size) -> Size fails Refusal {
+  @check_open(arena)
+  @slots[arena].peak_bytes
+}
+
 pub fn Region.bytes(self, object: Object) -> List<u8> fails Refusal {
   @check_open(object.arena)
   @memory[object.offset..object.offset + object.size]
@@ -70,6 +81,7 @@ pub fn Region.store(edit self, arena: Size, bytes: [u8]) -> Object fails Refusal
   }
 
   @memory[offset..offset + bytes.size].copy_from(bytes)
+  @note_peak(arena)
   Object { arena, offset, size: bytes.size }
 }
 
@@ -96,6 +108,7 @@ pub fn Region.extend(edit self, arena: Size, bytes: [u8]) fails Refusal {
 
   @memory[slot.end..slot.end + bytes.size].copy_from(bytes)
   slot.end += bytes.size
+  @note_peak(arena)
 }
 
 pub fn Region.truncate(edit self, arena: Size, size: Size) fails Refusal {
@@ -128,6 +141,14 @@ pub fn Region.finish(edit self, arena: Size) -> Object fails Refusal {
 
 fn Region.check_open(self, arena: Size) fails Refusal {
   if not @slots[arena].is_open { fail :arena_closed }
+}
+
+fn Region.note_peak(edit self, arena: Size) fails Refusal {
+  @slots[arena].peak_bytes = max(@peak_bytes(arena), @held_bytes(arena))
+}
+
+fn Slot.held_chunks(self) -> Int {
+  @chunks.sum(chunk => chunk.count) + (@spill?.chunk.count else 0)
 }
 
 fn Slot.adopt(edit self, chunk: Run, size: Size, chunk_size: ChunkSize) {

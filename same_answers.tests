@@ -176,11 +176,15 @@ fn Pair.compare_position(self, request: Request) {
     expect not @region.is_open(request.arena)
     expect @region.room(request.arena) fails :arena_closed
     expect @region.open_bytes(request.arena) fails :arena_closed
+    expect @region.held_bytes(request.arena) fails :arena_closed
+    expect @region.peak_bytes(request.arena) fails :arena_closed
     return
   }
 
   expect @region.is_open(request.arena) and @region.room(request.arena) == room
   expect @region.open_bytes(request.arena) == @plain.open_bytes(request.plain_arena)
+  expect @region.held_bytes(request.arena) == @plain.held_bytes(request.plain_arena)
+  expect @region.peak_bytes(request.arena) == @plain.peak_bytes(request.plain_arena)
 }
 
 fn Pair.compare_bytes(self, request: Request) {
