@@ -61,7 +61,7 @@ pub type Object { arena: Arena, pub readonly offset: Size, pub readonly size: Si
 pub Object is Equal
 
 // A call that fails with one of these has changed nothing.
-pub type Refusal = out_of_memory | arena_closed | object_open
+pub type Refusal = out_of_memory | arena_closed | object_open | over_limit
 
 Refusal is Shown {
   fn text(self) -> LogLine {
@@ -69,6 +69,7 @@ Refusal is Shown {
       :out_of_memory => "the region has no stretch of free chunks that's long enough"
       :arena_closed => "the arena has been closed"
       :object_open => "the arena's open object has to be finished or discarded first"
+      :over_limit => "the arena would be over its limit"
     }
   }
 }
@@ -164,6 +165,12 @@ pub fn Region.held_bytes(self, arena: Arena) -> Size fails Refusal {
 // The most bytes that an arena has held after any call.
 pub fn Region.peak_bytes(self, arena: Arena) -> Size fails Refusal {
   @ledger.account_of(arena).peak * @chunk_size
+}
+
+// Sets or replaces an arena's budget. It will never hold more than `limit` bytes, rounded up to
+// whole chunks.
+pub fn Region.set_budget(edit self, arena: Arena, limit: Size? = none) fails Refusal {
+  @ledger.set_budget(arena, limit?.ceil_div(@chunk_size))
 }
 
 // Makes an object of `size` zeros.

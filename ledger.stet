@@ -243,7 +243,9 @@ fn Ledger.place(edit self, edit active: Cursor, memory: [u8], arena: Arena, size
     return cursor.start
   }
 
-  chunk = @pool.acquire(size.ceil_div(@chunk_size)) else fail :out_of_memory
+  count = size.ceil_div(@chunk_size)
+  _ = @allowance(arena, count)
+  chunk = @pool.acquire(count) else fail :out_of_memory
   @charge(arena, chunk.count)
   @switch(edit active, memory, cursor)
   proof bytes_of_run(chunk, @chunk_size, @owners.size)
@@ -270,17 +272,17 @@ fn Ledger.grow(edit self, edit active: Cursor, edit memory: [u8], arena: Arena, 
     return cursor.end
   }
 
-  edit slot = @slots[slot_of(arena.id)]
   size = cursor.end - cursor.start
-
-  // No stretch is longer than the region, so this early refusal has the same reason as the others.
-  proof @pool.stretches_fit((size + extra).ceil_div(@chunk_size), slot.spill?.chunk)
-  if size + extra > memory.size { fail :out_of_memory }  // The sum may not even be a Size.
-
   count = (size + extra).ceil_div(@chunk_size)
-  reserved = slot.spill?.chunk.count else 0
+  reserved = @slots[slot_of(arena.id)].spill?.chunk.count else 0
+  most = reserved + @allowance(arena, count - reserved)
+
+  edit slot = @slots[slot_of(arena.id)]
   spill = match slot.spill {
-    some(last) => Spill { ..last, chunk: @pool.grow(last.chunk, count) else fail :out_of_memory }
+    some(last) => Spill {
+      ..last,
+      chunk: @pool.grow(last.chunk, count, most) else fail :out_of_memory,
+    }
     none => Spill {
       chunk: @pool.acquire(count) else fail :out_of_memory,
       parked_start: cursor.start,

@@ -20,6 +20,7 @@ type Slot {
   spill: Spill? = none,
   chunks: List<Run> = [],
   peak_bytes: Size = 0,
+  limit_bytes: Int? = none,
 }
 
 type Spill { chunk: Run, parked_start: Size, parked_limit: Size }
@@ -57,6 +58,13 @@ pub fn Region.peak_bytes(self, arena: Size) -> Size fails Refusal {
   @slots[arena].peak_bytes
 }
 
+pub fn Region.set_budget(edit self, arena: Size, limit: Size?) fails Refusal {
+  held = @held_bytes(arena)
+  limit_bytes = limit.map(bytes => bytes.round_up(@chunk_size))
+  if limit_bytes is some(most) and most < held { fail :over_limit }
+  @slots[arena].limit_bytes = limit_bytes
+}
+
 pub fn Region.bytes(self, object: Object) -> List<u8> fails Refusal {
   @check_open(object.arena)
   @memory[object.offset..object.offset + object.size]
@@ -69,12 +77,14 @@ pub fn Region.open_bytes(self, arena: Size) -> List<u8> fails Refusal {
 
 pub fn Region.store(edit self, arena: Size, bytes: [u8]) -> Object fails Refusal {
   @check_open(arena)
+  refusal = @budget_refusal(arena, bytes.size.ceil_div(@chunk_size))
   edit slot = @slots[arena]
   var offset = slot.start
   if slot.end != offset { fail :object_open }
   if offset + bytes.size <= slot.limit {
     slot.continue_in(offset + bytes.size, slot.limit)
   } else {
+    if refusal is some(reason) { fail reason }
     chunk = @pool.acquire(bytes.size.ceil_div(@chunk_size)) else fail :out_of_memory
     slot.adopt(chunk, bytes.size, @chunk_size)
     offset = chunk.first * @chunk_size
@@ -87,12 +97,19 @@ pub fn Region.store(edit self, arena: Size, bytes: [u8]) -> Object fails Refusal
 
 pub fn Region.extend(edit self, arena: Size, bytes: [u8]) fails Refusal {
   @check_open(arena)
-  edit slot = @slots[arena]
-  if slot.end + bytes.size > slot.limit {
-    size = slot.end - slot.start
+  if @slots[arena].end + bytes.size > @slots[arena].limit {
+    size = @slots[arena].end - @slots[arena].start
     count = (size + bytes.size).ceil_div(@chunk_size)
+    if @budget_refusal(arena, count) is some(reason) { fail reason }
+    var most = count
+    while most < 2 * count and @budget_refusal(arena, most + 1) is none { most += 1 }
+
+    edit slot = @slots[arena]
     spill = match slot.spill {
-      some(last) => Spill { ..last, chunk: @pool.grow(last.chunk, count) else fail :out_of_memory }
+      some(last) => Spill {
+        ..last,
+        chunk: @pool.grow(last.chunk, count, most) else fail :out_of_memory,
+      }
       none => Spill {
         chunk: @pool.acquire(count) else fail :out_of_memory,
         parked_start: slot.start,
@@ -106,6 +123,7 @@ pub fn Region.extend(edit self, arena: Size, bytes: [u8]) fails Refusal {
     (slot.start, slot.end, slot.limit, slot.spill) = (offset, offset + size, limit, spill)
   }
 
+  edit slot = @slots[arena]
   @memory[slot.end..slot.end + bytes.size].copy_from(bytes)
   slot.end += bytes.size
   @note_peak(arena)
@@ -141,6 +159,14 @@ pub fn Region.finish(edit self, arena: Size) -> Object fails Refusal {
 
 fn Region.check_open(self, arena: Size) fails Refusal {
   if not @slots[arena].is_open { fail :arena_closed }
+}
+
+// Why an arena may not hold its finished objects' chunks and `count` more, if it may not.
+fn Region.budget_refusal(self, arena: Size, count: Size) -> Refusal? {
+  slot = @slots[arena]
+  bytes = (slot.chunks.sum(chunk => chunk.count) + count) * @chunk_size
+  if slot.limit_bytes is some(limit) and bytes > limit { return :over_limit }
+  none
 }
 
 fn Region.note_peak(edit self, arena: Size) fails Refusal {

@@ -29,7 +29,7 @@ pub fn Pool.release(edit self, run: Run) {
   @free_runs.insert(0, Run { first: before.first, count: after.end() - before.first })
 }
 
-pub fn Pool.grow(edit self, run: Run, count: Size) -> Run? {
+pub fn Pool.grow(edit self, run: Run, count: Size, most: Size) -> Run? {
   (before, after) = @free_neighbors(run)
   if run.count + after.count >= count {
     _ = @take_front(after, count - run.count)
@@ -42,7 +42,9 @@ pub fn Pool.grow(edit self, run: Run, count: Size) -> Run? {
   doubled = max(count, 2 * run.count)
   var spare = doubled - count
   while spare > (longest - count) / 2 { spare /= 2 }
-  if (@acquire(doubled) else @acquire(count + spare)) is some(moved) {
+  if @free_runs.any(free => free.count >= doubled) { spare = doubled - count }
+  while count + spare > most { spare -= 1 }
+  if @acquire(count + spare) is some(moved) {
     @release(run)
     return moved
   }

@@ -104,10 +104,10 @@ internal fn Pool.release(edit self, run: Run) {
   @link(merged)
 }
 
-// Trades a run for one of at least `count` blocks, or returns none and changes nothing. The new run
-// may overlap the old one.
-internal fn Pool.grow(edit self, run: Run, count: Size) -> Run? {
-  require 0 < run.count < count
+// Trades a run for one of `count` to `most` blocks, or returns none and changes nothing. The new
+// run may overlap the old one.
+internal fn Pool.grow(edit self, run: Run, count: Size, most: Size = Size.largest()) -> Run? {
+  require 0 < run.count < count <= most
   proved require @is_in_use(run)
   claim @block_count() == (old self).block_count()
   claim if result is some(grown) {
@@ -138,8 +138,15 @@ internal fn Pool.grow(edit self, run: Run, count: Size) -> Run? {
   // A move doubles the run if it can, so that the caller's copying takes linear time in all. If it
   // can't, it takes some spare blocks, or a neighbor could make it move again for the next one.
   doubled = max(count, 2 * run.count)
-  padded = count + @spare_blocks(run, count, doubled - count)
-  if (@acquire(doubled) else @acquire(padded)) is some(moved) {
+  wanted = if @find(doubled) is none {
+    count + @spare_blocks(run, count, doubled - count)
+  } else {
+    doubled
+  }
+
+  // `most` comes last, so that it only changes a choice that it rules out.
+  padded = min(wanted, most)
+  if @acquire(padded) is some(moved) {
     @release(run)
     return moved
   }

@@ -49,6 +49,16 @@ test "a run that can't double takes no more than half of what's to spare" {
     == if before.count == 1 { Run { first: 14, count: 14 } } else { Run { first: 0, count: 15 } }
 }
 
+test "a run that moves takes no more than it may, and no less than it would otherwise" {
+  var pool = Pool.new(30)
+  run = try pool.acquire(each(8, 12))
+  _ = try pool.acquire(1)
+  most = run.count + each(1..12)
+  unlimited = if run.count == 8 { 16 } else { 15 }
+  expect pool.grow(run, run.count + 1, most)
+    == Run { first: run.count + 1, count: min(unlimited, most) }
+}
+
 test "a run slides back over its own blocks if nothing else is long enough" {
   var pool = Pool.new(5)
   before = try pool.acquire(1)

@@ -8,13 +8,31 @@ import ./plain
 type Request { arena: Arena, plain_arena: Size, objects: List<(Object, plain.Object)> = [] }
 
 // Request 0 is always a closed one, so that its stale handles get used too.
-type Pair { region: Region, plain: plain.Region, requests: List<Request> = [], rng: Rng }
+type Pair {
+  region: Region,
+  plain: plain.Region,
+  requests: List<Request> = [],
+  rng: Rng,
+  sets_budgets: Bool = false,
+}
 
 type SmallChunkSize = Int where 1 <= it <= 300
 
 test "a crowded region gives the plain one's answers" (chunk_size: SmallChunkSize, seed: u64) {
   var pair = Pair.new(2000 / chunk_size, chunk_size, seed)
   pair.run(turns: 60, longest_turn: 5, large_size: 600)
+}
+
+test "a region with budgets gives the plain one's answers" (chunk_size: SmallChunkSize, seed: u64) {
+  var pair = Pair.new(2000 / chunk_size, chunk_size, seed)
+  pair.sets_budgets = true
+  pair.run(turns: 60, longest_turn: 5, large_size: 600)
+}
+
+test "objects of many chunks move within their budgets as the plain region's do" {
+  var pair = Pair.new(250, 8, each(0..40))
+  pair.sets_budgets = true
+  pair.run(turns: 300, longest_turn: 3, large_size: 600)
 }
 
 test "a server's turns give the plain one's answers" {
@@ -73,6 +91,7 @@ fn Pair.close(edit self, number: Size) {
 fn Pair.run(edit self, turns: Size, longest_turn: Size, large_size: Size) {
   for _ in 0..turns {
     number = @rng.below(@requests.size)
+    if @sets_budgets and @rng.below(2) == 0 { @set_budget(number, large_size) }
     for _ in 0..@rng.between(1, longest_turn) {
       @step(number, @rng.below(if @rng.below(10) == 0 { large_size } else { 70 }))
       expect @region.free_bytes() == @plain.free_bytes()
@@ -84,6 +103,17 @@ fn Pair.run(edit self, turns: Size, longest_turn: Size, large_size: Size) {
   }
 
   for request in @requests { @compare_bytes(request) }
+}
+
+// Most limits are near what the arena holds, where they make a difference.
+fn Pair.set_budget(edit self, number: Size, large_size: Size) {
+  Request { arena, plain_arena, .. } = @requests[number]
+  held = @plain.held_bytes(plain_arena) catch :arena_closed { 0 }
+  limit: Size? = if @rng.below(3) == 0 { none } else { held * 3 / 4 + @rng.below(large_size / 2) }
+  @change(
+    (edit region) => region.set_budget(arena, limit),
+    (edit region) => region.set_budget(plain_arena, limit),
+  )
 }
 
 fn Pair.step(edit self, number: Size, size: Size) {
