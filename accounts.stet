@@ -4,7 +4,11 @@
 part of chunkarena
 
 // These are all numbers of blocks.
-type Account { held: Size = 0, peak: Size = 0, limit: Size? = none }
+type Account { held: Size = 0, peak: Size = 0, limit: Size? = none, guarantee: Size = 0 }
+
+fn Account.promised(self) -> Size { max(@guarantee - @held, 0) }
+
+fn Ledger.unpromised(self) -> Int { @pool.free_blocks - @promised }
 
 fn Ledger.account_of(self, arena: Arena) -> Account fails Refusal {
   if not @is_open(arena) { fail :arena_closed }
@@ -14,22 +18,28 @@ fn Ledger.account_of(self, arena: Arena) -> Account fails Refusal {
 // Refuses an arena `needed` more blocks, or else returns the most that it may take.
 fn Ledger.allowance(self, arena: Arena, needed: Int) -> Size fails Refusal {
   account = @slots[slot_of(arena.id)].account
-  available = @pool.free_blocks
+  available = @unpromised() + account.promised()
   if account.limit is some(limit) and account.held + needed > limit { fail :over_limit }
   if needed > available { fail :out_of_memory }
   if account.limit is some(limit) { min(limit - account.held, available) } else { available }
 }
 
-fn Ledger.set_budget(edit self, arena: Arena, limit: Size?) fails Refusal {
-  account = Account { ..@account_of(arena), limit }
-  if limit is some(most) and most < account.held { fail :over_limit }
+fn Ledger.set_budget(edit self, arena: Arena, limit: Size?, guarantee: Size) fails Refusal {
+  current = @account_of(arena)
+  account = Account { ..current, limit, guarantee }
+  extra = account.promised() - current.promised()
+  if limit is some(most) and most < max(account.held, guarantee) { fail :over_limit }
+  if extra > @unpromised() { fail :out_of_memory }
   @slots[slot_of(arena.id)].account = account
+  @promised += extra
 }
 
 // Records that an arena holds `change` more blocks, or fewer if that's negative. A call does this
 // once, so the peak doesn't count both of the chunks that an object moves between.
 fn Ledger.charge(edit self, arena: Arena, change: Int) {
   edit account = @slots[slot_of(arena.id)].account
+  @promised -= account.promised()
   account.held += change
+  @promised += account.promised()
   account.peak = max(account.peak, account.held)
 }

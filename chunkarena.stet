@@ -101,6 +101,9 @@ pub fn Region.free_bytes(self) -> Size {
   @ledger.pool.free_blocks * @chunk_size
 }
 
+// The free bytes that aren't kept for any arena's guarantee.
+pub fn Region.unpromised_bytes(self) -> Size { @ledger.unpromised() * @chunk_size }
+
 // Opens an arena, which takes no chunk until it needs one. This uses the heap only if more arenas
 // are open at once than ever before, or to replace a slot that has had eight million of them.
 pub fn Region.open(edit self) -> Arena {
@@ -112,7 +115,7 @@ pub fn Region.open(edit self) -> Arena {
   @ledger.open(edit @cursor, @tag)
 }
 
-// Returns all of an arena's chunks to the region. Closing it again does nothing.
+// Returns all of an arena's chunks, and ends its promise. Closing it again does nothing.
 pub fn Region.close(edit self, arena: Arena) {
   claim never allocates
   claim never panics
@@ -167,10 +170,11 @@ pub fn Region.peak_bytes(self, arena: Arena) -> Size fails Refusal {
   @ledger.account_of(arena).peak * @chunk_size
 }
 
-// Sets or replaces an arena's budget. It will never hold more than `limit` bytes, rounded up to
-// whole chunks.
-pub fn Region.set_budget(edit self, arena: Arena, limit: Size? = none) fails Refusal {
-  @ledger.set_budget(arena, limit?.ceil_div(@chunk_size))
+// Sets or replaces an arena's budget. It will never hold more than `limit` bytes, and whatever it
+// holds short of `guarantee` is kept free for it. Both are rounded up to whole chunks.
+pub fn Region.set_budget(edit self, arena: Arena, limit: Size? = none, guarantee: Size = 0)
+    fails Refusal {
+  @ledger.set_budget(arena, limit?.ceil_div(@chunk_size), guarantee.ceil_div(@chunk_size))
 }
 
 // Makes an object of `size` zeros.

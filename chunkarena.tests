@@ -208,10 +208,20 @@ test "the spare chunks of an open object come back however it ends" {
 
 // Pushes up to `extra` bytes onto an open object of `size`, in a region of 1-byte chunks. Before
 // each push, a short request takes the place of one of the `others`. Returns how many bytes the
-// object's moves copied.
-fn copied_in_traffic(total: Size, size: Size, extra: Size, others: Size, seed: u64) -> Int {
+// object's moves copied. Its arena has this `limit`, and an idle one is `promised` some bytes.
+fn copied_in_traffic(
+  total: Size,
+  size: Size,
+  extra: Size,
+  others: Size,
+  seed: u64,
+  limit: Size? = none,
+  promised: Size = 0,
+) -> Int {
   var region = Region.new(total, chunk_size: 1), rng = random.new(seed), copied = 0
   arena = region.open()
+  region.set_budget(arena, limit)
+  region.set_budget(region.open(), guarantee: promised)
   region.extend(arena, numbered(size))
   var start = region.cursor.start, requests = List.filled_by(others, _ => region.open())
   for length in size..size + extra {
@@ -219,6 +229,11 @@ fn copied_in_traffic(total: Size, size: Size, extra: Size, others: Size, seed: u
     region.close(request)
     request = region.open()
     region.push(request, 'x') catch :out_of_memory {}
+
+    if length == limit {
+      expect region.push(arena, 0) fails :over_limit
+      break
+    }
 
     region.push(arena, u8(length % 251 + 1)) catch :out_of_memory { break }
     if replace(edit start, region.cursor.start) != start { copied += length }
@@ -243,6 +258,30 @@ test "growing among short requests copies at most n log n bytes, wherever it sta
   for size in 1..total by 64 {
     copied = copied_in_traffic(total, size, extra: total, others, seed)
     expect copied <= total * total.bit_width()
+  }
+}
+
+test "an upload that a budget stops from doubling takes what it may, and so moves only once" {
+  size = each(100, 200)
+  most = size + each(1, 2, 50, 99)
+  expect copied_in_traffic(1024, size, extra: 1024, others: 1, seed: 1, limit: most) == size
+  expect copied_in_traffic(1024, size, extra: 1024, others: 1, seed: 1, promised: 1023 - most)
+    == size
+}
+
+type Allowed = Int where 1 <= it <= 1024
+
+test "growing within budgets copies at most n log n bytes, where n is what they allow" (
+  others: OtherRequests,
+  limit: Allowed,
+  unpromised: Allowed,
+  seed: u64,
+) {
+  total = 1024
+  allowed = min(limit, unpromised)
+  for size in 1..=allowed by 64 {
+    copied = copied_in_traffic(total, size, total, others, seed, limit, total - unpromised)
+    expect copied <= allowed * allowed.bit_width()
   }
 }
 

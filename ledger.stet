@@ -32,6 +32,7 @@ type Ledger {
   older_chunk: List<Run?>,  // By a chunk's first block, the next chunk in its arena's chain.
   slots: List<Slot> = [],
   first_vacant: u32? = none,
+  promised: Size = 0,  // How many of the pool's free blocks are promised to arenas.
   // The region passes its tag to `open`. A real field here would take a register in hot loops.
   tag: ProofOnly<Int>,
   owners: ProofOnly<List<Owner>>,                       // By block.
@@ -146,6 +147,7 @@ fn Ledger.close(edit self, edit active: Cursor, arena: Arena) {
     @pool.release(chunk)
   }
 
+  @promised -= slot.account.promised()
   slot = Slot { cursor: Cursor { id: next_generation(arena.id) }, next_vacant: @first_vacant }
   @owners = proof_only(without_slot(@owners, number))
   @chains = proof_only(@chains.with_item_at(number, []))

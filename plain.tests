@@ -21,6 +21,7 @@ type Slot {
   chunks: List<Run> = [],
   peak_bytes: Size = 0,
   limit_bytes: Int? = none,
+  guarantee_bytes: Int = 0,
 }
 
 type Spill { chunk: Run, parked_start: Size, parked_limit: Size }
@@ -31,6 +32,10 @@ pub fn Region.new(chunk_count: Size, chunk_size: ChunkSize) -> Region {
 }
 
 pub fn Region.free_bytes(self) -> Size { @pool.free_blocks() * @chunk_size }
+
+pub fn Region.unpromised_bytes(self) -> Int {
+  @free_bytes() - @slots.sum(slot => slot.promised_bytes(@chunk_size))
+}
 
 pub fn Region.open(edit self) -> Size {
   @slots.push(Slot {})
@@ -58,11 +63,14 @@ pub fn Region.peak_bytes(self, arena: Size) -> Size fails Refusal {
   @slots[arena].peak_bytes
 }
 
-pub fn Region.set_budget(edit self, arena: Size, limit: Size?) fails Refusal {
+pub fn Region.set_budget(edit self, arena: Size, limit: Size?, guarantee: Size) fails Refusal {
   held = @held_bytes(arena)
   limit_bytes = limit.map(bytes => bytes.round_up(@chunk_size))
-  if limit_bytes is some(most) and most < held { fail :over_limit }
+  guarantee_bytes = guarantee.round_up(@chunk_size)
+  if limit_bytes is some(most) and (most < guarantee_bytes or most < held) { fail :over_limit }
+  if @promised_to_others(arena) + guarantee_bytes - held > @free_bytes() { fail :out_of_memory }
   @slots[arena].limit_bytes = limit_bytes
+  @slots[arena].guarantee_bytes = guarantee_bytes
 }
 
 pub fn Region.bytes(self, object: Object) -> List<u8> fails Refusal {
@@ -166,7 +174,17 @@ fn Region.budget_refusal(self, arena: Size, count: Size) -> Refusal? {
   slot = @slots[arena]
   bytes = (slot.chunks.sum(chunk => chunk.count) + count) * @chunk_size
   if slot.limit_bytes is some(limit) and bytes > limit { return :over_limit }
-  none
+  left_free = @free_bytes() + slot.held_chunks() * @chunk_size - bytes
+  if left_free < @promised_to_others(arena) { :out_of_memory } else { none }
+}
+
+fn Region.promised_to_others(self, arena: Size) -> Int {
+  var total = 0
+  for other, slot in @slots {
+    if other != arena and slot.is_open { total += slot.promised_bytes(@chunk_size) }
+  }
+
+  total
 }
 
 fn Region.note_peak(edit self, arena: Size) fails Refusal {
@@ -175,6 +193,10 @@ fn Region.note_peak(edit self, arena: Size) fails Refusal {
 
 fn Slot.held_chunks(self) -> Int {
   @chunks.sum(chunk => chunk.count) + (@spill?.chunk.count else 0)
+}
+
+fn Slot.promised_bytes(self, chunk_size: ChunkSize) -> Int {
+  max(@guarantee_bytes - @held_chunks() * chunk_size, 0)
 }
 
 fn Slot.adopt(edit self, chunk: Run, size: Size, chunk_size: ChunkSize) {

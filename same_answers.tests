@@ -95,6 +95,7 @@ fn Pair.run(edit self, turns: Size, longest_turn: Size, large_size: Size) {
     for _ in 0..@rng.between(1, longest_turn) {
       @step(number, @rng.below(if @rng.below(10) == 0 { large_size } else { 70 }))
       expect @region.free_bytes() == @plain.free_bytes()
+      expect @region.unpromised_bytes() == @plain.unpromised_bytes()
       @compare_position(@requests[number])
     }
 
@@ -105,14 +106,15 @@ fn Pair.run(edit self, turns: Size, longest_turn: Size, large_size: Size) {
   for request in @requests { @compare_bytes(request) }
 }
 
-// Most limits are near what the arena holds, where they make a difference.
+// Most budgets are near what the arena holds, where they make a difference.
 fn Pair.set_budget(edit self, number: Size, large_size: Size) {
   Request { arena, plain_arena, .. } = @requests[number]
   held = @plain.held_bytes(plain_arena) catch :arena_closed { 0 }
   limit: Size? = if @rng.below(3) == 0 { none } else { held * 3 / 4 + @rng.below(large_size / 2) }
+  guarantee = if @rng.below(3) == 0 { 0 } else { @rng.below(held + large_size) }
   @change(
-    (edit region) => region.set_budget(arena, limit),
-    (edit region) => region.set_budget(plain_arena, limit),
+    (edit region) => region.set_budget(arena, limit, guarantee),
+    (edit region) => region.set_budget(plain_arena, limit, guarantee),
   )
 }
 
