@@ -3,8 +3,13 @@
 
 part of chunkarena
 
+// This is more blocks than any call can need. An optional limit would be slower to check.
+const no_limit = 1 << 62
+
+type BlockLimit = Int where 0 <= it <= no_limit
+
 // These are all numbers of blocks.
-type Account { held: Size = 0, peak: Size = 0, limit: Size? = none, guarantee: Size = 0 }
+type Account { held: Size = 0, peak: Size = 0, limit: BlockLimit = no_limit, guarantee: Size = 0 }
 
 fn Account.promised(self) -> Size { max(@guarantee - @held, 0) }
 
@@ -16,19 +21,20 @@ fn Ledger.account_of(self, arena: Arena) -> Account fails Refusal {
 }
 
 // Refuses an arena `needed` more blocks, or else returns the most that it may take.
-fn Ledger.allowance(self, arena: Arena, needed: Int) -> Size fails Refusal {
+fn Ledger.allowance(self, arena: Arena, needed: Int) -> Int fails Refusal {
   account = @slots[slot_of(arena.id)].account
+  below_limit = account.limit - account.held
   available = @unpromised() + account.promised()
-  if account.limit is some(limit) and account.held + needed > limit { fail :over_limit }
+  if needed > below_limit { fail :over_limit }
   if needed > available { fail :out_of_memory }
-  if account.limit is some(limit) { min(limit - account.held, available) } else { available }
+  min(below_limit, available)
 }
 
-fn Ledger.set_budget(edit self, arena: Arena, limit: Size?, guarantee: Size) fails Refusal {
+fn Ledger.set_budget(edit self, arena: Arena, limit: BlockLimit, guarantee: Size) fails Refusal {
   current = @account_of(arena)
   account = Account { ..current, limit, guarantee }
   extra = account.promised() - current.promised()
-  if limit is some(most) and most < max(account.held, guarantee) { fail :over_limit }
+  if limit < max(account.held, guarantee) { fail :over_limit }
   if extra > @unpromised() { fail :out_of_memory }
   @slots[slot_of(arena.id)].account = account
   @promised += extra
@@ -38,8 +44,8 @@ fn Ledger.set_budget(edit self, arena: Arena, limit: Size?, guarantee: Size) fai
 // once, so the peak doesn't count both of the chunks that an object moves between.
 fn Ledger.charge(edit self, arena: Arena, change: Int) {
   edit account = @slots[slot_of(arena.id)].account
-  @promised -= account.promised()
+  was_promised = account.promised()
   account.held += change
-  @promised += account.promised()
   account.peak = max(account.peak, account.held)
+  if account.guarantee > 0 { @promised += account.promised() - was_promised }
 }

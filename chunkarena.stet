@@ -174,7 +174,8 @@ pub fn Region.peak_bytes(self, arena: Arena) -> Size fails Refusal {
 // holds short of `guarantee` is kept free for it. Both are rounded up to whole chunks.
 pub fn Region.set_budget(edit self, arena: Arena, limit: Size? = none, guarantee: Size = 0)
     fails Refusal {
-  @ledger.set_budget(arena, limit?.ceil_div(@chunk_size), guarantee.ceil_div(@chunk_size))
+  block_limit = limit?.ceil_div(@chunk_size) else no_limit
+  @ledger.set_budget(arena, block_limit, guarantee.ceil_div(@chunk_size))
 }
 
 // Makes an object of `size` zeros.

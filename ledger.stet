@@ -92,6 +92,14 @@ fn next_generation(id: u64) -> u64 {
   ((id >> tag_shift) << tag_shift) + u64(generation_of(id) + 1)
 }
 
+// This is quicker than `ceil_div`, since most objects need no division, and none is negative.
+fn blocks_for(size: Size, chunk_size: ChunkSize) -> Size {
+  proved require size > 0
+  claim result == size.ceil_div(chunk_size)
+
+  if size <= chunk_size { 1 } else { (size - 1) / chunk_size + 1 }
+}
+
 fn Ledger.new(chunk_count: Size, chunk_size: ChunkSize, tag: RegionTag) -> Ledger {
   Ledger {
     chunk_size,
@@ -245,7 +253,7 @@ fn Ledger.place(edit self, edit active: Cursor, memory: [u8], arena: Arena, size
     return cursor.start
   }
 
-  count = size.ceil_div(@chunk_size)
+  count = blocks_for(size, @chunk_size)
   _ = @allowance(arena, count)
   chunk = @pool.acquire(count) else fail :out_of_memory
   @charge(arena, chunk.count)
