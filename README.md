@@ -37,15 +37,65 @@ fn main() {
 | `append_to(object, edit list)` | Copies an object out. |
 | `free_bytes()`, `total_bytes()` | Counts the bytes in chunks that no arena holds, or in all of them. |
 | `held_bytes(arena)`, `peak_bytes(arena)` | Counts the bytes in an arena's chunks, spare ones included, now or at their most. |
+| `set_budget(arena, limit: none, guarantee: 0)` | Caps what an arena holds, or keeps bytes free for it. |
+| `unpromised_bytes()` | Counts the free bytes that aren't kept for any arena. |
 | `room(arena)`, `is_open(arena)` | Says what's left of the current chunk, or whether the arena is open. |
 
-A call can fail with `:out_of_memory`, with `:arena_closed` if its handle is stale or has another tag, or with `:object_open` if you `allocate` or `store` while an object is open.
+A call can fail with `:arena_closed` if its handle is stale or has another tag, with `:object_open` if you `allocate` or `store` while an object is open, with `:over_limit`, or with `:out_of_memory`. You get the first of those that applies, and the call changes nothing.
 
 You can compare two arenas, or two objects, with `==`. Objects are equal if they have the same arena, offset and size, so two empty ones may be. To compare what they hold, compare their `bytes`.
 
 A size is a `Size`, and passing an Int that's negative or above 2^56 panics in your own code. So check a length from outside with `Size.of(length)` first.
 
 An object of more than `chunk_size` bytes is *oversized*. It gets adjacent chunks to itself, and the arena then carries on where it was. An open object that has to move reserves up to twice what it needs, and gives back the spare chunks when it's finished. If there's no room for that, it reserves part of what there is.
+
+## Budgets
+A budget stops one request from starving the rest. This server turns a request away when its guarantee is refused, and stops an upload at its limit.
+
+```stet
+import tasks
+
+import local/chunkarena { Arena, Region }
+
+shared port Memory = Region { open, close, set_budget, extend, finish, unpromised_bytes }
+
+// The cleanup closes the arena however the request ends, which also ends its promise.
+unique type Request { arena: Arena } cleanup Memory.close(arena)
+
+fn upload(packets: Size) -> Text {
+  request = Request { arena: Memory.open() }
+  Memory.set_budget(request.arena, limit: 16_384, guarantee: 8192) catch :out_of_memory {
+    return "503 turned away"
+  }
+
+  for _ in 0..packets {
+    _ = tasks.sleep(1ms)  // Other requests run while this one waits for a packet.
+    Memory.extend(request.arena, "x".repeat(1000)) catch refusal {
+      return match refusal {
+        :over_limit => "413 too large"
+        :out_of_memory => "503 no room"  // An oversized object is never sure of a stretch.
+        else => fail refusal
+      }
+    }
+  }
+
+  "200 stored {Memory.finish(request.arena).size} bytes"
+}
+
+fn main() {
+  // There's room for two guarantees, so this prints a 200, a 413 and a 503.
+  with Memory = Region.new(5) {
+    for reply in tasks.map([3, 1_000_000, 3], packets => upload(packets)) { Console.print(reply) }
+  }
+}
+```
+
+`set_budget` replaces an open arena's whole budget, at any time. Both numbers are bytes, rounded up to whole chunks, and a new arena has neither. A call through a port can't leave either out, so write `limit: none` or `guarantee: 0` there.
+- **The limit** is the most that the arena may hold. A call is `:over_limit` if the chunks of its finished objects, and the fewest that the new or open object needs, would be more than that.
+- **The guarantee** is kept for it. Whatever it holds short of that is *promised* to it until it's closed, including chunks that it gives back. Promised bytes count as free, but another arena that needs them gets `:out_of_memory`.
+- **A promise is for a number of chunks, which may not be adjacent.** So it always covers an object of up to one chunk, but an oversized one can still be refused.
+- An open object that moves reserves fewer spare chunks if its limit or others' promises require that. It's never refused for wanting them.
+- A budget is `:over_limit` if its limit is below its guarantee or what the arena holds, and `:out_of_memory` if all promises would then exceed the free bytes.
 
 ## Several regions
 Give each region its own `tag`, from 0 to 65,535. You can read it as `region.tag`, and it never changes. Choosing different tags is your job: **regions with the same tag can't tell each other's handles apart**, so one's handle may read, change or close an arena in the other. A tag that's left out is 0.
@@ -68,11 +118,12 @@ test "a handle only works in its own region" {
 A region treats a handle with another tag as a closed arena's. `is_open` is false, `close` does nothing, and every other call fails with `:arena_closed`, ahead of any other refusal. Handles with different tags are never equal.
 
 ## How many arenas
-A region has 16,777,216 slots for open arenas, and `open` panics if none is left. So that a closed arena's handles never work again, a slot is retired after 8,388,607 arenas, and keeps its 112 bytes of heap. Sixteen million can be open at once for a region's first six trillion arenas, and it can serve 140 trillion in all. That's a limit on a region's life: at a million arenas a second, retired slots take about 1 MB of heap a day, and `open` panics after four years.
+A region has 16,777,216 slots for open arenas, and `open` panics if none is left. So that a closed arena's handles never work again, a slot is retired after 8,388,607 arenas, and keeps its 144 bytes of heap. Sixteen million can be open at once for a region's first six trillion arenas, and it can serve 140 trillion in all. That's a limit on a region's life: at a million arenas a second, retired slots take about 1 MB of heap a day, and `open` panics after four years.
 
 ## Demos
 - demo/main.stet decodes names of unknown length, one request at a time.
 - demo/concurrent.stet shares a region among tasks, and closes an arena even if its request panics. Start from this one for a server.
+- demo/budgets.stet is the server above, which gives each request a budget.
 
 ## Speed
 Build a benchmark with `stet build bench/NAME.stet -o tmp/bench`. These times are from a shared 2.1 GHz Xeon.

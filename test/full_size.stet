@@ -72,6 +72,32 @@ fn serve_crowd(edit region: Region) {
   for request in requests { end_request(edit region, request) }
 }
 
+// Thirty thousand requests are promised a chunk each, and an endless upload takes all that it can.
+// A short request gets in its way before each packet.
+fn keep_promises(edit region: Region) {
+  waiting = List.filled_by(30_000, _ => region.open())
+  for arena in waiting { region.set_budget(arena, limit: 4096, guarantee: 4096) }
+
+  upload = region.open()
+  unpromised = region.total_bytes() - waiting.size * 4096
+  while region.open_bytes(upload).size < unpromised - 4096 {
+    region.with_arena((edit memory, arena) => {
+      _ = memory.store(arena, "GET /") catch :out_of_memory {}
+      _ = memory.extend_zeros(upload, 4096).size
+    })
+  }
+
+  _ = region.extend_zeros(upload, 4096).size
+  region.push(upload, 0) catch :out_of_memory {}
+  if region.peak_bytes(upload) != unpromised {
+    fail Wrong { what: "an upload took a promised chunk" }
+  }
+
+  for arena in waiting { _ = region.allocate(arena, 4096) }
+  if region.free_bytes() != 0 { fail Wrong { what: "the counts don't add up" } }
+  for arena in waiting + [upload] { region.close(arena) }
+}
+
 fn main() {
   var region = Region.new(256 * megabyte / 4096)
   grow_side_by_side(edit region)
@@ -79,5 +105,7 @@ fn main() {
   upload_among_requests(edit region)
   check_all_free(edit region)
   serve_crowd(edit region)
+  check_all_free(edit region)
+  keep_promises(edit region)
   check_all_free(edit region)
 }

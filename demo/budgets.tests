@@ -1,0 +1,30 @@
+import system { FakeStdout }
+
+test "one request is served, one is stopped at its limit and one is turned away" {
+  var stdout = FakeStdout.new()
+  with Console = edit stdout { expect main() == 0 }
+  expect stdout.out.utf8_lossy() == "200 stored 3000 bytes\n413 too large\n503 turned away\n"
+}
+
+test "endless uploads never starve the requests that already have a guarantee"
+    with Memory = Region.new(10) {
+  simulate(only: [], () => {
+    admitted = [Memory.open(), Memory.open()]
+    for arena in admitted { Memory.set_budget(arena, limit: none, guarantee: 8192) }
+    _ = tasks.all(
+      () => tasks.map([1_000_000; 3], packets => upload(packets)),
+      () => tasks.map(admitted, arena => reply_late(Request { arena })),
+    )
+  })
+
+  expect Memory.unpromised_bytes() == 40_960
+}
+
+// Takes two chunks, once the uploads have had time to take all that they can.
+fn reply_late(request: Request) {
+  for _ in 0..2 {
+    _ = tasks.sleep(6ms)
+    Memory.extend(request.arena, "x".repeat(4096))
+    expect Memory.finish(request.arena).size == 4096
+  }
+}
