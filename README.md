@@ -154,25 +154,32 @@ The claims are on the calls in chunkarena.stet. rules.stet defines their terms, 
 
 **Open objects**
 - `push`, `extend`, `extend_object` and `extend_zeros` add exactly the bytes that you asked for, and keep all the earlier ones, even when the object changes chunks. `truncate` keeps the bytes that you asked for.
-- A call for one arena doesn't change another's open object or room, or whether it's open.
+- A call for one arena doesn't change another's open object, room, counts or budget, or whether it's open.
 - `allocate`, `extend_zeros` and `extend_object` may write 64 bytes for a shorter object. The extra bytes land only in that arena's own free space.
 
 **Chunks**
 - `with_arena` calls `close` on its arena whether your work returns or fails.
-- `close` frees every chunk of its arena, and no other. Whenever no arena is open, `free_bytes` is exactly what it was at first, and the whole region is one free stretch.
+- `close` frees every chunk of its arena, and no other. Whenever no arena is open, `free_bytes` is exactly what it was at first, none of it is promised, and the whole region is one free stretch.
 - Nothing shares an oversized object's chunks.
 - When `allocate`, `store` or `finish` gives you an oversized object, the current chunk's free space is just where it was. Growing or shortening an open object never gives that space up either.
 - `allocate` and `store` take no new chunk for an object that fits the current one.
-- When an open object outgrows the chunks that it has moved to, and has to move again, it either doubles them or reserves about a quarter to a half of what the longest stretch has to spare.
+- When an open object outgrows the chunks that it has moved to, and has to move again, it either doubles them or reserves about a quarter to a half of what the longest stretch has to spare, unless it reaches a cap first. That the cap is no lower than the budgets require is only tested.
+
+**Budgets**
+- `held_bytes` counts exactly an arena's chunks, and `peak_bytes` is the most that it has been after any call. A new arena has 0 of each, and no budget.
+- `set_budget` gives you the budget that you asked for, rounded up, and is refused just for the reasons above. No other call changes a budget.
+- An arena never holds more than its limit.
+- All promises together never exceed the free bytes, and `unpromised_bytes` is the rest. While an arena holds less than its guarantee, it's never refused memory for an object of up to one chunk, new or open.
+- The free bytes, and what all open arenas hold, add up to exactly the region's size.
 
 **Tags**
 - A region has the tag that you gave it, and no call changes that.
 - Whatever state a region is in, a handle from one with another tag isn't open there, and so equals none that is. `close` does nothing with it, and every other call fails with `:arena_closed` and changes nothing.
 
 **Refusals and panics**
-- A call that's refused changes nothing. It's only refused if a handle is stale or has another tag, if `allocate` or `store` meets an open object, or if it doesn't fit where it is and needs a longer stretch of free chunks than there is.
+- A call that's refused changes nothing. It's only refused if a handle is stale or has another tag, if `allocate` or `store` meets an open object, or if it doesn't fit where it is. Then the fewest chunks that it needs have to be over its limit, which is `:over_limit`, or else take some that are promised to others, or need a longer stretch than there is.
 - No `Size` or handle can make a call panic, so the checks that remain in the built code never fail. There are two limits: `Region.new` panics above 2^48 bytes, which is checked at run time, and `open` panics if the region has no slot left. Running out of heap isn't covered.
-- Making, growing, shortening or finishing an object doesn't use the heap, and nor does `close`.
+- Making, growing, shortening or finishing an object doesn't use the heap, and nor do `close` and `set_budget`.
 
 These rules hold for every tag. They don't cover a handle from another region with the same tag.
 
@@ -181,8 +188,8 @@ These are checked against a model of the rules, with interleaved requests, in ch
 - An open arena holds only the chunks that its objects use, and those reserved for its open object.
 - After a small object starts a new chunk, the arena goes on in the chunk with more room.
 
-Which chunks are chosen is tested against plain.tests, a plain region with a pool of its own. The two have to agree on every byte, offset, count and refusal. The plain region has no tag, so this is also what tests that a region's answers don't depend on its tag.
+Which chunks are chosen is tested against plain.tests, a plain region with a pool of its own. The two have to agree on every byte, offset, count and refusal, with budgets and without. The plain region has no tag, so this is also what tests that a region's answers don't depend on its tag.
 
-An object that grows among a few short requests is tested to copy at most n log n bytes, in a region of n.
+An object that grows among a few short requests is tested to copy at most n log n bytes, where the region and the budgets allow it n.
 
-Sharing among tasks and cores has example tests. The scripts in test/ run a 256 MiB region with 10,000 open requests, wear out two slots and then open sixteen million arenas at once, and release a project that imports the package. How long a call takes is only measured.
+Sharing among tasks and cores has example tests. The scripts in test/ run a 256 MiB region with 10,000 open requests and then with 30,000 guarantees, wear out two slots and then open sixteen million arenas at once, and release a project that imports the package and compares its handles. How long a call takes is only measured.

@@ -9,7 +9,7 @@
 
 pub module
 
-part accounts, ledger, rules, proofs/ledger, proofs/region
+part accounts, ledger, rules, proofs/accounts, proofs/ledger, proofs/region
 
 import ./pool { Pool, Run, repeated, with_run }
 import ./short
@@ -34,10 +34,15 @@ pub unique type Region {
   claim @chunk_size == @ledger.chunk_size and @memory.size == @ledger.total_bytes()
   claim @tag == @ledger.tag
   claim @ledger.is_sound(@cursor) and pool_agrees(@ledger.pool, @ledger.owners)
+  claim @ledger.accounts_agree()
   // No call moves a finished object or changes its bytes. `close` has its own claim, proved.stet
   // covers the calls that lend bytes, and `with_arena` only makes other calls.
   claim every pub method except [close, with_arena, extend_zeros, bytes, open_bytes] {
     keeps_objects(old self, self)
+  }
+  // Only `set_budget` changes a budget, and a peak is the most that was held after any call.
+  claim every pub method except [set_budget, with_arena, extend_zeros, bytes, open_bytes] {
+    keeps_budgets(old self, self)
   }
   // The region keeps its sizes and its tag, and a closed arena stays closed.
   claim every pub method except [with_arena, extend_zeros, bytes, open_bytes] {
@@ -102,7 +107,11 @@ pub fn Region.free_bytes(self) -> Size {
 }
 
 // The free bytes that aren't kept for any arena's guarantee.
-pub fn Region.unpromised_bytes(self) -> Size { @ledger.unpromised() * @chunk_size }
+pub fn Region.unpromised_bytes(self) -> Size {
+  claim never panics
+
+  @ledger.unpromised() * @chunk_size
+}
 
 // Opens an arena, which takes no chunk until it needs one. This uses the heap only if more arenas
 // are open at once than ever before, or to replace a slot that has had eight million of them.
@@ -110,6 +119,7 @@ pub fn Region.open(edit self) -> Arena {
   claim never panics except [Ledger.add_slot]
   claim @is_open(result) and not (old self).is_open(result)
   claim @open_bytes(result).is_empty() and @free_bytes() == (old self).free_bytes()
+  claim @account(result) == Account { held: 0, peak: 0, limit: no_limit, guarantee: 0 }
   claim leaves_others_alone(old self, self, result)
 
   @ledger.open(edit @cursor, @tag)
@@ -162,11 +172,19 @@ pub fn Region.room(self, arena: Arena) -> Size fails Refusal {
 
 // The bytes in all of an arena's chunks, including the spare ones reserved for its open object.
 pub fn Region.held_bytes(self, arena: Arena) -> Size fails Refusal {
+  claim never panics
+  claim if @is_open(arena) { succeeds } else { fails :arena_closed }
+  claim if succeeds { result == @account(arena).held * @chunk_size }
+
   @ledger.account_of(arena).held * @chunk_size
 }
 
 // The most bytes that an arena has held after any call.
 pub fn Region.peak_bytes(self, arena: Arena) -> Size fails Refusal {
+  claim never panics
+  claim if @is_open(arena) { succeeds } else { fails :arena_closed }
+  claim if succeeds { result == @account(arena).peak * @chunk_size }
+
   @ledger.account_of(arena).peak * @chunk_size
 }
 
@@ -174,6 +192,21 @@ pub fn Region.peak_bytes(self, arena: Arena) -> Size fails Refusal {
 // holds short of `guarantee` is kept free for it. Both are rounded up to whole chunks.
 pub fn Region.set_budget(edit self, arena: Arena, limit: Size? = none, guarantee: Size = 0)
     fails Refusal {
+  claim never allocates
+  claim never panics
+  claim if fails { identical(self, old self) }
+  claim leaves_others_alone(old self, self, arena) and keeps_open(old self, self, arena)
+  claim if fails refusal {
+    (old self).budget_refusal(arena, limit, guarantee) == refusal
+  }
+
+  claim if succeeds { (old self).budget_refusal(arena, limit, guarantee) is none }
+  claim if succeeds { @has_budget(arena, limit, guarantee) }
+  claim if succeeds {
+    @held_bytes(arena) == (old self).held_bytes(arena)
+      and @peak_bytes(arena) == (old self).peak_bytes(arena)
+  }
+
   block_limit = limit?.ceil_div(@chunk_size) else no_limit
   @ledger.set_budget(arena, block_limit, guarantee.ceil_div(@chunk_size))
 }
@@ -295,6 +328,7 @@ inline fn Region.add_zeros(edit self, arena: Arena, count: Size) -> Size fails R
   claim never panics
   claim if fails { identical(self, old self) }
   claim keeps_objects(old self, self) and leaves_others_alone(old self, self, arena)
+  claim keeps_budgets(old self, self)
   claim if fails refusal { (old self).may_refuse(arena, count, refusal) }
   claim if (old self).can_grow_in_place(arena, count) { succeeds }
   claim if succeeds {
@@ -428,6 +462,7 @@ inline fn Region.can_read(self, object: Object) -> Bool {
 // Makes an object that still holds an earlier request's bytes, so the caller has to overwrite it.
 inline fn Region.place(edit self, arena: Arena, size: Size) -> Object fails Refusal {
   claim if fails { identical(self, old self) }
+  claim if succeeds { @ledger.has_charged(old @ledger, slot_of(arena.id)) }
   claim if fails refusal { (old self).may_refuse_new(arena, size, refusal) }
   claim if succeeds and size > @chunk_size { same_free_space(old self, self, arena) }
   claim if succeeds {
@@ -457,6 +492,7 @@ inline fn Region.place(edit self, arena: Arena, size: Size) -> Object fails Refu
 // Lengthens the open object, and returns the offset of its new bytes for the caller to overwrite.
 inline fn Region.grow(edit self, arena: Arena, extra: Size) -> Size fails Refusal {
   claim if fails { identical(self, old self) }
+  claim if succeeds { @ledger.has_charged(old @ledger, slot_of(arena.id)) }
   claim if fails refusal { (old self).may_refuse(arena, extra, refusal) }
   claim if succeeds { @is_active(arena) and @follows(old self) }
   claim if succeeds { @cursor.start <= result and result + extra == @cursor.end }

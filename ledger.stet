@@ -111,8 +111,9 @@ fn Ledger.new(chunk_count: Size, chunk_size: ChunkSize, tag: RegionTag) -> Ledge
 }
 
 fn Ledger.open(edit self, edit active: Cursor, tag: RegionTag) -> Arena {
-  proved require @is_sound(active) and tag == @tag
+  proved require @is_sound(active) and tag == @tag and @accounts_agree()
   claim @is_sound(active)
+  claim @accounts_agree()
 
   @deactivate(edit active)
   edit slot = @slots[@first_vacant else { @add_slot(tag) }]
@@ -133,13 +134,16 @@ fn Ledger.add_slot(edit self, tag: RegionTag) -> u32 {
 fn Ledger.close(edit self, edit active: Cursor, arena: Arena) {
   spec number = slot_of(arena.id)
   proved require @is_sound(active) and pool_agrees(@pool, @owners)
+  proved require @accounts_agree()
   claim terminates
   claim @is_sound(active) and pool_agrees(@pool, @owners)
+  claim if (old self).is_open(arena) { @is_settled(old self, number) }
   claim if (old self).is_open(arena) { @owners == without_slot(old @owners, number) }
 
   if not @is_open(arena) { return }
   if active.id == arena.id { active.id = no_arena }
 
+  proof one_account(self, number)
   edit slot = @slots[slot_of(arena.id)]
   if slot.spill is some(spill) { @pool.release(spill.chunk) }
   var next = slot.newest_chunk
@@ -147,6 +151,8 @@ fn Ledger.close(edit self, edit active: Cursor, arena: Arena) {
   while next is some(chunk) {
     invariant 0 <= left <= @chains[number].size and next == @chains[number].get(left - 1)
     invariant has_released(@pool, @owners, number, left)
+    invariant @pool.free_blocks + blocks_in(@chains[number][..left])
+      == old @pool.free_blocks + slot.account.held
     decreases left
 
     spec left -= 1
@@ -229,7 +235,9 @@ fn prefetch_around(memory: [u8], at: Size) {
 fn Ledger.place(edit self, edit active: Cursor, memory: [u8], arena: Arena, size: Size) -> Size
     fails Refusal {
   proved require @is_sound(active) and pool_agrees(@pool, @owners)
+  proved require @accounts_agree()
   claim @is_sound(active) and pool_agrees(@pool, @owners)
+  claim if succeeds { @has_charged(old self, slot_of(arena.id)) }
   claim if succeeds {
     active.id == arena.id and @follows(active, old self, old active)
   }
@@ -242,8 +250,11 @@ fn Ledger.place(edit self, edit active: Cursor, memory: [u8], arena: Arena, size
     @has_sealed_chunks(active, old self, old active, Object { arena, offset: result, size })
   }
 
-  claim if fails :out_of_memory { @lacks_room(@cursor_of(active, arena), size) }
+  claim if fails refusal and refusal is :over_limit | :out_of_memory {
+    @may_deny(@cursor_of(active, arena), size, refusal)
+  }
 
+  proof one_account(self, slot_of(arena.id))
   cursor = @cursor_of(active, arena)
   if cursor.end != cursor.start { fail :object_open }
 
@@ -267,15 +278,20 @@ fn Ledger.place(edit self, edit active: Cursor, memory: [u8], arena: Arena, size
 fn Ledger.grow(edit self, edit active: Cursor, edit memory: [u8], arena: Arena, extra: Size) -> Size
     fails Refusal {
   proved require @is_sound(active) and pool_agrees(@pool, @owners) and memory.size == @total_bytes()
+  proved require @accounts_agree()
   claim @is_sound(active) and pool_agrees(@pool, @owners)
+  claim if succeeds { @has_charged(old self, slot_of(arena.id)) }
   claim if succeeds {
     active.id == arena.id and @follows(active, old self, old active)
   }
 
   claim if succeeds { active.start <= result and result + extra == active.end }
   claim every at, byte in memory { byte == (old memory)[at] or active.start <= at < active.end }
-  claim if fails :out_of_memory { @lacks_room(@cursor_of(active, arena), extra) }
+  claim if fails refusal and refusal is :over_limit | :out_of_memory {
+    @may_deny(@cursor_of(active, arena), extra, refusal)
+  }
 
+  proof one_account(self, slot_of(arena.id))
   cursor = @cursor_of(active, arena)
   if cursor.end + extra <= cursor.limit {
     @switch(edit active, memory, Cursor { ..cursor, end: cursor.end + extra })
@@ -320,7 +336,9 @@ fn Ledger.grow(edit self, edit active: Cursor, edit memory: [u8], arena: Arena, 
 fn Ledger.push(edit self, edit active: Cursor, edit memory: [u8], arena: Arena, byte: u8)
     fails Refusal {
   proved require @is_sound(active) and pool_agrees(@pool, @owners) and memory.size == @total_bytes()
+  proved require @accounts_agree()
   claim @is_sound(active) and pool_agrees(@pool, @owners)
+  claim if succeeds { @has_charged(old self, slot_of(arena.id)) }
   claim if succeeds {
     active.id == arena.id and @follows(active, old self, old active)
   }
@@ -337,13 +355,16 @@ fn Ledger.push(edit self, edit active: Cursor, edit memory: [u8], arena: Arena, 
 fn Ledger.truncate(edit self, edit active: Cursor, edit memory: [u8], arena: Arena, size: Size)
     fails Refusal {
   proved require @is_sound(active) and pool_agrees(@pool, @owners) and memory.size == @total_bytes()
+  proved require @accounts_agree()
   claim @is_sound(active) and pool_agrees(@pool, @owners)
+  claim if succeeds { @has_charged(old self, slot_of(arena.id)) }
   claim if succeeds {
     active.id == arena.id and @follows(active, old self, old active)
   }
 
   claim every at, byte in memory { byte == (old memory)[at] or active.start <= at < active.end }
 
+  proof one_account(self, slot_of(arena.id))
   @activate(edit active, memory, arena)
   if size >= active.end - active.start { return }
 
@@ -363,7 +384,9 @@ fn Ledger.truncate(edit self, edit active: Cursor, edit memory: [u8], arena: Are
 fn Ledger.finish(edit self, edit active: Cursor, memory: [u8], arena: Arena) -> Object
     fails Refusal {
   proved require @is_sound(active) and pool_agrees(@pool, @owners)
+  proved require @accounts_agree()
   claim @is_sound(active) and pool_agrees(@pool, @owners)
+  claim if succeeds { @has_charged(old self, slot_of(arena.id)) }
   claim if succeeds {
     active.id == arena.id and @follows(active, old self, old active)
   }
@@ -371,6 +394,7 @@ fn Ledger.finish(edit self, edit active: Cursor, memory: [u8], arena: Arena) -> 
   claim if succeeds { @has_sealed(active, old self, old active, result) }
   claim if succeeds { @has_sealed_chunks(active, old self, old active, result) }
 
+  proof one_account(self, slot_of(arena.id))
   @activate(edit active, memory, arena)
   object = Object { arena, offset: active.start, size: active.end - active.start }
   if @unpark(edit active) is some(chunk) {
@@ -398,6 +422,7 @@ fn Ledger.adopt(edit self, edit active: Cursor, chunk: Run, size: Size) {
 
   spec number = slot_of(active.id)
   proof bytes_of_run(chunk, @chunk_size, @owners.size)
+  proof one_more_chunk(@chains[number], chunk)
   proof chain_grows(@chains, @older_chunk, @owners, number, chunk)
   @owners = proof_only(with_run(@owners, chunk, Owner.chain(number, @chains[number].size)))
   @chains = proof_only(@chains.with_item_at(number, @chains[number] + [chunk]))

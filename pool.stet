@@ -86,6 +86,8 @@ internal fn Pool.acquire(edit self, count: Size) -> Run? {
     identical(self, old self) and not @has_stretch(count, none)
   }
 
+  claim @free_blocks == old @free_blocks - (result?.count else 0)
+
   @carve(try @find(count), count)
 }
 
@@ -97,6 +99,8 @@ internal fn Pool.release(edit self, run: Run) {
   claim every block in 0..@block_count() {
     @is_free(block) == ((old self).is_free(block) or run.has(block))
   }
+
+  claim @free_blocks == old @free_blocks + run.count
 
   merged = @with_free_neighbors(run)
   if merged.first < run.first { @unlink(merged.first) }
@@ -121,12 +125,21 @@ internal fn Pool.grow(edit self, run: Run, count: Size, most: Size = Size.larges
     identical(self, old self) and not @has_stretch(count, run)
   }
 
+  claim if result is some(grown) {
+    grown.count <= most and @free_blocks == old @free_blocks + run.count - grown.count
+  }
+
   // The caller copies every byte when a run moves, so a move has to be worth it. If it doesn't
   // double the run, it reserves about a quarter to a half of what the longest stretch has to spare.
+  // Only `most` can cut either of those short.
   claim if result is some(grown) and grown.first != run.first and grown.count < 2 * run.count {
     spare = grown.count - count
-    (old self).has_stretch(count + 2 * spare, run)
-      and not (old self).has_stretch(count + 4 * spare + 2, run)
+    leaves_half = (old self).has_stretch(count + 2 * spare, run)
+    if grown.count < most {
+      leaves_half and not (old self).has_stretch(count + 4 * spare + 2, run)
+    } else {
+      leaves_half or (old self).has_stretch(2 * run.count, run)
+    }
   }
 
   around = @with_free_neighbors(run)
@@ -259,6 +272,8 @@ fn Pool.carve(edit self, first: Size, count: Size) -> Run {
   claim every block in 0..@block_count() {
     @is_free(block) == ((old self).is_free(block) and not result.has(block))
   }
+
+  claim @free_blocks == old @free_blocks - count
 
   rest = Run { first: first + count, count: @tags[first].count - count }
   @unlink(first)

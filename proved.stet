@@ -1,11 +1,14 @@
 // Laws about any sequence of calls. Their claims use only what a caller can see, so they don't
 // depend on how rules.stet defines its terms. The package's users can't import this file.
-import ./chunkarena { Arena, Object, Refusal, Region, keeps, keeps_open, open_space_is_private }
+import ./chunkarena {
+  Arena, Object, Refusal, Region, keeps, keeps_open, open_space_is_private, promise_is_kept,
+}
 
 // All that a request can do. A call that holds a mark also writes it over the bytes that it gets.
 pub type Call =
   | open
   | close
+  | set_budget(Size?, Size)
   | allocate(Size, u8)
   | store(List<u8>, u8)
   | push(u8)
@@ -55,6 +58,54 @@ pub fn serve_others(edit region: Region, arena: Arena, steps: [Step]) {
   }
 }
 
+// Until I replace my budget or close my arena, I never hold more than my limit, whatever anyone
+// does.
+pub fn limit_then_serve(
+  edit region: Region,
+  arena: Arena,
+  limit: Size?,
+  guarantee: Size,
+  steps: [Step],
+) fails Refusal {
+  require steps.all(step => not step.ends_budget_of(arena))
+  claim if succeeds and limit is some(bytes) {
+    region.held_bytes(arena) <= bytes.ceil_div(region.chunk_size) * region.chunk_size
+  }
+
+  claim if succeeds { region.has_budget(arena, limit, guarantee) }
+
+  region.set_budget(arena, limit, guarantee)
+  for step in steps {
+    invariant region.has_budget(arena, limit, guarantee)
+
+    serve(edit region, step) catch _ {}
+  }
+}
+
+// And while I then hold less than my guarantee, I can always store an object of up to one chunk.
+// This returns false if I couldn't.
+pub fn store_as_promised(
+  edit region: Region,
+  arena: Arena,
+  limit: Size?,
+  guarantee: Size,
+  steps: [Step],
+  bytes: [u8],
+) -> Bool fails Refusal {
+  require steps.all(step => not step.ends_budget_of(arena))
+  claim if succeeds { result }
+
+  limit_then_serve(edit region, arena, limit, guarantee, steps)
+  is_promised = region.held_bytes(arena) < guarantee and bytes.size <= region.chunk_size
+  proof promise_is_kept(region, arena, bytes.size)
+  _ = region.store(arena, bytes) catch refusal { return refusal is :object_open or not is_promised }
+  true
+}
+
+fn Step.ends_budget_of(self, arena: Arena) -> Bool {
+  @arena == arena and @call is :close | :set_budget(_, _)
+}
+
 // A handle shows nothing of a region with another tag, and equals none of its handles. `home` is
 // the handle's region as it was when it made the handle, and `other` may be in any state at all.
 pub proof fn read_elsewhere(home: Region, other: Region, arena: Arena) {
@@ -62,6 +113,8 @@ pub proof fn read_elsewhere(home: Region, other: Region, arena: Arena) {
   claim not other.is_open(arena)
   claim other.room(arena) fails :arena_closed
   claim other.open_bytes(arena) fails :arena_closed
+  claim other.held_bytes(arena) fails :arena_closed
+  claim other.peak_bytes(arena) fails :arena_closed
   claim every object: Object {
     if object.is_from(arena) { other.bytes(object) fails :arena_closed }
   }
@@ -115,10 +168,19 @@ fn serve(edit region: Region, step: Step) fails Refusal {
     region.has_closed(step.arena)
   }
 
+  claim every arena: Arena {
+    every budget: (Size?, Size) {
+      if (old region).has_budget(arena, budget.0, budget.1) and not step.ends_budget_of(arena) {
+        region.has_budget(arena, budget.0, budget.1)
+      }
+    }
+  }
+
   arena = step.arena
   match step.call {
     :open => _ = region.open()
     :close => region.close(arena)
+    :set_budget(limit, guarantee) => region.set_budget(arena, limit, guarantee)
     :allocate(size, mark) => overwrite(edit region, region.allocate(arena, size), mark)
     :store(bytes, mark) => overwrite(edit region, region.store(arena, bytes), mark)
     :finish(mark) => overwrite(edit region, region.finish(arena), mark)

@@ -7,6 +7,7 @@ part of chunkarena
 pub proof fn nothing_leaks(region: Region) {
   require every arena: Arena { not region.is_open(arena) }
   claim region.free_bytes() == region.total_bytes()
+  claim region.unpromised_bytes() == region.total_bytes()
   claim region.ledger.pool.is_available(0, region.ledger.pool.block_count(), none)
 
   prove every slot in region.ledger.slots { not is_live(slot.cursor.id) } by {
@@ -16,6 +17,31 @@ pub proof fn nothing_leaks(region: Region) {
   prove every owner in region.ledger.owners { owner is :nobody }
 
   region.ledger.pool.counts_every_block()
+}
+
+// Every byte is free or is held by an open arena, and all promises together fit in the free ones.
+pub proof fn counts_add_up(region: Region) {
+  held = region.sum_over_arenas(account => account.held)
+  promised = region.sum_over_arenas(account => max(account.guarantee - account.held, 0))
+  claim region.free_bytes() + held * region.chunk_size == region.total_bytes()
+  claim region.unpromised_bytes() + promised * region.chunk_size == region.free_bytes()
+  claim promised * region.chunk_size <= region.free_bytes()
+
+  prove held == total_held(region.ledger.slots)
+  prove promised == total_promised(region.ledger.slots)
+}
+
+// While an arena holds less than its guarantee, no call has a reason to refuse it an object of up
+// to one chunk, whether that's new or open.
+pub proof fn promise_is_kept(region: Region, arena: Arena, extra: Int) {
+  claim if region.is_open(arena)
+      and region.account(arena).held < region.account(arena).guarantee
+      and 0 < region.open_bytes(arena).size + extra <= region.chunk_size {
+    every refusal: Refusal { not region.may_refuse(arena, extra, refusal) }
+  }
+
+  one_account(region.ledger, slot_of(arena.id))
+  region.ledger.pool.has_free_block(region.ledger.slots.get(slot_of(arena.id))?.spill?.chunk)
 }
 
 // An open object, and the space that it can grow into, share no byte with a finished object or with
@@ -67,12 +93,28 @@ spec fn Region.can_bump(self, arena: Arena, size: Int) -> Bool {
 // Whether there's good reason to refuse an arena `extra` more bytes for its open object.
 spec fn Region.may_refuse(self, arena: Arena, extra: Int, refusal: Refusal) -> Bool {
   if not @is_open(arena) { return refusal is :arena_closed }
-  refusal is :out_of_memory and @ledger.lacks_room(@cursor_of(arena), extra)
+  @ledger.may_deny(@cursor_of(arena), extra, refusal)
 }
 
 // The same, for a new object of this size.
 spec fn Region.may_refuse_new(self, arena: Arena, size: Int, refusal: Refusal) -> Bool {
   if @has_open_object(arena) { refusal is :object_open } else { @may_refuse(arena, size, refusal) }
+}
+
+// Whether there's good reason to deny a cursor's open object the chunks for `extra` more bytes.
+// Only the fewest that it needs count against a budget.
+spec fn Ledger.may_deny(self, cursor: Cursor, extra: Int, refusal: Refusal) -> Bool {
+  opaque
+  slot = @slots.get(slot_of(cursor.id)) else return false
+  fewest = (cursor.end - cursor.start + extra).ceil_div(@chunk_size)
+  needed = fewest - (slot.spill?.chunk.count else 0)
+  if slot.account.limit != no_limit and slot.account.held + needed > slot.account.limit {
+    return refusal is :over_limit
+  }
+
+  promised_to_others = @promised - slot.account.promised()
+  refusal is :out_of_memory
+    and (@pool.free_blocks - needed < promised_to_others or @lacks_room(cursor, extra))
 }
 
 // Whether no stretch of free chunks could hold a cursor's open object and `extra` more bytes. A
@@ -84,6 +126,46 @@ spec fn Ledger.lacks_room(self, cursor: Cursor, extra: Int) -> Bool {
     (cursor.end - cursor.start + extra).ceil_div(@chunk_size),
     slot.spill?.chunk,
   )
+}
+
+spec fn Region.account(self, arena: Arena) -> Account { @ledger.slots[slot_of(arena.id)].account }
+
+spec fn Region.sum_over_arenas(self, count: fn(Account) -> Int) -> Int {
+  @ledger.slots.sum(slot => if is_live(slot.cursor.id) { count(slot.account) } else { 0 })
+}
+
+// Whether an arena is open, and has this budget once that's rounded up to whole chunks.
+internal spec fn Region.has_budget(self, arena: Arena, limit: Size?, guarantee: Size) -> Bool {
+  @is_open(arena)
+    and @account(arena).limit == (limit?.ceil_div(@chunk_size) else no_limit)
+    and @account(arena).guarantee == guarantee.ceil_div(@chunk_size)
+}
+
+// Why a budget has to be refused, if it does.
+spec fn Region.budget_refusal(self, arena: Arena, limit: Size?, guarantee: Size) -> Refusal? {
+  if not @is_open(arena) { return :arena_closed }
+  account = @account(arena)
+  guaranteed = guarantee.ceil_div(@chunk_size)
+  if limit is some(bytes) and bytes.ceil_div(@chunk_size) < max(guaranteed, account.held) {
+    return :over_limit
+  }
+
+  promised = @ledger.promised - account.promised() + max(guaranteed - account.held, 0)
+  if promised > @ledger.pool.free_blocks { :out_of_memory } else { none }
+}
+
+// Whether each arena that's still open has the same budget, and has brought its peak up to date.
+spec fn keeps_budgets(before: Region, after: Region) -> Bool {
+  opaque
+  every arena: Arena {
+    if before.is_open(arena) and after.is_open(arena) {
+      after.account(arena).follows(before.account(arena))
+    }
+  }
+}
+
+spec fn Account.follows(self, before: Account) -> Bool {
+  @limit == before.limit and @guarantee == before.guarantee and @peak == max(before.peak, @held)
 }
 
 // Whether an arena's slot has moved on to a later generation, so that it can never be open again.
@@ -126,7 +208,9 @@ spec fn leaves_others_alone(before: Region, after: Region, arena: Arena) -> Bool
   opaque
   every other: Arena {
     other == arena
-      or (after.is_open(other) == before.is_open(other) and keeps_open(before, after, other))
+      or (after.is_open(other) == before.is_open(other)
+        and keeps_open(before, after, other)
+        and if before.is_open(other) { after.account(other) == before.account(other) })
   }
 }
 

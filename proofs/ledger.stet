@@ -189,6 +189,7 @@ spec fn Ledger.follows(self, active: Cursor, before: Ledger, was_active: Cursor)
       slot.cursor.id == before.slots[number].cursor.id
         and if number != slot_of(active.id) {
           slot.spill == before.slots[number].spill
+            and slot.account == before.slots[number].account
             and @cursor_at(active, number) == before.cursor_at(was_active, number)
         }
     })

@@ -167,7 +167,10 @@ internal proof fn Pool.counts_every_block(self) {
   claim @free_blocks == @block_count()
 }
 
-internal proof fn Pool.stretches_fit(self, count: Int, own: Run?) {
-  require if own is some(run) { run.end() <= @block_count() }
-  claim if @has_stretch(count, own) { count <= @block_count() }
+internal proof fn Pool.has_free_block(self, own: Run?) {
+  claim if @free_blocks > 0 { @has_stretch(1, own) }
+
+  if @run_at.find_where(run => run is not none) is some(block) {
+    prove @is_available(block, 1, own)
+  }
 }

@@ -49,3 +49,11 @@ proof fn sealed_object_is_new(before: Region, after: Region, object: Object) {
     }
   }
 }
+
+proof fn budgets_are_kept(before: Region, after: Region) {
+  require after.ledger.has_charged(before.ledger, slot_of(after.cursor.id))
+    or identical(after.ledger, before.ledger)
+
+  about keeps_budgets(before, after)
+  claim keeps_budgets(before, after)
+}
