@@ -52,7 +52,7 @@ pub fn serve_others(edit region: Region, arena: Arena, steps: [Step]) {
   for step in steps {
     invariant region.is_open(arena)
     invariant region.open_bytes(arena) == (old region).open_bytes(arena)
-    invariant region.room(arena) == (old region).room(arena)
+    invariant region.room(arena) == (old region).room(arena)  // Each step keeps both claims.
 
     serve(edit region, step) catch _ {}
   }

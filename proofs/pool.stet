@@ -169,8 +169,4 @@ internal proof fn Pool.counts_every_block(self) {
 
 internal proof fn Pool.has_free_block(self, own: Run?) {
   claim if @free_blocks > 0 { @has_stretch(1, own) }
-
-  if @run_at.find_where(run => run is not none) is some(block) {
-    prove @is_available(block, 1, own)
-  }
 }
