@@ -140,6 +140,8 @@ bench/main.stet times one request that makes 1,000 strings of 4 to 47 bytes, rea
 
 A region is fastest when a request makes several calls in a row. A call for another arena than the last costs about 5 ns more, which bench/unusual.stet times.
 
+Allocating in the current chunk doesn't look at the budget. Taking a new chunk does, in a fixed number of steps, which costs a few nanoseconds even if no budget is set.
+
 An object is never refused just to save time, so an oversized one can be much slower in a region that's fragmented or nearly full:
 - If no free stretch is much longer than the object, those of about its size are searched one by one. That took 60 µs a call in 65,536 chunks, and 0.8 ms in four times as many.
 - An open object moves even if that gains it only one chunk. If a full region frees the chunks before it one at a time, it's copied for each, which took 16 ms a chunk at 128 MiB.

@@ -1,4 +1,4 @@
-// Runs a tagged region at the limits of what a handle can count. This takes about 2 GB.
+// Runs a tagged region at the limits of what a handle can count. This takes about 2.4 GB.
 import chunkarena { Region }
 
 data Wrong { what: Text }
