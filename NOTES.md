@@ -1,7 +1,10 @@
 # Notes
 
 ## Open questions
-None.
+- Should an object that emptying dropped have a refusal of its own? The ticket doesn't say what its
+  handle does, and rule 5 means that it has to be refused. For now that's `:arena_closed`, like any
+  stale handle, since a new refusal would break importers' matches. But its message says that the
+  arena has been closed, when it's still open.
 
 ## Rules that must always hold
 1. A finished object never moves, and nothing but a write to it changes its bytes.
@@ -12,7 +15,7 @@ None.
    exactly what it was at first, and all of those bytes can be used again.
 5. I never see another request's bytes, in a new object, through an old handle of this region or
    through a handle with another tag. Nor can such a handle change or close anything, whatever calls
-   came before.
+   came before. An object that was dropped by emptying its arena is such an old handle, for good.
 6. A call that's refused changes nothing, not even my budget or my peak. I'm only refused memory
    when what I must hold is over my limit, needs bytes that are promised to another arena, or has
    no stretch of free chunks that's long enough. It's never for the sake of spare chunks, or just to
@@ -29,12 +32,19 @@ None.
     holds less than its guarantee, it's never refused memory for an object of up to one chunk.
 14. The free bytes, and what all open arenas hold, add up to exactly the region's size.
 15. Counting and checking budgets take no longer with more arenas or chunks.
+16. Emptying gives back every chunk of my arena, and changes nothing in any other arena.
+17. An emptied arena is still open, with the budget that it had. So its whole guarantee is promised
+    to it again at once, and only its peak starts again at 0.
+18. Emptying uses no heap, and takes about as long as closing. An open arena is never refused it,
+    whether it's already empty, has an open object or has been emptied a billion times.
 
 ## Other rules
 - The choice of chunks is settled, and plain.tests and plain_pool.tests spell it out. An object that
   isn't oversized and doesn't fit starts a new standard chunk, and the arena goes on in whichever of
   the two has more room, so less than half a chunk is ever left behind.
 - Closing an arena twice does nothing, and closing it drops any open object.
+- Emptying an arena drops even its objects of no bytes, and it frees chunks in the order that
+  closing does.
 - A new arena and an empty object take no chunk.
 - An object is open only while it has bytes. `finish` with none returns an empty object.
 - An open object that's truncated to fit the current chunk moves back into it. So pushing and
@@ -45,4 +55,4 @@ None.
   it, if the free chunks aren't adjacent.
 - An open object that moves reserves what it would with no budgets, or else all that its limit and
   others' promises allow, if that's less. So its spares can take the last unpromised chunk.
-- `:out_of_memory` has one message, about stretches of free chunks, even if a promise is the cause.
+- `:out_of_memory` has one message, which gives both causes: promises, and stretches of free chunks.
