@@ -71,7 +71,7 @@ pub type Refusal = out_of_memory | arena_closed | object_open | over_limit
 Refusal is Shown {
   fn text(self) -> LogLine {
     match self {
-      :out_of_memory => "the region has no stretch of free chunks that's long enough"
+      :out_of_memory => "the free chunks are promised to other arenas, or no stretch is long enough"
       :arena_closed => "the arena has been closed"
       :object_open => "the arena's open object has to be finished or discarded first"
       :over_limit => "the arena would be over its limit"
