@@ -1,8 +1,9 @@
 // Bump arenas for a server's requests, over chunks that are drawn from one shared byte region.
 //
 // A Region owns all of the memory. An Arena and an Object are small handles that can be copied
-// freely, and stop working when the arena is closed. A handle carries its region's tag, and a
-// region with another tag treats it as a closed arena's.
+// freely, and stop working when the arena is closed. An Object also stops when its arena is
+// emptied. A handle carries its region's tag, and a region with another tag treats it as a closed
+// arena's.
 //
 // A panic behind a shared port would end the process, so each call claims that it never panics. A
 // `must` line would be shorter, but every importer's release would then have to repeat the proof.
@@ -59,10 +60,16 @@ pub type Arena { id: u64 } where is_live(id)
 
 pub Arena is Equal
 
-// A finished object. It stays at this offset in the region until its arena is closed.
-pub type Object { arena: Arena, pub readonly offset: Size, pub readonly size: Size }
+// A finished object. It stays at this offset in the region until its arena is emptied or closed.
+pub type Object {
+  arena: Arena,
+  times_emptied: u64,  // Its arena's count when it was made. Once they differ, it has been dropped.
+  pub readonly offset: Size,
+  pub readonly size: Size,
+}
 
-// This compares the arena, the offset and the size, and not the bytes.
+// This compares the arena, the offset and the size, and not the bytes. An object that was dropped
+// never equals a later one.
 pub Object is Equal
 
 // A call that fails with one of these has changed nothing.
@@ -143,6 +150,10 @@ pub fn Region.close(edit self, arena: Arena) {
 
   @ledger.close(edit @cursor, arena)
 }
+
+// Drops an arena's objects, finished or open, and returns all of its chunks. It stays open with the
+// same budget, and its peak starts again at 0. A dropped object is refused as a closed arena's is.
+pub fn Region.empty(edit self, arena: Arena) fails Refusal { @ledger.empty(edit @cursor, arena) }
 
 // Runs `work` with a new arena, and closes it whether `work` returns or fails.
 pub fn Region.with_arena<T: Owned, E>(edit self, work: fn(edit Region, Arena) -> T fails E) -> T
@@ -446,7 +457,7 @@ pub inline fn Region.finish(edit self, arena: Arena) -> Object fails Refusal {
     return @ledger.finish(edit @cursor, @memory, arena)
   }
 
-  object = Object { arena, offset: @cursor.start, size: @cursor.end - @cursor.start }
+  object = @cursor.object_at(@cursor.start, @cursor.end - @cursor.start)
   @cursor.start = @cursor.end
   @cursor.objects_in_turn +%= 1
   object
@@ -456,7 +467,14 @@ fn Region.is_active(self, arena: Arena) -> Bool { arena.id == @cursor.id }
 
 // An object that lies past the end came from another region, so its arena isn't open in this one.
 inline fn Region.can_read(self, object: Object) -> Bool {
-  @is_open(object.arena) and object.offset + object.size <= @memory.size
+  @is_current(object) and object.offset + object.size <= @memory.size
+}
+
+// Whether an object's arena is open, and hasn't been emptied since it made the object.
+inline fn Region.is_current(self, object: Object) -> Bool {
+  if @is_active(object.arena) { return @cursor.times_emptied == object.times_emptied }
+  @ledger.is_open(object.arena)
+    and @ledger.slots[slot_of(object.arena.id)].cursor.times_emptied == object.times_emptied
 }
 
 // Makes an object that still holds an earlier request's bytes, so the caller has to overwrite it.
@@ -481,12 +499,13 @@ inline fn Region.place(edit self, arena: Arena, size: Size) -> Object fails Refu
 
   offset = @cursor.end
   if not @is_active(arena) or @cursor.start != offset or offset + size > @cursor.limit {
-    return Object { arena, offset: @ledger.place(edit @cursor, @memory, arena, size), size }
+    placed = @ledger.place(edit @cursor, @memory, arena, size)
+    return @cursor.object_at(placed, size)
   }
 
   (@cursor.start, @cursor.end) = (offset + size, offset + size)
   @cursor.objects_in_turn +%= 1
-  Object { arena, offset, size }
+  @cursor.object_at(offset, size)
 }
 
 // Lengthens the open object, and returns the offset of its new bytes for the caller to overwrite.

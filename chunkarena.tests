@@ -145,6 +145,17 @@ test "a slot is retired before its generation wraps" {
   expect slot_of(arena.id) == 0 and slot_of(region.open().id) == 1
 }
 
+test "a dropped object stays dropped when the count of emptyings passes a power of two" {
+  var region = Region.new(1)
+  arena = region.open()
+  dropped = region.store(arena, "old")
+  region.cursor.times_emptied = (u64(1) << each(1..64)) - 1
+  region.empty(arena)
+  fresh = region.store(arena, "new")
+  expect region.bytes(dropped) fails :arena_closed
+  expect region.bytes(fresh) == "new"
+}
+
 fn numbered(size: Size) -> List<u8> { List.filled_by(size, at => u8(at % 251 + 1)) }
 
 test "an open object keeps every byte as it changes chunks" {

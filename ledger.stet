@@ -54,6 +54,8 @@ type Slot {
 // Where an arena goes on. Its open object is start..end, and can grow up to limit without moving.
 type Cursor {
   id: u64,  // Its generation counts both opens and closes, so no handle matches a vacant slot.
+  // Emptying has to leave the id alone, so this is what tells a dropped object from a later one.
+  times_emptied: u64 = 0,
   start: Size = 0,
   end: Size = 0,
   limit: Size = 0,
@@ -141,6 +143,34 @@ fn Ledger.close(edit self, edit active: Cursor, arena: Arena) {
   claim if (old self).is_open(arena) { @owners == without_slot(old @owners, number) }
 
   if not @is_open(arena) { return }
+  @reset(edit active, arena)
+  edit slot = @slots[slot_of(arena.id)]
+  slot.cursor.id = next_generation(arena.id)
+  slot.next_vacant = @first_vacant
+  if generation_of(slot.cursor.id) < last_generation {
+    @first_vacant = slot_of(arena.id)
+    @vacant = proof_only(@vacant + [number])
+  }
+}
+
+fn Ledger.empty(edit self, edit active: Cursor, arena: Arena) fails Refusal {
+  times_emptied = one_more_emptying(@cursor_of(active, arena).times_emptied)
+  Account { limit, guarantee, .. } = @slots[slot_of(arena.id)].account
+  @reset(edit active, arena)
+  edit slot = @slots[slot_of(arena.id)]
+  slot.cursor.times_emptied = times_emptied
+  slot.account = Account { limit, guarantee }
+  @promised += guarantee  // It fits, since whatever wasn't promised already has just been freed.
+}
+
+// Wrapping would revive dropped objects. At one emptying a nanosecond, this panics after 584 years.
+fn one_more_emptying(times: u64) -> u64 {
+  times.checked_add(1) else panic("an arena can be emptied at most 2^64 - 1 times")
+}
+
+// Puts an open arena back as it was when it was opened, with no chunks and no budget.
+inline fn Ledger.reset(edit self, edit active: Cursor, arena: Arena) {
+  spec number = slot_of(arena.id)
   if active.id == arena.id { active.id = no_arena }
 
   proof one_account(self, number)
@@ -162,13 +192,9 @@ fn Ledger.close(edit self, edit active: Cursor, arena: Arena) {
   }
 
   @promised -= slot.account.promised()
-  slot = Slot { cursor: Cursor { id: next_generation(arena.id) }, next_vacant: @first_vacant }
+  slot = Slot { cursor: Cursor { id: arena.id } }
   @owners = proof_only(without_slot(@owners, number))
   @chains = proof_only(@chains.with_item_at(number, []))
-  if generation_of(slot.cursor.id) < last_generation {
-    @first_vacant = slot_of(arena.id)
-    @vacant = proof_only(@vacant + [number])
-  }
 }
 
 fn Ledger.is_open(self, arena: Arena) -> Bool {
@@ -243,11 +269,11 @@ fn Ledger.place(edit self, edit active: Cursor, memory: [u8], arena: Arena, size
   }
 
   claim if succeeds {
-    @has_sealed(active, old self, old active, Object { arena, offset: result, size })
+    @has_sealed(active, old self, old active, active.object_at(result, size))
   }
 
   claim if succeeds {
-    @has_sealed_chunks(active, old self, old active, Object { arena, offset: result, size })
+    @has_sealed_chunks(active, old self, old active, active.object_at(result, size))
   }
 
   claim if fails refusal and refusal is :over_limit | :out_of_memory {
@@ -396,7 +422,7 @@ fn Ledger.finish(edit self, edit active: Cursor, memory: [u8], arena: Arena) -> 
 
   proof one_account(self, slot_of(arena.id))
   @activate(edit active, memory, arena)
-  object = Object { arena, offset: active.start, size: active.end - active.start }
+  object = active.object_at(active.start, active.end - active.start)
   if @unpark(edit active) is some(chunk) {
     used = Run { ..chunk, count: object.size.ceil_div(@chunk_size) }
     prove 0 < used.count <= chunk.count  // This keeps the division out of the later steps.
@@ -442,6 +468,12 @@ fn Ledger.unpark(edit self, edit active: Cursor) -> Run? {
   @owners = proof_only(without_spill(@owners, spill))
   active.continue_in(spill.parked_start, spill.parked_limit)
   spill.chunk
+}
+
+fn Cursor.object_at(self, offset: Size, size: Size) -> Object {
+  proved require is_live(@id)
+
+  Object { arena: Arena { id: @id }, times_emptied: @times_emptied, offset, size }
 }
 
 fn Cursor.continue_in(edit self, start: Size, limit: Size) {
