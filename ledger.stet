@@ -61,7 +61,8 @@ type Cursor {
   limit: Size = 0,
   has_spilled: Bool = false,
   // Roughly how many it has made since it became the active one. It's only a hint, so it may wrap.
-  objects_in_turn: Int = 0,
+  // It shares a word with has_spilled, since a wider cursor makes switching arenas slower.
+  objects_in_turn: u32 = 0,
 }
 
 // The chunk that an open object moved to when it outgrew the current one. Until it's finished,
