@@ -435,6 +435,7 @@ type Call =
   | truncate
   | discard
   | finish
+  | empty
   | close
 
 test "interleaved requests agree with the model" (
@@ -470,7 +471,7 @@ fn Model.run_at_random(edit self, seed: u64, usual_size: Size, large_size: Size)
   var rng = random.new(seed)
   for _ in 0..300 {
     size = rng.between(0, if rng.below(4) == 0 { large_size } else { usual_size })
-    call: Call = match rng.below(20) {
+    call: Call = match rng.below(21) {
       0 => :allocate
       1..=3 => :store
       4..=6 => :push
@@ -481,6 +482,7 @@ fn Model.run_at_random(edit self, seed: u64, usual_size: Size, large_size: Size)
       13 => :truncate
       14 => :discard
       15..=18 => :finish
+      19 => :empty
       else => :close
     }
 
@@ -540,6 +542,11 @@ fn Model.run(edit self, number: RequestNumber, call: Call, size: Size) {
       object = @region.finish(arena)
       bytes = replace(edit @requests[number].open, [])
       @record(number, object, bytes, room)
+    }
+    :empty => {
+      @region.empty(arena)
+      @stale = @requests[number].finished.map(((object, _)) => object)
+      @requests[number] = Request { arena }
     }
     :close => {
       @region.close(arena)

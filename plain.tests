@@ -7,10 +7,11 @@ pub type Region {
   chunk_size: ChunkSize,
   memory: List<u8>,
   pool: Pool,
-  slots: List<Slot> = [],  // One for each arena that was ever opened.
+  slots: List<Slot> = [],       // One for each arena that was ever opened.
+  is_dropped: List<Bool> = [],  // One for each object that was ever made.
 }
 
-pub data Object { arena: Size, offset: Size, size: Size }
+pub data Object { arena: Size, number: Size, offset: Size, size: Size }
 
 type Slot {
   is_open: Bool = true,
@@ -19,6 +20,7 @@ type Slot {
   limit: Size = 0,
   spill: Spill? = none,
   chunks: List<Run> = [],
+  objects: List<Size> = [],
   peak_bytes: Size = 0,
   limit_bytes: Int? = none,
   guarantee_bytes: Int = 0,
@@ -48,6 +50,14 @@ pub fn Region.close(edit self, arena: Size) {
   @slots[arena] = Slot { is_open: false }
 }
 
+pub fn Region.empty(edit self, arena: Size) fails Refusal {
+  @check_open(arena)
+  Slot { objects, limit_bytes, guarantee_bytes, .. } = @slots[arena]
+  for number in objects { @is_dropped[number] = true }
+  @close(arena)
+  @slots[arena] = Slot { limit_bytes, guarantee_bytes }
+}
+
 pub fn Region.room(self, arena: Size) -> Size fails Refusal {
   @check_open(arena)
   @slots[arena].room()
@@ -75,6 +85,7 @@ pub fn Region.set_budget(edit self, arena: Size, limit: Size?, guarantee: Size) 
 
 pub fn Region.bytes(self, object: Object) -> List<u8> fails Refusal {
   @check_open(object.arena)
+  if @is_dropped[object.number] { fail :arena_closed }
   @memory[object.offset..object.offset + object.size]
 }
 
@@ -100,7 +111,7 @@ pub fn Region.store(edit self, arena: Size, bytes: [u8]) -> Object fails Refusal
 
   @memory[offset..offset + bytes.size].copy_from(bytes)
   @note_peak(arena)
-  Object { arena, offset, size: bytes.size }
+  @new_object(arena, offset, bytes.size)
 }
 
 pub fn Region.extend(edit self, arena: Size, bytes: [u8]) fails Refusal {
@@ -151,8 +162,8 @@ pub fn Region.truncate(edit self, arena: Size, size: Size) fails Refusal {
 
 pub fn Region.finish(edit self, arena: Size) -> Object fails Refusal {
   @check_open(arena)
+  object = @new_object(arena, @slots[arena].start, @slots[arena].end - @slots[arena].start)
   edit slot = @slots[arena]
-  object = Object { arena, offset: slot.start, size: slot.end - slot.start }
   if slot.unpark() is some(chunk) {
     used = Run { ..chunk, count: object.size.ceil_div(@chunk_size) }
     spare = Run { first: used.end(), count: chunk.count - used.count }
@@ -163,6 +174,13 @@ pub fn Region.finish(edit self, arena: Size) -> Object fails Refusal {
   }
 
   object
+}
+
+fn Region.new_object(edit self, arena: Size, offset: Size, size: Size) -> Object {
+  number = @is_dropped.size
+  @is_dropped.push(false)
+  @slots[arena].objects.push(number)
+  Object { arena, number, offset, size }
 }
 
 fn Region.check_open(self, arena: Size) fails Refusal {

@@ -14,6 +14,7 @@ type Pair {
   requests: List<Request> = [],
   rng: Rng,
   sets_budgets: Bool = false,
+  empties: Bool = false,
 }
 
 type SmallChunkSize = Int where 1 <= it <= 300
@@ -26,6 +27,17 @@ test "a crowded region gives the plain one's answers" (chunk_size: SmallChunkSiz
 test "a region with budgets gives the plain one's answers" (chunk_size: SmallChunkSize, seed: u64) {
   var pair = Pair.new(2000 / chunk_size, chunk_size, seed)
   pair.sets_budgets = true
+  pair.run(turns: 60, longest_turn: 5, large_size: 600)
+}
+
+test "a region whose arenas are emptied gives the plain one's answers" (
+  tag: RegionTag,
+  chunk_size: SmallChunkSize,
+  sets_budgets: Bool,
+  seed: u64,
+) {
+  var pair = Pair.new(2000 / chunk_size, chunk_size, seed, tag)
+  (pair.sets_budgets, pair.empties) = (sets_budgets, true)
   pair.run(turns: 60, longest_turn: 5, large_size: 600)
 }
 
@@ -88,11 +100,24 @@ fn Pair.close(edit self, number: Size) {
   if number > 0 { @requests[0] = replace(edit @requests[number], @open()) }
 }
 
+// The request keeps the handles of the objects that this drops, so that they get used again.
+fn Pair.empty(edit self, number: Size) {
+  Request { arena, plain_arena, .. } = @requests[number]
+  @compare_bytes(@requests[number])
+  @change((edit region) => region.empty(arena), (edit region) => region.empty(plain_arena))
+  for request in @requests { @compare_position(request) }
+  for request in @requests { @compare_bytes(request) }
+}
+
 fn Pair.run(edit self, turns: Size, longest_turn: Size, large_size: Size) {
   for _ in 0..turns {
     number = @rng.below(@requests.size)
     if @sets_budgets and @rng.below(2) == 0 { @set_budget(number, large_size) }
     for _ in 0..@rng.between(1, longest_turn) {
+      if @empties and @rng.below(8) == 0 {
+        @empty(if @rng.below(2) == 0 { number } else { @rng.below(@requests.size) })
+      }
+
       @step(number, @rng.below(if @rng.below(10) == 0 { large_size } else { 70 }))
       expect @region.free_bytes() == @plain.free_bytes()
       expect @region.unpromised_bytes() == @plain.unpromised_bytes()
