@@ -29,6 +29,7 @@ fn main() {
 |-|-|
 | `Region.new(chunk_count, chunk_size: 4096, tag: 0)` | Makes a region of at most 2^48 bytes, which never grows. |
 | `with_arena(work)`, or `open()` and `close(arena)` | Starts and ends a request. |
+| `empty(arena)` | Drops an arena's objects and returns its chunks, but keeps it open. |
 | `allocate(arena, size)`, `store(arena, bytes)` | Makes a finished object, of zeros or from a copy. |
 | `push(arena, byte)`, `extend(arena, bytes)`, `extend_object(arena, object)` | Adds to the open object. |
 | `extend_zeros(arena, count)` | Adds zeros to it, and returns them to be written over. |
@@ -43,7 +44,7 @@ fn main() {
 
 A call can fail with `:arena_closed` if its handle is stale or has another tag, with `:object_open` if you `allocate` or `store` while an object is open, with `:over_limit`, or with `:out_of_memory`. You get the first of those that applies, and the call changes nothing.
 
-You can compare two arenas, or two objects, with `==`. Objects are equal if they have the same arena, offset and size, so two empty ones may be. To compare what they hold, compare their `bytes`.
+You can compare two arenas, or two objects, with `==`. Objects are equal if they have the same arena, offset and size, and the arena wasn't emptied between them. So two empty ones may be. To compare what they hold, compare their `bytes`.
 
 A size is a `Size`, and passing an Int that's negative or above 2^56 panics in your own code. So check a length from outside with `Size.of(length)` first.
 
@@ -97,6 +98,58 @@ fn main() {
 - An open object that moves reserves fewer spare chunks if its limit or others' promises require that. It's never refused for wanting them.
 - A budget is `:over_limit` if its limit is below its guarantee or what the arena holds, and `:out_of_memory` if all promises would then exceed the free bytes.
 
+## Several requests from one arena
+A keep-alive connection can keep one arena, with one handle and one budget, and `empty` it after each request.
+
+```stet
+import tasks
+
+import local/chunkarena { Arena, Region }
+
+shared port Memory = Region { open, close, empty, set_budget, store, peak_bytes, unpromised_bytes }
+
+// The cleanup closes the arena however the connection ends.
+unique type Connection { arena: Arena } cleanup Memory.close(arena)
+
+fn connect() -> Connection {
+  connection = Connection { arena: Memory.open() }
+  Memory.set_budget(connection.arena, limit: 16_384, guarantee: 4096)
+  connection
+}
+
+fn serve(connection: Connection, request_sizes: [Size]) -> List<Text> {
+  request_sizes.map(size => {
+    _ = tasks.sleep(1ms)  // Others run while it waits, but can't take what it's guaranteed.
+    reply = answer(connection.arena, size)
+    Memory.empty(connection.arena)  // This request's objects can't be used after this.
+    reply
+  })
+}
+
+fn answer(arena: Arena, size: Size) -> Text {
+  body = Memory.store(arena, "x".repeat(size)) catch refusal {
+    return match refusal {
+      :over_limit => "413 too large"
+      :out_of_memory => "503 no room"
+      else => fail refusal
+    }
+  }
+
+  "200 stored {body.size} bytes, with a peak of {Memory.peak_bytes(arena)}"
+}
+
+fn main() {
+  with Memory = Region.new(8) {
+    for reply in serve(connect(), [15_000, 3000, 20_000, 15_000]) { Console.print(reply) }
+  }
+}
+```
+
+- `empty` drops the arena's objects, finished or open, and gives back all its chunks, including spare ones. It then holds 0 and has no room, and its peak starts again at 0.
+- The arena stays open, and every copy of its handle still works. It keeps its limit, and its whole guarantee is promised to it again at once.
+- **A dropped object's handle is stale.** `bytes`, `append_to` and `extend_object` refuse it with `:arena_closed`, even though its arena is open. So copy out whatever you need first.
+- `empty` is only refused with `:arena_closed`. It doesn't use up the region's slots, and one arena can be emptied 2^64 - 1 times, which would take centuries. After that it panics, so that a dropped object can never come back.
+
 ## Several regions
 Give each region its own `tag`, from 0 to 65,535. You can read it as `region.tag`, and it never changes. Choosing different tags is your job: **regions with the same tag can't tell each other's handles apart**, so one's handle may read, change or close an arena in the other. A tag that's left out is 0.
 
@@ -124,6 +177,7 @@ A region has 16,777,216 slots for open arenas, and `open` panics if none is left
 - demo/main.stet decodes names of unknown length, one request at a time.
 - demo/concurrent.stet shares a region among tasks, and closes an arena even if its request panics. Start from this one for a server.
 - demo/budgets.stet is the server above, which gives each request a budget.
+- demo/keep_alive.stet is the connection above, which empties its arena after each request.
 
 ## Speed
 Build a benchmark with `stet build bench/NAME.stet -o tmp/bench`. These times are from a shared 2.1 GHz Xeon.
