@@ -98,6 +98,24 @@ fn keep_promises(edit region: Region) {
   for arena in waiting + [upload] { region.close(arena) }
 }
 
+// Two arenas fill the region with alternate chunks. One is emptied, and fills its half again.
+fn empty_half(edit region: Region) {
+  (connection, neighbor) = (region.open(), region.open())
+  half = region.total_bytes() / 2
+  region.set_budget(connection, guarantee: half)
+  for _ in 0..half / 4096 {
+    for arena in [connection, neighbor] { _ = region.allocate(arena, 4096) }
+  }
+
+  region.empty(connection)
+  if region.free_bytes() != half or region.unpromised_bytes() != 0 {
+    fail Wrong { what: "an emptied arena lost a chunk or a promise" }
+  }
+
+  for _ in 0..half / 4096 { _ = region.allocate(connection, 4096) }
+  for arena in [connection, neighbor] { region.close(arena) }
+}
+
 fn main() {
   var region = Region.new(256 * megabyte / 4096)
   grow_side_by_side(edit region)
@@ -107,5 +125,7 @@ fn main() {
   serve_crowd(edit region)
   check_all_free(edit region)
   keep_promises(edit region)
+  check_all_free(edit region)
+  empty_half(edit region)
   check_all_free(edit region)
 }

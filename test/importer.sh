@@ -21,6 +21,10 @@ test "an importer can compare handles" {
   tea = region.store(a, "tea")
   objects = [tea, region.store(a, "tea"), region.store(b, "tea"), other.store(foreign, "tea")]
   expect objects.map(object => object == tea) == [true, false, false, false]
+
+  region.empty(a)
+  later = region.store(a, "tea")
+  expect later.offset == tea.offset and later != tea
 }
 END
 stet add "$package" local/chunkarena
