@@ -36,13 +36,14 @@ pub unique type Region {
   claim @tag == @ledger.tag
   claim @ledger.is_sound(@cursor) and pool_agrees(@ledger.pool, @ledger.owners)
   claim @ledger.accounts_agree()
-  // No call moves a finished object or changes its bytes. `close` has its own claim, proved.stet
-  // covers the calls that lend bytes, and `with_arena` only makes other calls.
-  claim every pub method except [close, with_arena, extend_zeros, bytes, open_bytes] {
+  // No call moves a finished object or changes its bytes. `close` and `empty` have their own
+  // claims, proved.stet covers the calls that lend bytes, and `with_arena` only makes other calls.
+  claim every pub method except [close, empty, with_arena, extend_zeros, bytes, open_bytes] {
     keeps_objects(old self, self)
   }
   // Only `set_budget` changes a budget, and a peak is the most that was held after any call.
-  claim every pub method except [set_budget, with_arena, extend_zeros, bytes, open_bytes] {
+  // `empty` has its own claim, since it starts the peak again.
+  claim every pub method except [set_budget, empty, with_arena, extend_zeros, bytes, open_bytes] {
     keeps_budgets(old self, self)
   }
   // The region keeps its sizes and its tag, and a closed arena stays closed.
@@ -53,6 +54,10 @@ pub unique type Region {
       and every closed: Arena {
         if (old self).has_closed(closed) { @has_closed(closed) }
       }
+  }
+  // An object that was dropped never comes back.
+  claim every pub method except [with_arena, extend_zeros, bytes, open_bytes] {
+    revives_nothing(old self, self)
   }
 
 // One request's share of a region.
@@ -153,7 +158,38 @@ pub fn Region.close(edit self, arena: Arena) {
 
 // Drops an arena's objects, finished or open, and returns all of its chunks. It stays open with the
 // same budget, and its peak starts again at 0. A dropped object is refused as a closed arena's is.
-pub fn Region.empty(edit self, arena: Arena) fails Refusal { @ledger.empty(edit @cursor, arena) }
+pub fn Region.empty(edit self, arena: Arena) fails Refusal {
+  claim never allocates
+  claim never panics except [one_more_emptying]
+  claim terminates
+  claim if fails { identical(self, old self) }
+  claim if (old self).is_open(arena) { succeeds and @is_open(arena) } else { fails :arena_closed }
+  claim leaves_others_alone(old self, self, arena)
+  claim every object: Object { object.arena == arena or keeps(old self, self, object) }
+  claim every object: Object {
+    if object.arena == arena and (old self).has(object) { @has_dropped(object) }
+  }
+
+  claim if succeeds { @open_bytes(arena).is_empty() and @room(arena) == 0 }
+  claim if succeeds { @held_bytes(arena) == 0 and @peak_bytes(arena) == 0 }
+  claim if succeeds {
+    @account(arena).limit == (old self).account(arena).limit
+      and @account(arena).guarantee == (old self).account(arena).guarantee
+  }
+
+  claim if succeeds {
+    @free_bytes() == (old self).free_bytes() + (old self).held_bytes(arena)
+  }
+
+  // Every block that the arena held becomes free, and no other does.
+  claim if succeeds {
+    every block, owner in old @ledger.owners {
+      @ledger.pool.is_free(block) == (owner is :nobody or owner.is_slot(slot_of(arena.id)))
+    }
+  }
+
+  @ledger.empty(edit @cursor, arena)
+}
 
 // Runs `work` with a new arena, and closes it whether `work` returns or fails.
 pub fn Region.with_arena<T: Owned, E>(edit self, work: fn(edit Region, Arena) -> T fails E) -> T
@@ -284,7 +320,7 @@ pub fn Region.bytes(self, object: Object) -> edit [u8] fails Refusal {
 pub fn Region.append_to(self, object: Object, edit out: List<u8>) fails Refusal {
   claim never panics
   claim if @has(object) { succeeds }
-  claim if not @is_open(object.arena) { fails :arena_closed }
+  claim if not @is_open(object.arena) or @has_dropped(object) { fails :arena_closed }
   claim out == if succeeds { old out + @bytes(object) } else { old out }
 
   out.extend(@bytes(object))
@@ -339,7 +375,7 @@ inline fn Region.add_zeros(edit self, arena: Arena, count: Size) -> Size fails R
   claim never panics
   claim if fails { identical(self, old self) }
   claim keeps_objects(old self, self) and leaves_others_alone(old self, self, arena)
-  claim keeps_budgets(old self, self)
+  claim keeps_budgets(old self, self) and revives_nothing(old self, self)
   claim if fails refusal { (old self).may_refuse(arena, count, refusal) }
   claim if (old self).can_grow_in_place(arena, count) { succeeds }
   claim if succeeds {
@@ -361,7 +397,10 @@ pub fn Region.extend_object(edit self, arena: Arena, object: Object) fails Refus
   claim never panics
   claim if fails { identical(self, old self) }
   claim leaves_others_alone(old self, self, arena)
-  claim if not (old self).is_open(object.arena) { fails :arena_closed }
+  claim if not (old self).is_open(object.arena) or (old self).has_dropped(object) {
+    fails :arena_closed
+  }
+
   claim if fails refusal and (old self).has(object) {
     (old self).may_refuse(arena, object.size, refusal)
   }
@@ -489,6 +528,7 @@ inline fn Region.place(edit self, arena: Arena, size: Size) -> Object fails Refu
 
   claim if succeeds {
     result.arena == arena
+      and result.times_emptied == @cursor.times_emptied
       and result.size == size
       and @ledger.has_sealed(@cursor, old @ledger, old @cursor, result)
   }

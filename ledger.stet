@@ -155,6 +155,15 @@ fn Ledger.close(edit self, edit active: Cursor, arena: Arena) {
 }
 
 fn Ledger.empty(edit self, edit active: Cursor, arena: Arena) fails Refusal {
+  spec number = slot_of(arena.id)
+  proved require @is_sound(active) and pool_agrees(@pool, @owners)
+  proved require @accounts_agree()
+  claim terminates
+  claim @is_sound(active) and pool_agrees(@pool, @owners)
+  claim if succeeds { @is_settled(old self, number) }
+  claim if succeeds { @owners == without_slot(old @owners, number) }
+
+  proof one_account(self, number)
   times_emptied = one_more_emptying(@cursor_of(active, arena).times_emptied)
   Account { limit, guarantee, .. } = @slots[slot_of(arena.id)].account
   @reset(edit active, arena)
@@ -172,6 +181,12 @@ fn one_more_emptying(times: u64) -> u64 {
 // Puts an open arena back as it was when it was opened, with no chunks and no budget.
 inline fn Ledger.reset(edit self, edit active: Cursor, arena: Arena) {
   spec number = slot_of(arena.id)
+  proved require @is_sound(active) and pool_agrees(@pool, @owners)
+  proved require @accounts_agree() and @is_open(arena)
+  claim terminates
+  claim @is_sound(active) and pool_agrees(@pool, @owners)
+  claim @is_settled(old self, number) and @owners == without_slot(old @owners, number)
+
   if active.id == arena.id { active.id = no_arena }
 
   proof one_account(self, number)
@@ -418,6 +433,7 @@ fn Ledger.finish(edit self, edit active: Cursor, memory: [u8], arena: Arena) -> 
     active.id == arena.id and @follows(active, old self, old active)
   }
 
+  claim if succeeds { result.times_emptied == active.times_emptied }
   claim if succeeds { @has_sealed(active, old self, old active, result) }
   claim if succeeds { @has_sealed_chunks(active, old self, old active, result) }
 

@@ -8,6 +8,7 @@ import ./chunkarena {
 pub type Call =
   | open
   | close
+  | empty
   | set_budget(Size?, Size)
   | allocate(Size, u8)
   | store(List<u8>, u8)
@@ -22,17 +23,20 @@ pub type Call =
 
 pub data Step { arena: Arena, call: Call }
 
-// What I stored reads back until I close my arena, whatever anyone does. After that, it never does.
+// What I stored reads back until I empty or close my arena, whatever anyone does. After that, it
+// never does.
 pub fn store_then_serve(edit region: Region, arena: Arena, bytes: [u8], steps: [Step]) -> Object
     fails Refusal {
   spec closing = Step { arena, call: :close }
-  claim if succeeds and not steps.has(closing) { region.bytes(result) == bytes }
-  claim if succeeds and steps.has(closing) { region.bytes(result) fails :arena_closed }
+  spec emptying = Step { arena, call: :empty }
+  spec is_dropped = steps.has(closing) or steps.has(emptying)
+  claim if succeeds and not is_dropped { region.bytes(result) == bytes }
+  claim if succeeds and is_dropped { region.bytes(result) fails :arena_closed }
 
   object = region.store(arena, bytes)
   for done, step in steps {
-    invariant if steps[..done].has(closing) {
-      region.has_closed(arena)
+    invariant if steps[..done].has(closing) or steps[..done].has(emptying) {
+      region.has_dropped(object)
     } else {
       region.has(object) and region.bytes(object) == bytes
     }
@@ -59,7 +63,7 @@ pub fn serve_others(edit region: Region, arena: Arena, steps: [Step]) {
 }
 
 // Until I replace my budget or close my arena, I never hold more than my limit, whatever anyone
-// does.
+// does. That includes emptying it.
 pub fn limit_then_serve(
   edit region: Region,
   arena: Arena,
@@ -153,10 +157,18 @@ pub fn extend_in_place(edit region: Region, arena: Arena, bytes: [u8]) -> List<u
 
 // Takes a step. This also shows that the calls which lend bytes never panic.
 fn serve(edit region: Region, step: Step) fails Refusal {
-  claim never panics except [chunkarena.Ledger.add_slot]
+  claim never panics except [chunkarena.Ledger.add_slot, chunkarena.one_more_emptying]
   claim region.tag == (old region).tag
   claim every object: Object {
-    (step.call is :close and object.is_from(step.arena)) or keeps(old region, region, object)
+    if step.call is :close | :empty and object.is_from(step.arena) {
+      if (old region).has(object) { region.has_dropped(object) }
+    } else {
+      keeps(old region, region, object)
+    }
+  }
+
+  claim every object: Object {
+    if (old region).has_dropped(object) { region.has_dropped(object) }
   }
 
   claim every other: Arena { other == step.arena or keeps_open(old region, region, other) }
@@ -180,6 +192,7 @@ fn serve(edit region: Region, step: Step) fails Refusal {
   match step.call {
     :open => _ = region.open()
     :close => region.close(arena)
+    :empty => region.empty(arena)
     :set_budget(limit, guarantee) => region.set_budget(arena, limit, guarantee)
     :allocate(size, mark) => overwrite(edit region, region.allocate(arena, size), mark)
     :store(bytes, mark) => overwrite(edit region, region.store(arena, bytes), mark)

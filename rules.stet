@@ -44,6 +44,11 @@ pub proof fn promise_is_kept(region: Region, arena: Arena, extra: Int) {
   region.ledger.pool.has_free_block(region.ledger.slots.get(slot_of(arena.id))?.spill?.chunk)
 }
 
+// A dropped object lends no bytes, so it can't read or change those of whatever took its place.
+pub proof fn dropped_is_refused(region: Region, object: Object) {
+  claim if region.has_dropped(object) { region.bytes(object) fails :arena_closed }
+}
+
 // An open object, and the space that it can grow into, share no byte with a finished object or with
 // another arena's open one.
 pub proof fn open_space_is_private(region: Region, arena: Arena) {
@@ -174,9 +179,23 @@ internal spec fn Region.has_closed(self, arena: Arena) -> Bool {
     and generation_of(arena.id) < generation_of(@ledger.slots[slot_of(arena.id)].cursor.id)
 }
 
+// Whether an object's arena has been closed, or emptied since it made the object.
+internal spec fn Region.has_dropped(self, object: Object) -> Bool {
+  @has_closed(object.arena)
+    or (@is_open(object.arena) and object.times_emptied < @cursor_of(object.arena).times_emptied)
+}
+
+spec fn revives_nothing(before: Region, after: Region) -> Bool {
+  opaque
+  every object: Object {
+    if before.has_dropped(object) { after.has_dropped(object) }
+  }
+}
+
 // Whether this is a finished object of one of the region's open arenas.
 internal spec fn Region.has(self, object: Object) -> Bool {
   @is_open(object.arena)
+    and object.times_emptied == @cursor_of(object.arena).times_emptied
     and object.offset + object.size <= @memory.size
     and every at in object.offset..object.offset + object.size {
       @ledger.is_sealed(@cursor, at) and @ledger.owner_at(at).is_slot(slot_of(object.arena.id))
@@ -248,6 +267,7 @@ spec fn Object.begins_chunk(self, chunk_size: ChunkSize) -> Bool {
 spec fn Object.is_chunks_of(self, object: Object, chunk_size: ChunkSize) -> Bool {
   opaque
   @arena == object.arena
+    and @times_emptied == object.times_emptied
     and @offset == object.offset
     and @size == object.size.ceil_div(chunk_size) * chunk_size
 }

@@ -187,6 +187,8 @@ spec fn Ledger.follows(self, active: Cursor, before: Ledger, was_active: Cursor)
     and @slots.size == before.slots.size
     and (every number, slot in @slots {
       slot.cursor.id == before.slots[number].cursor.id
+        and @cursor_at(active, number).times_emptied
+          == before.cursor_at(was_active, number).times_emptied
         and if number != slot_of(active.id) {
           slot.spill == before.slots[number].spill
             and slot.account == before.slots[number].account

@@ -21,6 +21,13 @@ proof fn objects_are_kept(before: Region, after: Region) {
   claim keeps_objects(before, after)
 }
 
+proof fn nothing_is_revived(before: Region, after: Region) {
+  require after.follows(before)
+
+  about revives_nothing(before, after)
+  claim revives_nothing(before, after)
+}
+
 proof fn others_are_left_alone(before: Region, after: Region, arena: Arena) {
   require after.follows(before), after.is_active(arena)
 
@@ -37,8 +44,8 @@ proof fn others_are_left_alone(before: Region, after: Region, arena: Arena) {
 }
 
 proof fn sealed_object_is_new(before: Region, after: Region, object: Object) {
-  require after.is_active(object.arena),
-    after.ledger.has_sealed(after.cursor, before.ledger, before.cursor, object)
+  require after.is_active(object.arena), object.times_emptied == after.cursor.times_emptied
+  require after.ledger.has_sealed(after.cursor, before.ledger, before.cursor, object)
 
   about is_new(before, after, object)
   claim is_new(before, after, object)
