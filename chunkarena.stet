@@ -154,6 +154,13 @@ pub fn Region.close(edit self, arena: Arena) {
   }
 
   @ledger.close(edit @cursor, arena)
+
+  // Without this, `leaves_others_alone` takes a long search.
+  prove every other: Arena {
+    if other != arena and (old self).is_open(other) {
+      @is_open(other) and @cursor_of(other) == (old self).cursor_of(other)
+    }
+  }
 }
 
 // Drops an arena's objects, finished or open, and returns all of its chunks. It stays open with the
