@@ -22,7 +22,8 @@
    save time. README.md gives what that can cost.
 7. Allocating in the current chunk takes a few additions, with a budget or without, and no
    allocation uses the heap.
-8. No `Size` or handle that I pass to a region makes it panic.
+8. No `Size` or handle that I pass to a region makes it panic, within the limits on its life that
+   README.md gives.
 9. While there's room to spare within the budgets, other requests can't make my open object move for
    every chunk.
 10. With its own handles, a region gives the same answers whatever its tag is.

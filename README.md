@@ -196,6 +196,8 @@ A region is fastest when a request makes several calls in a row. A call for anot
 
 Allocating in the current chunk doesn't look at the budget. Taking a new chunk does, in a fixed number of steps, which costs a few nanoseconds even if no budget is set.
 
+Emptying takes about as long as closing, which is a step for each chunk. Storing 3 bytes, reading them and emptying the arena, a billion times over, took 46 s and no more memory. Telling dropped objects apart takes 8 of an `Object`'s 32 bytes, and about 4% of bench/traffic.stet's time, even though it never empties an arena.
+
 An object is never refused just to save time, so an oversized one can be much slower in a region that's fragmented or nearly full:
 - If no free stretch is much longer than the object, those of about its size are searched one by one. That took 60 µs a call in 65,536 chunks, and 0.8 ms in four times as many.
 - An open object moves even if that gains it only one chunk. If a full region frees the chunks before it one at a time, it's copied for each, which took 16 ms a chunk at 128 MiB.
@@ -205,8 +207,8 @@ The claims are on the calls in chunkarena.stet. rules.stet defines their terms, 
 
 **Finished objects**
 - `allocate` gives all zeros, `store` gives exactly your bytes, and `finish` gives exactly what was built.
-- A finished object keeps its place and its bytes until its arena is closed, unless you write to it. It shares no byte with any other object, finished or open.
-- Once its arena is closed, it can never be read again.
+- A finished object keeps its place and its bytes until its arena is emptied or closed, unless you write to it. It shares no byte with any other object, finished or open.
+- Once its arena is emptied or closed, it can never be read or written again.
 
 **Open objects**
 - `push`, `extend`, `extend_object` and `extend_zeros` add exactly the bytes that you asked for, and keep all the earlier ones, even when the object changes chunks. `truncate` keeps the bytes that you asked for.
@@ -221,8 +223,13 @@ The claims are on the calls in chunkarena.stet. rules.stet defines their terms, 
 - `allocate` and `store` take no new chunk for an object that fits the current one.
 - When an open object outgrows the chunks that it has moved to, and has to move again, it either doubles them or reserves about a quarter to a half of what the longest stretch has to spare, unless it reaches a cap first. That the cap is no lower than the budgets require is only tested.
 
+**Emptying**
+- `empty` succeeds for an open arena, whatever it holds. For any other it fails with `:arena_closed`, and changes nothing.
+- It frees every chunk of its arena, and no other, and changes nothing in any other arena.
+- The arena is still open, with the limit and guarantee that it had. It holds 0, its peak is 0, and it has no room and no open object.
+
 **Budgets**
-- `held_bytes` counts exactly an arena's chunks, and `peak_bytes` is the most that it has been after any call. A new arena has 0 of each, and no budget.
+- `held_bytes` counts exactly an arena's chunks, and `peak_bytes` is the most that it has been after any call since the arena was opened or last emptied. A new arena has 0 of each, and no budget.
 - `set_budget` gives you the budget that you asked for, rounded up, and is refused just for the reasons above. No other call changes a budget.
 - An arena never holds more than its limit.
 - All promises together never exceed the free bytes, and `unpromised_bytes` is the rest. While an arena holds less than its guarantee, it's never refused memory for an object of up to one chunk, new or open.
@@ -234,8 +241,8 @@ The claims are on the calls in chunkarena.stet. rules.stet defines their terms, 
 
 **Refusals and panics**
 - A call that's refused changes nothing. It's only refused if a handle is stale or has another tag, if `allocate` or `store` meets an open object, or if it doesn't fit where it is. Then the fewest chunks that it needs have to be over its limit, which is `:over_limit`, or else take some that are promised to others, or need a longer stretch than there is.
-- No `Size` or handle can make a call panic, so the checks that remain in the built code never fail. There are two limits: `Region.new` panics above 2^48 bytes, which is checked at run time, and `open` panics if the region has no slot left. Running out of heap isn't covered.
-- Making, growing, shortening or finishing an object doesn't use the heap, and nor do `close` and `set_budget`.
+- No `Size` or handle can make a call panic, so the checks that remain in the built code never fail. There are three limits: `Region.new` panics above 2^48 bytes, which is checked at run time, `open` panics if the region has no slot left, and `empty` panics at an arena's 2^64th emptying. Running out of heap isn't covered.
+- Making, growing, shortening or finishing an object doesn't use the heap, and nor do `close`, `empty` and `set_budget`.
 
 These rules hold for every tag. They don't cover a handle from another region with the same tag.
 
@@ -244,8 +251,8 @@ These are checked against a model of the rules, with interleaved requests, in ch
 - An open arena holds only the chunks that its objects use, and those reserved for its open object.
 - After a small object starts a new chunk, the arena goes on in the chunk with more room.
 
-Which chunks are chosen is tested against plain.tests, a plain region with a pool of its own. The two have to agree on every byte, offset, count and refusal, with budgets and without. The plain region has no tag, so this is also what tests that a region's answers don't depend on its tag.
+Which chunks are chosen is tested against plain.tests, a plain region with a pool of its own. The two have to agree on every byte, offset, count and refusal, with budgets and without, and with arenas that are emptied. The plain region has no tag, so this is also what tests that a region's answers don't depend on its tag.
 
 An object that grows among a few short requests is tested to copy at most n log n bytes, where the region and the budgets allow it n.
 
-Sharing among tasks and cores has example tests. The scripts in test/ run a 256 MiB region with 10,000 open requests and then with 30,000 guarantees, wear out two slots and then open sixteen million arenas at once, and release a project that imports the package and compares its handles. How long a call takes is only measured.
+Sharing among tasks and cores has example tests, and so does the rule that a dropped object never equals a later one. The scripts in test/ run a 256 MiB region with 10,000 open requests and then with 30,000 guarantees, wear out two slots and then open sixteen million arenas at once, empty one arena twenty million times, and release a project that imports the package and compares its handles. How long a call takes is only measured.
