@@ -203,7 +203,7 @@ An object is never refused just to save time, so an oversized one can be much sl
 - An open object moves even if that gains it only one chunk. If a full region frees the chunks before it one at a time, it's copied for each, which took 16 ms a chunk at 128 MiB.
 
 ## What's proved
-The claims are on the calls in chunkarena.stet. rules.stet defines their terms, and proved.stet has laws about any sequence of calls.
+The claims are on the calls in chunkarena.stet. rules.stet defines their terms, and proved.stet has laws about any sequence of calls. The rules hold for every tag, but don't cover a handle from another region with the same tag.
 
 **Finished objects**
 - `allocate` gives all zeros, `store` gives exactly your bytes, and `finish` gives exactly what was built.
@@ -213,7 +213,7 @@ The claims are on the calls in chunkarena.stet. rules.stet defines their terms, 
 **Open objects**
 - `push`, `extend`, `extend_object` and `extend_zeros` add exactly the bytes that you asked for, and keep all the earlier ones, even when the object changes chunks. `truncate` keeps the bytes that you asked for.
 - A call for one arena doesn't change another's open object, room, counts or budget, or whether it's open.
-- `allocate`, `extend_zeros` and `extend_object` may write 64 bytes for a shorter object. The extra bytes land only in that arena's own free space.
+- For speed, `allocate`, `extend_zeros` and `extend_object` may write 64 bytes when you ask for fewer. The extra bytes land only in that arena's own free space.
 
 **Chunks**
 - `with_arena` calls `close` on its arena whether your work returns or fails.
@@ -221,7 +221,7 @@ The claims are on the calls in chunkarena.stet. rules.stet defines their terms, 
 - Nothing shares an oversized object's chunks.
 - When `allocate`, `store` or `finish` gives you an oversized object, the current chunk's free space is just where it was. Growing or shortening an open object never gives that space up either.
 - `allocate` and `store` take no new chunk for an object that fits the current one.
-- When an open object outgrows the chunks that it has moved to, and has to move again, it either doubles them or reserves about a quarter to a half of what the longest stretch has to spare, unless it reaches a cap first. That the cap is no lower than the budgets require is only tested.
+- When an open object outgrows chunks of its own and has to move, it reserves room to grow. It doubles its chunks, or else takes about a quarter to a half of what the longest free stretch has to spare. A budget can cut that short, and it's only tested that nothing else does.
 
 **Emptying**
 - `empty` succeeds for an open arena, whatever it holds. For any other it fails with `:arena_closed`, and changes nothing.
@@ -237,14 +237,14 @@ The claims are on the calls in chunkarena.stet. rules.stet defines their terms, 
 
 **Tags**
 - A region has the tag that you gave it, and no call changes that.
-- Whatever state a region is in, a handle from one with another tag isn't open there, and so equals none that is. `close` does nothing with it, and every other call fails with `:arena_closed` and changes nothing.
+- A handle with another tag is never open in your region, and never equals one that is. `close` does nothing with it, and every other call fails with `:arena_closed` and changes nothing.
 
 **Refusals and panics**
-- A call that's refused changes nothing. It's only refused if a handle is stale or has another tag, if `allocate` or `store` meets an open object, or if it doesn't fit where it is. Then the fewest chunks that it needs have to be over its limit, which is `:over_limit`, or else take some that are promised to others, or need a longer stretch than there is.
-- No `Size` or handle can make a call panic, so the checks that remain in the built code never fail. There are three limits: `Region.new` panics above 2^48 bytes, which is checked at run time, `open` panics if the region has no slot left, and `empty` panics at an arena's 2^64th emptying. Running out of heap isn't covered.
+- A call that's refused changes nothing.
+- Apart from `set_budget`, a call is only refused if a handle is stale or has another tag, if `allocate` or `store` meets an open object, or if the object needs more chunks and can't have them.
+- That's judged by the fewest chunks that the object needs. `:over_limit` means that they would take the arena over its limit. `:out_of_memory` means that too few are free, leaving out those promised to others, or that no free stretch is long enough.
+- No `Size` or handle can make a call panic, apart from three limits: `Region.new` panics above 2^48 bytes, `open` when the region has no slot left, and `empty` when an arena has been emptied too often. It's only tested that the last two come no sooner than this page says. Running out of heap isn't covered.
 - Making, growing, shortening or finishing an object doesn't use the heap, and nor do `close`, `empty` and `set_budget`.
-
-These rules hold for every tag. They don't cover a handle from another region with the same tag.
 
 ## What's only tested
 These are checked against a model of the rules, with interleaved requests, in chunks of 1 to 16 and 63 to 256 bytes.
@@ -255,4 +255,4 @@ Which chunks are chosen is tested against plain.tests, a plain region with a poo
 
 An object that grows among a few short requests is tested to copy at most n log n bytes, where the region and the budgets allow it n.
 
-Sharing among tasks and cores has example tests, and so does the rule that a dropped object never equals a later one. The scripts in test/ run a 256 MiB region with 10,000 open requests and then with 30,000 guarantees, wear out two slots and then open sixteen million arenas at once, empty one arena twenty million times, and release a project that imports the package and compares its handles. How long a call takes is only measured.
+There are example tests that a closed arena's slot is used again, that an arena can go on being emptied, that a dropped object never equals a later one, and that tasks and cores can share a region. The scripts in test/ run a 256 MiB region with 10,000 open requests and then with 30,000 guarantees, wear out two slots and then open sixteen million arenas at once, empty one arena twenty million times, and release a project that imports the package and compares its handles. How long a call takes is only measured.
