@@ -26,3 +26,23 @@ I also saw an object's spare chunks take the last unpromised one from another ar
 
 ### What's called proved
 It isn't proved when `open` and `empty` panic. In a scratch copy, I made `close` never reuse a slot, and `empty` panic after 1,000 emptyings. All 325 claims were still proved, though three tests failed. So those two limits are only tested.
+
+## 2027-01-07, of 9a67195
+**No bug found.** This one looked where the review above didn't.
+
+### What I tried
+All of it ran from separate projects that import the package.
+- A real HTTP server on four cores, with one locked 4 MiB region. In 43,000 requests from 48 clients, a quarter hung up early, 691 panicked and 7,874 were refused memory. Every 200 had the right bytes, and all of the region was free and unpromised afterwards.
+- Work that's stopped by a CPU limit, a memory limit or a deadline, while it opens, grows or copies out, and negative or huge sizes passed through a port. Only that work ended, and nothing leaked.
+- A million random calls, with sizes up to 2^56, in plain, `--dev`, `--min`, `--no-avx512`, JavaScript and wasm32 builds. All six kept every byte, and agreed on offsets, counts and refusals.
+- Twenty million turns of 1,000 keep-alive connections with bodies of up to 512 KiB, among 1,000 long-lived arenas. They held at most 28 MiB, and stayed in the region's first 38 MiB, so fragmentation doesn't creep. A region of 64 MiB refused nothing, and one of 32 MiB refused 16 of 31,000 bodies.
+- Releasing the three demos that use a port. Reading or writing a handle as JSON or bytes, changing one with `..`, writing through a read-only region, and passing a region its own lent bytes. None of those last four compiles.
+
+### For the owner to decide
+None of these breaks a rule, but they could hurt a user. The worst is first.
+1. **After `empty`, a late task of the last request can write into the next one's object.** A connection empties its arena, and its second request extends by "second ". A task left from the first then extends by "[first's secret]". The second finishes with "second [first's secret]", and nothing is refused. With `close` it would have been. The ticket asks for every copy of the handle to work, but should README.md say to end a request's tasks before emptying?
+2. **An upload within its guarantee can be refused in a new region.** Give README.md's budget server `Region.new(6)` and three uploads of 8 packets. All three are admitted with 8,192 bytes each, and one gets "503 no room" before its 8,000. Three uploads that grow in turn, each with a limit and a guarantee of 1.5 MiB, were still refused in 1,773 chunks, though they need 1,152. This is item 3 above, but it needs no earlier traffic. Should README.md say how much slack to leave?
+3. **An importer can't build on the proof that calls never panic.** Under `must not panic`, a release rejects `Region.new`, `open`, `store` and `close`. An importer's own `claim never panics`, on a function that only calls `store` and `close`, was still unproved after three minutes. And each port demo's release warns that 52 to 66 guards or loops "may end or hang the process". I saw no such panic, but README.md doesn't mention any of this.
+4. **`room` counts the open object's bytes as room.** In chunks of 16, with a limit of 16, store 4 bytes and extend by 10. `room` is 12, but 3 more bytes are `:over_limit`. The function's comment says so, while README.md only says "what's left of the current chunk".
+5. **A port can't offer `bytes`, `extend_zeros` or `with_arena`.** So a server that starts from the demo, as README.md advises, can't fill in what `allocate` gives it, and can only read an object by copying all of it. README.md's table doesn't say which calls those are.
+6. **Closing doesn't give memory back to the system.** After one object of 200 MiB was made and its arena closed, the process still had 200 MiB. README.md says only that pages take no memory until they're used.
