@@ -650,6 +650,7 @@ fn Model.holders(self) -> List<Holder> {
     // Only the region knows how much it has set aside for an open object to grow into.
     if @region.ledger.slots[slot_of(request.arena.id)].spill is some(spill) {
       expect not request.open.is_empty()
+      expect spill.chunk.count <= 2 * request.open.size.ceil_div(chunk_size)
       for block in spill.chunk.first..spill.chunk.end() {
         expect holders[block] is :nobody
         holders[block] = :open_object(number)

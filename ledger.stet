@@ -364,6 +364,7 @@ fn Ledger.grow(edit self, edit active: Cursor, edit memory: [u8], arena: Arena, 
   slot.spill = spill
   @charge(arena, spill.chunk.count - reserved)
   proof bytes_of_run(spill.chunk, @chunk_size, @owners.size)
+  proof needs_half(spill.chunk.count, size + extra, @chunk_size)
   start = spill.chunk.first * @chunk_size
   limit = spill.chunk.end() * @chunk_size
   if start != cursor.start { memory.copy_items(cursor.start, start, size) }

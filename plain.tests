@@ -158,6 +158,13 @@ pub fn Region.truncate(edit self, arena: Size, size: Size) fails Refusal {
   }
 
   slot.end = slot.start + size
+  if edit slot.spill is some(spill) {
+    while spill.chunk.count > 2 * size.ceil_div(@chunk_size) {
+      spill.chunk.count -= 1
+      slot.limit -= @chunk_size
+      @pool.release(Run { first: spill.chunk.end(), count: 1 })
+    }
+  }
 }
 
 pub fn Region.finish(edit self, arena: Size) -> Object fails Refusal {

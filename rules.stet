@@ -44,6 +44,17 @@ pub proof fn promise_is_kept(region: Region, arena: Arena, extra: Int) {
   region.ledger.pool.has_free_block(region.ledger.slots.get(slot_of(arena.id))?.spill?.chunk)
 }
 
+// Whatever calls came before, an open object holds at most twice the chunks that its bytes need.
+pub proof fn spares_are_bounded(region: Region, arena: Arena) {
+  require region.is_open(arena)
+  claim region.open_chunks(arena) <= 2 * region.open_bytes(arena).size.ceil_div(region.chunk_size)
+
+  one_account(region.ledger, slot_of(arena.id))
+  if region.open_chunks(arena) > 0 {
+    needs_half(region.open_chunks(arena), region.open_bytes(arena).size, region.chunk_size)
+  }
+}
+
 // A dropped object lends no bytes, so it can't read or change those of whatever took its place.
 pub proof fn dropped_is_refused(region: Region, object: Object) {
   claim if region.has_dropped(object) { region.bytes(object) fails :arena_closed }
@@ -134,6 +145,11 @@ spec fn Ledger.lacks_room(self, cursor: Cursor, extra: Int) -> Bool {
 }
 
 spec fn Region.account(self, arena: Arena) -> Account { @ledger.slots[slot_of(arena.id)].account }
+
+// How many chunks an arena holds besides those of its finished objects.
+spec fn Region.open_chunks(self, arena: Arena) -> Int {
+  @account(arena).held - blocks_in(@ledger.chains[slot_of(arena.id)])
+}
 
 spec fn Region.sum_over_arenas(self, count: fn(Account) -> Int) -> Int {
   @ledger.slots.sum(slot => if is_live(slot.cursor.id) { count(slot.account) } else { 0 })

@@ -154,12 +154,25 @@ spec fn Cursor.fits(self, spill: Spill?, chunk_size: Int, total_bytes: Int) -> B
     // A current chunk is always a standard one, so an oversized object never fits in it.
     and 0 <= free_limit - free_start <= chunk_size
     and @has_spilled == (spill is not none)
-    // A spilled object has its chunk to itself, and is never empty.
+    // A spilled object has its chunk to itself, is never empty, and needs at least half its blocks.
     and if spill is some(moved) {
       @start == moved.chunk.first * chunk_size
         and @limit == moved.chunk.end() * chunk_size
         and @start < @end
+        and @end - @start >= least_size(moved.chunk.count, chunk_size)
     }
+}
+
+// The size of the smallest open object that may hold this many blocks.
+spec fn least_size(count: Int, chunk_size: Int) -> Int {
+  opaque
+  (count - 1) / 2 * chunk_size + 1
+}
+
+// This lets a proof about an object that only grows do without dividing its size.
+proof fn needs_half(count: Int, size: Int, chunk_size: ChunkSize) {
+  require count > 0, size >= 0
+  claim (size >= least_size(count, chunk_size)) == (count <= 2 * size.ceil_div(chunk_size))
 }
 
 spec fn Cursor.free_space(self, spill: Spill?) -> (Int, Int) {
