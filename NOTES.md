@@ -25,7 +25,8 @@
 8. No `Size` or handle that I pass to a region makes it panic, within the limits on its life that
    README.md gives.
 9. While there's room to spare within the budgets, other requests can't make my open object move for
-   every chunk.
+   every chunk, and a large upload is only copied a few times over. The exception is an object
+   that's smaller than the window that I read into and truncate, which may move for each read.
 10. With its own handles, a region gives the same answers whatever its tag is.
 11. `allocate` zeroes its bytes, though that takes more than a few additions.
 12. An arena never holds more than its limit.
@@ -38,6 +39,9 @@
     to it again at once, and only its peak starts again at 0.
 18. Emptying uses no heap, and takes about as long as closing. An open arena is never refused it,
     whether it's already empty, has an open object or has been emptied a billion times.
+19. An open object never holds more than twice the chunks that its bytes need.
+20. Truncating keeps every byte that I asked to keep, uses no heap, and is never refused for an open
+    arena.
 
 ## Other rules
 - The choice of chunks is settled, and plain.tests and plain_pool.tests spell it out. An object that
@@ -50,7 +54,6 @@
 - An object is open only while it has bytes. `finish` with none returns an empty object.
 - An open object that's truncated to fit the current chunk moves back into it. So pushing and
   truncating back and forth across the chunk's end copies up to a chunk each time.
-- If it doesn't fit there, it keeps all that it has reserved until it's finished.
 - Objects are packed with no alignment, since they can only be used as bytes.
 - Finished objects never move, so an oversized one can be refused while `free_bytes` is larger than
   it, if the free chunks aren't adjacent.

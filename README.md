@@ -50,6 +50,11 @@ A size is a `Size`, and passing an Int that's negative or above 2^56 panics in y
 
 An object of more than `chunk_size` bytes is *oversized*. It gets adjacent chunks to itself, and the arena then carries on where it was. An open object that has to move reserves up to twice what it needs, and gives back the spare chunks when it's finished. If there's no room for that, it reserves part of what there is.
 
+An open object never holds more than twice the chunks that its bytes need. So a server can read into a large window from `extend_zeros`, and `truncate` to what arrived:
+- If what's left fits the current chunk, it moves back there, and gives back all the chunks that it had moved to.
+- Otherwise it stays where it is. If it has more than twice the chunks that it needs, it keeps exactly twice as many, and gives back the rest at once.
+- The arena's peak stays. The chunks that it gave back are free for others, unless its guarantee covers them, so the next window can be refused.
+
 ## Budgets
 A budget stops one request from starving the rest. This server turns a request away when its guarantee is refused, and stops an upload at its limit.
 
@@ -212,6 +217,7 @@ The claims are on the calls in chunkarena.stet. rules.stet defines their terms, 
 
 **Open objects**
 - `push`, `extend`, `extend_object` and `extend_zeros` add exactly the bytes that you asked for, and keep all the earlier ones, even when the object changes chunks. `truncate` keeps the bytes that you asked for.
+- An open object never holds more than twice the chunks that its bytes need.
 - A call for one arena doesn't change another's open object, room, counts or budget, or whether it's open.
 - For speed, `allocate`, `extend_zeros` and `extend_object` may write 64 bytes when you ask for fewer. The extra bytes land only in that arena's own free space.
 

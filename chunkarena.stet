@@ -452,7 +452,8 @@ pub fn Region.open_bytes(self, arena: Arena) -> edit [u8] fails Refusal {
   @memory[cursor.start..cursor.end]
 }
 
-// Keeps at most the first `size` bytes of the open object.
+// Keeps at most the first `size` bytes of the open object. If they fit the current chunk, it moves
+// back there. Otherwise it stays where it is, and keeps at most twice the chunks that they need.
 pub inline fn Region.truncate(edit self, arena: Arena, size: Size) fails Refusal {
   claim never allocates
   claim never panics

@@ -411,15 +411,42 @@ fn Ledger.truncate(edit self, edit active: Cursor, edit memory: [u8], arena: Are
   @activate(edit active, memory, arena)
   if size >= active.end - active.start { return }
 
+  if size > @room(active) { return @shorten_spill(edit active, arena, size) }
+
   // An object that fits the current chunk again moves back, or a few bytes could hold a whole
   // chunk.
-  if size <= @room(active) and @unpark(edit active) is some(chunk) {
+  if @unpark(edit active) is some(chunk) {
     memory.copy_items(chunk.first * @chunk_size, active.start, size)
     @pool.release(chunk)
     @charge(arena, -chunk.count)
   }
 
   active.end = active.start + size
+}
+
+// Shortens a spilled object where it is, and gives back its blocks beyond twice what it then needs.
+// With no spares at all, others could make it move whenever it grew again.
+fn Ledger.shorten_spill(edit self, edit active: Cursor, arena: Arena, size: Size) {
+  spec number = slot_of(arena.id)
+  proved require @is_sound(active) and pool_agrees(@pool, @owners)
+  proved require active.id == arena.id and @account_agrees(number)
+  proved require active.has_spilled and 0 < size < active.end - active.start
+  claim @is_sound(active) and pool_agrees(@pool, @owners)
+  claim @has_charged(old self, number) and @follows(active, old self, old active)
+
+  active.end = active.start + size
+  edit spill = @slots[slot_of(arena.id)].spill else return
+  kept = Run { ..spill.chunk, count: min(spill.chunk.count, 2 * blocks_for(size, @chunk_size)) }
+  proof needs_half(kept.count, size, @chunk_size)
+  spare = Run { first: kept.end(), count: spill.chunk.count - kept.count }
+  if spare.count == 0 { return }
+
+  proof bytes_of_run(kept, @chunk_size, @owners.size)
+  spill.chunk = kept
+  active.limit = kept.end() * @chunk_size
+  @owners = proof_only(with_run(@owners, spare, Owner.nobody))
+  @pool.release(spare)
+  @charge(arena, -spare.count)
 }
 
 // Finishes any arena's open object. If it has spilled, it keeps the blocks that it covers, and the
