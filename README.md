@@ -218,6 +218,7 @@ The claims are on the calls in chunkarena.stet. rules.stet defines their terms, 
 **Open objects**
 - `push`, `extend`, `extend_object` and `extend_zeros` add exactly the bytes that you asked for, and keep all the earlier ones, even when the object changes chunks. `truncate` keeps the bytes that you asked for.
 - An open object never holds more than twice the chunks that its bytes need.
+- `truncate` is never refused for an open arena. An object that it shortens to fit the current chunk keeps no chunk of its own. Any other that it shortens stays where it is, and keeps the chunks that it had or twice what it needs, whichever is fewer. The rest are free at once, and the peak stays.
 - A call for one arena doesn't change another's open object, room, counts or budget, or whether it's open.
 - For speed, `allocate`, `extend_zeros` and `extend_object` may write 64 bytes when you ask for fewer. The extra bytes land only in that arena's own free space.
 

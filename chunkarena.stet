@@ -465,6 +465,22 @@ pub inline fn Region.truncate(edit self, arena: Arena, size: Size) fails Refusal
   }
 
   claim if succeeds { same_free_space(old self, self, arena) }
+  claim if succeeds and size < (old self).open_bytes(arena).size {
+    if size <= (old self).room(arena) {
+      @open_chunks(arena) == 0
+    } else {
+      @cursor_of(arena).start == (old self).cursor_of(arena).start
+        and @open_chunks(arena)
+          == min((old self).open_chunks(arena), 2 * size.ceil_div(@chunk_size))
+    }
+  }
+
+  claim if succeeds {
+    given_back = (old self).open_chunks(arena) - @open_chunks(arena)
+    @account(arena).held == (old self).account(arena).held - given_back
+      and @ledger.pool.free_blocks == old @ledger.pool.free_blocks + given_back
+      and @account(arena).peak == (old self).account(arena).peak
+  }
 
   if not @is_active(arena) or @cursor.has_spilled {
     return @ledger.truncate(edit @cursor, edit @memory[..], arena, size)

@@ -433,6 +433,10 @@ fn Ledger.shorten_spill(edit self, edit active: Cursor, arena: Arena, size: Size
   proved require active.has_spilled and 0 < size < active.end - active.start
   claim @is_sound(active) and pool_agrees(@pool, @owners)
   claim @has_charged(old self, number) and @follows(active, old self, old active)
+  claim old @slots[number].spill is some(was)
+    and @slots[number].spill is some(now)
+    and now == Spill { ..was, chunk: now.chunk }
+    and now.chunk.count == min(was.chunk.count, 2 * size.ceil_div(@chunk_size))
 
   active.end = active.start + size
   edit spill = @slots[slot_of(arena.id)].spill else return
