@@ -296,6 +296,43 @@ test "growing within budgets copies at most n log n bytes, where n is what they 
   }
 }
 
+// Reads `body` a packet at a time, into a window of zeros that's then truncated. After each read, a
+// neighbor takes a chunk to get in its way. Returns the object's size at each of its moves.
+fn moves_of_upload(take region: Region, body: [u8], window: Size, packet_size: Size) -> List<Size> {
+  (arena, neighbor) = (region.open(), region.open())
+  var moves = List<Size>(), size = 0, start = 0
+  for packet in body.chunks(packet_size) {
+    region.extend_zeros(arena, window)[..packet.size].copy_from(packet)
+    region.truncate(arena, size + packet.size)
+    if replace(edit start, region.cursor.start) != start { moves.push(size) }
+    size += packet.size
+    _ = region.allocate(neighbor, region.chunk_size)
+  }
+
+  object = region.finish(arena)
+  expect region.bytes(object) == body
+  moves
+}
+
+test "a large upload that's read into a window moves fewer than a hundred times" {
+  body = numbered(4_000_000)
+  moves = moves_of_upload(Region.new(65_536), body, window: 65_536, packet_size: 1000)
+  expect moves.size < 100 and moves.sum() <= 3 * body.size
+}
+
+type Window = Int where 1 <= it <= 200
+
+test "once an upload is as large as its window, it's only copied a few times over" (
+  chunk_size: SmallChunkSize,
+  window: Window,
+  packet: Window,
+) {
+  body = numbered(2000)
+  region = Region.new(16_000, chunk_size)
+  moves = moves_of_upload(region, body, window, min(packet, window)).filter(size => size >= window)
+  expect moves.size <= body.size.bit_width() + 1 and moves.sum() <= 4 * body.size
+}
+
 const huge_sizes: List<Size> = [
   1 << 32,
   Size.max_items(),

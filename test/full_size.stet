@@ -116,6 +116,43 @@ fn empty_half(edit region: Region) {
   for arena in [connection, neighbor] { region.close(arena) }
 }
 
+// Adds a packet to an open object the way that a read does, through a window of 64 KiB.
+fn read_packet(edit region: Region, arena: Arena, packet: [u8]) {
+  size = region.open_bytes(arena).size
+  region.extend_zeros(arena, 65_536)[..packet.size].copy_from(packet)
+  region.truncate(arena, size + packet.size)
+}
+
+// Thirty thousand slow clients take turns to send a few bytes. Their windows add up to 2 GB.
+fn read_slow_clients(edit region: Region) {
+  clients = List.filled_by(30_000, _ => region.open())
+  for _ in 0..3 {
+    for number, arena in clients { read_packet(edit region, arena, "{number};") }
+  }
+
+  for number, arena in clients {
+    if region.open_bytes(arena) != "{number};".repeat(3) or region.held_bytes(arena) != 8192 {
+      fail Wrong { what: "a slow client lost a byte, or kept its window" }
+    }
+
+    region.close(arena)
+  }
+}
+
+// An upload of 100 MiB is read into a window, with a short request in its way before each packet.
+fn read_among_requests(edit region: Region) {
+  upload = region.open()
+  packet = List.filled(1460, u8('x'))
+  while region.open_bytes(upload).size < 100 * megabyte {
+    region.with_arena((edit memory, arena) => {
+      _ = memory.store(arena, "GET /")
+      read_packet(edit memory, upload, packet)
+    })
+  }
+
+  region.close(upload)
+}
+
 fn main() {
   var region = Region.new(256 * megabyte / 4096)
   grow_side_by_side(edit region)
@@ -127,5 +164,9 @@ fn main() {
   keep_promises(edit region)
   check_all_free(edit region)
   empty_half(edit region)
+  check_all_free(edit region)
+  read_slow_clients(edit region)
+  check_all_free(edit region)
+  read_among_requests(edit region)
   check_all_free(edit region)
 }
