@@ -426,7 +426,7 @@ fn Ledger.truncate(edit self, edit active: Cursor, edit memory: [u8], arena: Are
 
 // Shortens a spilled object where it is, and gives back its blocks beyond twice what it then needs.
 // With no spares at all, others could make it move whenever it grew again.
-fn Ledger.shorten_spill(edit self, edit active: Cursor, arena: Arena, size: Size) {
+inline fn Ledger.shorten_spill(edit self, edit active: Cursor, arena: Arena, size: Size) {
   spec number = slot_of(arena.id)
   proved require @is_sound(active) and pool_agrees(@pool, @owners)
   proved require active.id == arena.id and @account_agrees(number)
