@@ -68,6 +68,9 @@ shared port Memory = Region { open, close, set_budget, extend, finish, unpromise
 // The cleanup closes the arena however the request ends, which also ends its promise.
 unique type Request { arena: Arena } cleanup Memory.close(arena)
 
+// Makes a region with just enough room for this many guarantees.
+fn new_region(guarantees: Size) -> Region { Region.new(2 * guarantees) }
+
 fn upload(packets: Size) -> Text {
   request = Request { arena: Memory.open() }
   Memory.set_budget(request.arena, limit: 16_384, guarantee: 8192) catch :out_of_memory {
@@ -90,7 +93,7 @@ fn upload(packets: Size) -> Text {
 
 fn main() {
   // There's room for two guarantees, so this prints a 200, a 413 and a 503.
-  with Memory = Region.new(5) {
+  with Memory = new_region(2) {
     for reply in tasks.map([3, 1_000_000, 3], packets => upload(packets)) { Console.print(reply) }
   }
 }

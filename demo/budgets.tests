@@ -28,3 +28,11 @@ fn reply_late(request: Request) {
     expect Memory.finish(request.arena).size == 4096
   }
 }
+
+test "an upload is either stored or turned away before it starts" with Memory = new_region(3) {
+  simulate(only: [], () => {
+    stored = "200 stored 8000 bytes"
+    replies = tasks.map([8; 4], packets => upload(packets))
+    expect replies.sorted() == [stored, stored, stored, "503 turned away"]
+  })
+}
