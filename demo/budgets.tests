@@ -36,3 +36,34 @@ test "an upload is either stored or turned away before it starts" with Memory = 
     expect replies.sorted() == [stored, stored, stored, "503 turned away"]
   })
 }
+
+type Guarantees = Int where 1 <= it <= 6
+type Delay = Int where 0 <= it <= 20
+type Packets = Int where 0 <= it <= 20
+type Arrivals = List<(Delay, Packets)> where it.size <= 12
+
+test "an admitted upload within its guarantee is stored, whatever the others send" (
+  guarantees: Guarantees,
+  arrivals: Arrivals,
+) {
+  with Memory = new_region(guarantees) {
+    replies = tasks.map(arrivals, ((delay, packets)) => {
+      _ = tasks.sleep(Duration.from_ms(delay))
+      upload(packets)
+    })
+
+    for at, (_, packets) in arrivals {
+      if packets * 1000 <= 8192 and replies[at] != "503 turned away" {
+        expect replies[at] == "200 stored {packets * 1000} bytes"
+      }
+    }
+  }
+}
+
+const readme: [u8] = embed "../README.md"
+const source: [u8] = embed "budgets.stet"
+
+test "README.md shows the server that's tested here" {
+  (_, after_imports) = source.cut_bytes("import chunkarena")
+  expect readme.contains(try after_imports)
+}
