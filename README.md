@@ -56,7 +56,7 @@ An open object never holds more than twice the chunks that its bytes need. So a 
 - The arena's peak stays. The chunks that it gave back are free for others, unless its guarantee covers them, so the next window can be refused.
 
 ## Budgets
-A budget stops one request from starving the rest. This server turns a request away when its guarantee is refused, and stops an upload at its limit.
+A budget stops one request from starving the rest. This server turns a request away when its guarantee is refused, and stops an upload at its limit. It never refuses an upload that it has admitted and that stays within its guarantee.
 
 ```stet
 import tasks
@@ -68,12 +68,15 @@ shared port Memory = Region { open, close, set_budget, extend, finish, unpromise
 // The cleanup closes the arena however the request ends, which also ends its promise.
 unique type Request { arena: Arena } cleanup Memory.close(arena)
 
-// Makes a region with just enough room for this many guarantees.
-fn new_region(guarantees: Size) -> Region { Region.new(2 * guarantees) }
+const guaranteed = 8192  // The bytes that are kept for each upload.
+
+// Makes a region with just enough room for this many guarantees. A guarantee is only sure for an
+// object of up to one chunk, so a chunk has to be as large as the upload that it's for.
+fn new_region(guarantees: Size) -> Region { Region.new(guarantees, chunk_size: guaranteed) }
 
 fn upload(packets: Size) -> Text {
   request = Request { arena: Memory.open() }
-  Memory.set_budget(request.arena, limit: 16_384, guarantee: 8192) catch :out_of_memory {
+  Memory.set_budget(request.arena, limit: 16_384, guarantee: guaranteed) catch :out_of_memory {
     return "503 turned away"
   }
 
@@ -82,7 +85,7 @@ fn upload(packets: Size) -> Text {
     Memory.extend(request.arena, "x".repeat(1000)) catch refusal {
       return match refusal {
         :over_limit => "413 too large"
-        :out_of_memory => "503 no room"  // An oversized object is never sure of a stretch.
+        :out_of_memory => "503 no room"  // Only an upload past its guarantee can get this.
         else => fail refusal
       }
     }
@@ -98,6 +101,8 @@ fn main() {
   }
 }
 ```
+
+**Choose a `chunk_size` that's at least as large as any object that must never be refused,** and guarantee one chunk for each object that the request makes. For an open object, go by its greatest length, including any zeros that you'll truncate. A larger guarantee can't make up for smaller chunks: with the default of 4,096, this server could refuse an upload of 8,000 bytes even in a new region. But don't go larger than you need, since an arena holds whole chunks.
 
 `set_budget` replaces an open arena's whole budget, at any time. Both numbers are bytes, rounded up to whole chunks, and a new arena has neither. A call through a port can't leave either out, so write `limit: none` or `guarantee: 0` there.
 - **The limit** is the most that the arena may hold. A call is `:over_limit` if the chunks of its finished objects, and the fewest that the new or open object needs, would be more than that.

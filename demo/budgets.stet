@@ -8,12 +8,15 @@ shared port Memory = Region { open, close, set_budget, extend, finish, unpromise
 // The cleanup closes the arena however the request ends, which also ends its promise.
 unique type Request { arena: Arena } cleanup Memory.close(arena)
 
-// Makes a region with just enough room for this many guarantees.
-fn new_region(guarantees: Size) -> Region { Region.new(2 * guarantees) }
+const guaranteed = 8192  // The bytes that are kept for each upload.
+
+// Makes a region with just enough room for this many guarantees. A guarantee is only sure for an
+// object of up to one chunk, so a chunk has to be as large as the upload that it's for.
+fn new_region(guarantees: Size) -> Region { Region.new(guarantees, chunk_size: guaranteed) }
 
 fn upload(packets: Size) -> Text {
   request = Request { arena: Memory.open() }
-  Memory.set_budget(request.arena, limit: 16_384, guarantee: 8192) catch :out_of_memory {
+  Memory.set_budget(request.arena, limit: 16_384, guarantee: guaranteed) catch :out_of_memory {
     return "503 turned away"
   }
 
@@ -22,7 +25,7 @@ fn upload(packets: Size) -> Text {
     Memory.extend(request.arena, "x".repeat(1000)) catch refusal {
       return match refusal {
         :over_limit => "413 too large"
-        :out_of_memory => "503 no room"  // An oversized object is never sure of a stretch.
+        :out_of_memory => "503 no room"  // Only an upload past its guarantee can get this.
         else => fail refusal
       }
     }

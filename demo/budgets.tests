@@ -1,3 +1,4 @@
+import sim
 import system { FakeStdout }
 
 test "one request is served, one is stopped at its limit and one is turned away" {
@@ -31,6 +32,7 @@ fn reply_late(request: Request) {
 
 test "an upload is either stored or turned away before it starts" with Memory = new_region(3) {
   simulate(only: [], () => {
+    sim.set_max_delay(1ms)  // All four then arrive before any has finished.
     stored = "200 stored 8000 bytes"
     replies = tasks.map([8; 4], packets => upload(packets))
     expect replies.sorted() == [stored, stored, stored, "503 turned away"]
