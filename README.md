@@ -114,6 +114,8 @@ fn main() {
 ## Several requests from one arena
 A keep-alive connection can keep one arena, with one handle and one budget, and `empty` it after each request.
 
+**End a request's tasks before you empty its arena.** Every copy of the handle still works afterward, so a late task could write into the next request's open object, or read it, and nothing would be refused. Wait for them to end, since a task that's only been canceled keeps running. If you can't, `close` the arena and `open` another, and set its budget again. The late task's calls then fail with `:arena_closed`.
+
 ```stet
 import tasks
 
@@ -134,7 +136,9 @@ fn serve(connection: Connection, request_sizes: [Size]) -> List<Text> {
   request_sizes.map(size => {
     _ = tasks.sleep(1ms)  // Others run while it waits, but can't take what it's guaranteed.
     reply = answer(connection.arena, size)
-    Memory.empty(connection.arena)  // This request's objects can't be used after this.
+
+    // This drops the request's objects. Its tasks must have ended, or they could reach the next's.
+    Memory.empty(connection.arena)
     reply
   })
 }

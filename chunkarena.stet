@@ -165,6 +165,7 @@ pub fn Region.close(edit self, arena: Arena) {
 
 // Drops an arena's objects, finished or open, and returns all of its chunks. It stays open with the
 // same budget, and its peak starts again at 0. A dropped object is refused as a closed arena's is.
+// Every copy of the handle still works, so end the last request's tasks first.
 pub fn Region.empty(edit self, arena: Arena) fails Refusal {
   claim never allocates
   claim never panics except [one_more_emptying]

@@ -76,6 +76,22 @@ test "a copy of the handle outlasts emptying, and can close the arena" {
   expect not region.is_open(a) and region.free_bytes() == 128
 }
 
+test "a late task reaches the next request after emptying, but not after closing" {
+  var (region, a, _) = two_arenas()
+  late_copy = a
+  region.empty(a)
+  region.extend(a, "second ")
+  region.extend(late_copy, "[late]")
+  expect region.open_bytes(a) == "second [late]"
+
+  region.close(a)
+  next = region.open()
+  region.extend(next, "third ")
+  expect region.extend(late_copy, "[late]") fails :arena_closed
+  expect region.open_bytes(late_copy) fails :arena_closed
+  expect region.open_bytes(next) == "third "
+}
+
 data GaveUp {}
 
 test "with_arena closes an arena that its work emptied, whether that returns or fails" {

@@ -18,7 +18,9 @@ fn serve(connection: Connection, request_sizes: [Size]) -> List<Text> {
   request_sizes.map(size => {
     _ = tasks.sleep(1ms)  // Others run while it waits, but can't take what it's guaranteed.
     reply = answer(connection.arena, size)
-    Memory.empty(connection.arena)  // This request's objects can't be used after this.
+
+    // This drops the request's objects. Its tasks must have ended, or they could reach the next's.
+    Memory.empty(connection.arena)
     reply
   })
 }
