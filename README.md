@@ -170,6 +170,8 @@ fn main() {
 ## Several regions
 Give each region its own `tag`, from 0 to 65,535. You can read it as `region.tag`, and it never changes. Choosing different tags is your job: **regions with the same tag can't tell each other's handles apart**, so one's handle may read, change or close an arena in the other. A tag that's left out is 0.
 
+**A region that replaces another needs a different tag too,** even if you only ever have one at a time. Handles outlast their region, so with the same tag an old object may read whatever the new region has stored in its place. Only use a tag again once no handle with it is left.
+
 ```stet
 import local/chunkarena { Region }
 

@@ -20,7 +20,8 @@ const overrun_size = 64
 
 pub type ChunkSize = Size where it > 0
 
-// Regions can only tell each other's handles apart if their tags differ.
+// Regions can only tell each other's handles apart if their tags differ. That includes a region and
+// the one that it replaces.
 pub type RegionTag = Int where 0 <= it <= 65_535
 
 pub unique type Region {

@@ -19,6 +19,18 @@ test "a tagged region gives an untagged one's answers" {
   expect region.bytes(large) fails :arena_closed
 }
 
+test "a region that replaces another refuses its handles, given a different tag" {
+  var region = Region.new(8, 16)
+  arena = region.open()
+  greeting = region.store(arena, "hi")
+  region = Region.new(8, 16, tag: region.tag + 1)
+  secret = region.store(region.open(), "pw")
+  expect secret.offset == greeting.offset
+  expect region.bytes(greeting) fails :arena_closed
+  region.close(arena)
+  expect region.bytes(secret) == "pw"
+}
+
 // A region with one request, which has stored one object.
 type Core { region: Region, arena: Arena, object: Object }
 
