@@ -1,5 +1,5 @@
 // Emptying an arena, as a caller sees it.
-import ./chunkarena { Arena, Region }
+import ./chunkarena { Arena, Refusal, Region }
 
 // A region of 8 chunks of 16 bytes, with two open arenas.
 fn two_arenas() -> (Region, Arena, Arena) {
@@ -157,4 +157,15 @@ test "the next request's zeros show nothing of the last one" {
   region.empty(a)
   object = region.allocate(a, each(3, 16, 128))
   expect region.bytes(object).all(byte => byte == 0)
+}
+
+test "a dropped object's refusal gives emptying as a cause, since its arena is still open" {
+  var (region, a, _) = two_arenas()
+  dropped = region.store(a, "old")
+  region.empty(a)
+  expect region.bytes(dropped) fails :arena_closed
+  expect region.is_open(a)
+  expect "{Refusal.arena_closed}"
+    == "the arena is closed, it has been emptied since the object was made, "
+      + "or the handle has another region's tag"
 }
