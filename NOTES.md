@@ -1,10 +1,7 @@
 # Notes
 
 ## Open questions
-- Should an object that emptying dropped have a refusal of its own? The ticket doesn't say what its
-  handle does, and rule 5 means that it has to be refused. For now that's `:arena_closed`, like any
-  stale handle, since a new refusal would break importers' matches. But its message says that the
-  arena has been closed, when it's still open.
+None.
 
 ## Rules that must always hold
 1. A finished object never moves, and nothing but a write to it changes its bytes.
@@ -60,3 +57,5 @@
 - An open object that moves reserves what it would with no budgets, or else all that its limit and
   others' promises allow, if that's less. So its spares can take the last unpromised chunk.
 - `:out_of_memory` has one message, which gives both causes: promises, and stretches of free chunks.
+- `:arena_closed` has one message, which gives all three causes: the arena is closed, it has been
+  emptied since the object was made, or the handle has another region's tag.

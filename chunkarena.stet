@@ -85,7 +85,7 @@ Refusal is Shown {
   fn text(self) -> LogLine {
     match self {
       :out_of_memory => "the free chunks are promised to other arenas, or no stretch is long enough"
-      :arena_closed => "the arena has been closed"
+      :arena_closed => "the arena is closed, it has been emptied since the object was made, or the handle has another region's tag"
       :object_open => "the arena's open object has to be finished or discarded first"
       :over_limit => "the arena would be over its limit"
     }

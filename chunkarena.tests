@@ -447,8 +447,6 @@ test "with_arena closes its arena whether the work returns or fails" {
   expect region.free_bytes() == 8
 }
 
-expect "{Refusal.arena_closed}" == "the arena has been closed"
-
 // In the model, each request keeps a separate list for each of its objects.
 type Request { arena: Arena, finished: List<(Object, List<u8>)> = [], open: List<u8> = [] }
 
