@@ -217,6 +217,8 @@ Allocating in the current chunk doesn't look at the budget. Taking a new chunk d
 
 Emptying takes about as long as closing, which is a step for each chunk. Storing 3 bytes, reading them and emptying the arena, a billion times over, took 46 s and no more memory. Telling dropped objects apart takes 8 of an `Object`'s 32 bytes, and about 4% of bench/traffic.stet's time, even though it never empties an arena.
 
+While an open object is smaller than the window that it reads into, it may have to move for each read, since truncating gives the window back. After that it moves less and less often, so a large upload is only copied a few times over.
+
 An object is never refused just to save time, so an oversized one can be much slower in a region that's fragmented or nearly full:
 - If no free stretch is much longer than the object, those of about its size are searched one by one. That took 60 µs a call in 65,536 chunks, and 0.8 ms in four times as many.
 - An open object moves even if that gains it only one chunk. If a full region frees the chunks before it one at a time, it's copied for each, which took 16 ms a chunk at 128 MiB.
