@@ -49,7 +49,6 @@ pub proof fn spares_are_bounded(region: Region, arena: Arena) {
   require region.is_open(arena)
   claim region.open_chunks(arena) <= 2 * region.open_bytes(arena).size.ceil_div(region.chunk_size)
 
-  one_account(region.ledger, slot_of(arena.id))
   if region.open_chunks(arena) > 0 {
     needs_half(region.open_chunks(arena), region.open_bytes(arena).size, region.chunk_size)
   }
