@@ -278,4 +278,6 @@ Which chunks are chosen is tested against plain.tests, a plain region with a poo
 
 An object that grows among a few short requests is tested to copy at most n log n bytes, where the region and the budgets allow it n. One that's read into a window and truncated is tested to be copied at most four times over once it's as large as the window, in a region with room to spare.
 
+The budget server is tested to store every admitted upload that's within its guarantee, among up to a dozen that may go past theirs.
+
 There are example tests that a closed arena's slot is used again, that an arena can go on being emptied, that a dropped object never equals a later one, and that tasks and cores can share a region. The scripts in test/ run a 256 MiB region with 10,000 open requests, with 30,000 guarantees and with 30,000 slow clients, wear out two slots and then open sixteen million arenas at once, empty one arena twenty million times, and release a project that imports the package and compares its handles. How long a call takes is only measured.
