@@ -1,14 +1,6 @@
 // Counts and budgets, as a caller sees them.
-import ./chunkarena { Arena, Refusal, Region }
-
-// A region of 8 chunks of 16 bytes, with three open arenas.
-fn three_arenas() -> (Region, Arena, Arena, Arena) {
-  var region = Region.new(8, chunk_size: 16)
-  (a, b, c) = (region.open(), region.open(), region.open())
-  (region, a, b, c)
-}
-
-fn numbered(size: Size) -> List<u8> { List.filled_by(size, at => u8(at % 251 + 1)) }
+import ./chunkarena { Refusal, Region }
+import ./helpers { numbered, three_arenas }
 
 test "an arena holds whole chunks, and its peak outlasts them" {
   var (region, a, b, _) = three_arenas()

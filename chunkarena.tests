@@ -1,5 +1,7 @@
 import random
 
+import ./helpers { TinyChunkSize, numbered }
+
 test "small objects are packed end to end, and then go on in another chunk" {
   var region = Region.new(4, chunk_size: 8)
   arena = region.open()
@@ -155,8 +157,6 @@ test "a dropped object stays dropped when the count of emptyings passes a power 
   expect region.bytes(dropped) fails :arena_closed
   expect region.bytes(fresh) == "new"
 }
-
-fn numbered(size: Size) -> List<u8> { List.filled_by(size, at => u8(at % 251 + 1)) }
 
 test "an open object keeps every byte as it changes chunks" {
   var region = Region.new(100, chunk_size: 8)
@@ -323,7 +323,7 @@ test "a large upload that's read into a window moves fewer than a hundred times"
 type Window = Int where 1 <= it <= 200
 
 test "once an upload is as large as its window, it's only copied a few times over" (
-  chunk_size: SmallChunkSize,
+  chunk_size: TinyChunkSize,
   window: Window,
   packet: Window,
 ) {
@@ -454,7 +454,6 @@ type Model { region: Region, requests: List<Request>, stale: List<Object> = [], 
 
 type Length = Int where 0 <= it <= 40
 type RequestNumber = Int where 0 <= it < 3
-type SmallChunkSize = Int where 1 <= it <= 16
 
 // Only chunks like these have room for the write that stands for a shorter one.
 type RoomyChunkSize = Int where overrun_size - 1 <= it <= 4 * overrun_size
@@ -474,7 +473,7 @@ type Call =
   | close
 
 test "interleaved requests agree with the model" (
-  chunk_size: SmallChunkSize,
+  chunk_size: TinyChunkSize,
   steps: List<(RequestNumber, Call, Length)>,
 ) {
   var model = Model.new(96 / chunk_size, chunk_size)
@@ -482,10 +481,7 @@ test "interleaved requests agree with the model" (
   model.close_all()
 }
 
-test "a long run in a crowded region agrees with the model" (
-  chunk_size: SmallChunkSize,
-  seed: u64,
-) {
+test "a long run in a crowded region agrees with the model" (chunk_size: TinyChunkSize, seed: u64) {
   var model = Model.new(256 / chunk_size, chunk_size)
   model.run_at_random(seed, usual_size: chunk_size, large_size: 40)
 }

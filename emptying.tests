@@ -1,19 +1,11 @@
 // Emptying an arena, as a caller sees it.
-import ./chunkarena { Arena, Refusal, Region }
-
-// A region of 8 chunks of 16 bytes, with two open arenas.
-fn two_arenas() -> (Region, Arena, Arena) {
-  var region = Region.new(8, chunk_size: 16)
-  (a, b) = (region.open(), region.open())
-  (region, a, b)
-}
-
-fn filler(size: Size) -> List<u8> { List.filled(size, u8('x')) }
+import ./chunkarena { Refusal, Region }
+import ./helpers { numbered, three_arenas }
 
 test "an emptied arena is open, holds nothing and starts a new peak" {
-  var (region, a, _) = two_arenas()
-  _ = region.store(a, filler(12))
-  _ = region.store(a, filler(20))
+  var (region, a, _, _) = three_arenas()
+  _ = region.store(a, numbered(12))
+  _ = region.store(a, numbered(20))
   expect region.held_bytes(a) == 48
   region.empty(a)
   expect region.is_open(a) and region.free_bytes() == 128
@@ -27,9 +19,9 @@ test "an emptied arena is open, holds nothing and starts a new peak" {
 }
 
 test "emptying drops an open object and its spare chunks, and leaves other arenas alone" {
-  var (region, a, b) = two_arenas()
-  _ = region.store(a, filler(4))
-  region.extend(a, filler(32))
+  var (region, a, b, _) = three_arenas()
+  _ = region.store(a, numbered(4))
+  region.extend(a, numbered(32))
   mine = region.store(b, "mine")
   region.push(a, 'x')
   expect region.held_bytes(a) == 80 and region.free_bytes() == 32
@@ -42,42 +34,42 @@ test "emptying drops an open object and its spare chunks, and leaves other arena
 }
 
 test "an emptied arena has the same limit, and all of it to use" {
-  var (region, a, _) = two_arenas()
+  var (region, a, _, _) = three_arenas()
   region.set_budget(a, limit: 32)
-  _ = region.store(a, filler(32))
+  _ = region.store(a, numbered(32))
   expect region.store(a, "x") fails :over_limit
   region.empty(a)
-  expect region.store(a, filler(33)) fails :over_limit
-  expect region.store(a, filler(32)).size == 32
+  expect region.store(a, numbered(33)) fails :over_limit
+  expect region.store(a, numbered(32)).size == 32
 }
 
 test "an emptied arena is promised its whole guarantee at once, even in a full region" {
-  var (region, a, b) = two_arenas()
+  var (region, a, b, _) = three_arenas()
   region.set_budget(a, guarantee: 48)
-  for _ in 0..4 { _ = region.store(a, filler(16)) }
-  _ = region.store(b, filler(64))
+  for _ in 0..4 { _ = region.store(a, numbered(16)) }
+  _ = region.store(b, numbered(64))
   expect region.free_bytes() == 0
   region.empty(a)
   expect region.free_bytes() == 64 and region.unpromised_bytes() == 16
 
-  expect region.store(b, filler(17)) fails :out_of_memory
-  _ = region.store(b, filler(16))
+  expect region.store(b, numbered(17)) fails :out_of_memory
+  _ = region.store(b, numbered(16))
   expect region.store(b, "x") fails :out_of_memory
-  for _ in 0..3 { _ = region.store(a, filler(16)) }
-  expect region.store(a, filler(16)) fails :out_of_memory
+  for _ in 0..3 { _ = region.store(a, numbered(16)) }
+  expect region.store(a, numbered(16)) fails :out_of_memory
 }
 
 test "a copy of the handle outlasts emptying, and can close the arena" {
-  var (region, a, _) = two_arenas()
+  var (region, a, _, _) = three_arenas()
   twin = a
   for _ in 0..2 { region.empty(a) }
-  expect twin == a and region.store(twin, filler(20)).size == 20
+  expect twin == a and region.store(twin, numbered(20)).size == 20
   region.close(twin)
   expect not region.is_open(a) and region.free_bytes() == 128
 }
 
 test "a late task reaches the next request after emptying, but not after closing" {
-  var (region, a, _) = two_arenas()
+  var (region, a, _, _) = three_arenas()
   late_copy = a
   region.empty(a)
   region.extend(a, "second ")
@@ -95,13 +87,13 @@ test "a late task reaches the next request after emptying, but not after closing
 data GaveUp {}
 
 test "with_arena closes an arena that its work emptied, whether that returns or fails" {
-  var (region, _, _) = two_arenas()
+  var (region, _, _, _) = three_arenas()
   gives_up = each(false, true)
   has_failed = region.with_arena((edit memory, arena) => {
     memory.set_budget(arena, guarantee: 32)
-    _ = memory.store(arena, filler(20))
+    _ = memory.store(arena, numbered(20))
     memory.empty(arena)
-    _ = memory.store(arena, filler(20))
+    _ = memory.store(arena, numbered(20))
     if gives_up { fail GaveUp {} }
     false
   }) catch GaveUp(_) {
@@ -113,7 +105,7 @@ test "with_arena closes an arena that its work emptied, whether that returns or 
 }
 
 test "a closed arena, or one with another tag, can't be emptied" {
-  var (region, a, b) = two_arenas()
+  var (region, a, b, _) = three_arenas()
   var other = Region.new(8, chunk_size: 16, tag: 1)
   mine = region.store(b, "mine")
   region.close(a)
@@ -124,7 +116,7 @@ test "a closed arena, or one with another tag, can't be emptied" {
 }
 
 test "a dropped object can't reach what took its place, in its own arena or another" {
-  var (region, a, b) = two_arenas()
+  var (region, a, b, _) = three_arenas()
   dropped = region.store(a, each("", "old", "an oversized object"))
   for _ in 0..each(1, 2) { region.empty(a) }
   fresh = region.store(each(a, b), "password=hunter2xyz"[..dropped.size])
@@ -142,7 +134,7 @@ test "a dropped object can't reach what took its place, in its own arena or anot
 }
 
 test "a dropped object doesn't come back with the next arena in its slot" {
-  var (region, a, _) = two_arenas()
+  var (region, a, _, _) = three_arenas()
   dropped = region.store(a, "old")
   region.empty(a)
   region.close(a)
@@ -152,15 +144,15 @@ test "a dropped object doesn't come back with the next arena in its slot" {
 }
 
 test "the next request's zeros show nothing of the last one" {
-  var (region, a, _) = two_arenas()
-  _ = region.store(a, filler(128))
+  var (region, a, _, _) = three_arenas()
+  _ = region.store(a, numbered(128))
   region.empty(a)
   object = region.allocate(a, each(3, 16, 128))
   expect region.bytes(object).all(byte => byte == 0)
 }
 
 test "a dropped object's refusal gives emptying as a cause, since its arena is still open" {
-  var (region, a, _) = two_arenas()
+  var (region, a, _, _) = three_arenas()
   dropped = region.store(a, "old")
   region.empty(a)
   expect region.bytes(dropped) fails :arena_closed

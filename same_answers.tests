@@ -17,14 +17,17 @@ type Pair {
   empties: Bool = false,
 }
 
-type SmallChunkSize = Int where 1 <= it <= 300
+type CrowdedChunkSize = Int where 1 <= it <= 300
 
-test "a crowded region gives the plain one's answers" (chunk_size: SmallChunkSize, seed: u64) {
+test "a crowded region gives the plain one's answers" (chunk_size: CrowdedChunkSize, seed: u64) {
   var pair = Pair.new(2000 / chunk_size, chunk_size, seed)
   pair.run(turns: 60, longest_turn: 5, large_size: 600)
 }
 
-test "a region with budgets gives the plain one's answers" (chunk_size: SmallChunkSize, seed: u64) {
+test "a region with budgets gives the plain one's answers" (
+  chunk_size: CrowdedChunkSize,
+  seed: u64,
+) {
   var pair = Pair.new(2000 / chunk_size, chunk_size, seed)
   pair.sets_budgets = true
   pair.run(turns: 60, longest_turn: 5, large_size: 600)
@@ -32,7 +35,7 @@ test "a region with budgets gives the plain one's answers" (chunk_size: SmallChu
 
 test "a region whose arenas are emptied gives the plain one's answers" (
   tag: RegionTag,
-  chunk_size: SmallChunkSize,
+  chunk_size: CrowdedChunkSize,
   sets_budgets: Bool,
   seed: u64,
 ) {
@@ -54,7 +57,7 @@ test "a server's turns give the plain one's answers" {
 
 test "a region gives the plain one's answers whatever its tag is" (
   tag: RegionTag,
-  chunk_size: SmallChunkSize,
+  chunk_size: CrowdedChunkSize,
   seed: u64,
 ) {
   var pair = Pair.new(2000 / chunk_size, chunk_size, seed, tag)

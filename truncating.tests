@@ -1,14 +1,6 @@
 // Shortening an open object, as a caller sees it.
-import ./chunkarena { Arena, Region }
-
-// A region of 16 chunks of 16 bytes, with two open arenas.
-fn two_arenas() -> (Region, Arena, Arena) {
-  var region = Region.new(16, chunk_size: 16)
-  (a, b) = (region.open(), region.open())
-  (region, a, b)
-}
-
-fn numbered(size: Size) -> List<u8> { List.filled_by(size, at => u8(at % 251 + 1)) }
+import ./chunkarena { Region }
+import ./helpers { numbered, three_arenas }
 
 test "an object that filled the region and is cut short leaves room for others" {
   var region = Region.new(256)
@@ -24,7 +16,7 @@ test "an object that filled the region and is cut short leaves room for others" 
 }
 
 test "a shortened object stays where it is, and can grow into twice the chunks that it needs" {
-  var (region, a, b) = two_arenas()
+  var (region, a, b, _) = three_arenas(chunk_count: 16)
   region.extend(a, numbered(160))
   for (size, held) in [(80, 160), (64, 128), (33, 96)] {
     region.truncate(a, size)
@@ -41,7 +33,7 @@ test "a shortened object stays where it is, and can grow into twice the chunks t
 }
 
 test "a shortened object keeps chunks of its own until it fits the current one" {
-  var (region, a, _) = two_arenas()
+  var (region, a, _, _) = three_arenas(chunk_count: 16)
   _ = region.store(a, numbered(4))
   region.extend(a, numbered(100))
   expect region.held_bytes(a) == 128
@@ -53,7 +45,7 @@ test "a shortened object keeps chunks of its own until it fits the current one" 
 }
 
 test "the chunks that a shortened object gives back are promised to its arena again" {
-  var (region, a, b) = two_arenas()
+  var (region, a, b, _) = three_arenas(chunk_count: 16)
   region.set_budget(a, guarantee: 96)
   region.extend(a, numbered(256))
   region.truncate(a, 10)
