@@ -1,6 +1,17 @@
-import random
+import ./helpers { numbered }
 
-import ./helpers { TinyChunkSize, numbered }
+// These let the other test files see what a caller can't.
+pub const overrun = overrun_size
+
+pub fn fill_memory(edit region: Region, byte: u8) { region.memory.fill(byte) }
+
+pub fn open_offset(region: Region, arena: Arena) -> Size fails Refusal {
+  region.ledger.cursor_of(region.cursor, arena).start
+}
+
+pub fn spill_of(region: Region, arena: Arena) -> Run? {
+  region.ledger.slots[slot_of(arena.id)].spill?.chunk
+}
 
 test "small objects are packed end to end, and then go on in another chunk" {
   var region = Region.new(4, chunk_size: 8)
@@ -217,122 +228,6 @@ test "the spare chunks of an open object come back however it ends" {
   expect region.free_bytes() == if ending == 0 { 160 - 8 - 40 } else { 160 - 8 }
 }
 
-// Pushes up to `extra` bytes onto an open object of `size`, in a region of 1-byte chunks. Before
-// each push, a short request takes the place of one of the `others`. Returns how many bytes the
-// object's moves copied. Its arena has this `limit`, and an idle one is `promised` some bytes.
-fn copied_in_traffic(
-  total: Size,
-  size: Size,
-  extra: Size,
-  others: Size,
-  seed: u64,
-  limit: Size? = none,
-  promised: Size = 0,
-) -> Int {
-  var region = Region.new(total, chunk_size: 1), rng = random.new(seed), copied = 0
-  arena = region.open()
-  region.set_budget(arena, limit)
-  region.set_budget(region.open(), guarantee: promised)
-  region.extend(arena, numbered(size))
-  var start = region.cursor.start, requests = List.filled_by(others, _ => region.open())
-  for length in size..size + extra {
-    edit request = requests[rng.below(others)]
-    region.close(request)
-    request = region.open()
-    region.push(request, 'x') catch :out_of_memory {}
-
-    if length == limit {
-      expect region.push(arena, 0) fails :over_limit
-      break
-    }
-
-    region.push(arena, u8(length % 251 + 1)) catch :out_of_memory { break }
-    if replace(edit start, region.cursor.start) != start { copied += length }
-  }
-
-  open = region.open_bytes(arena)
-  expect open == numbered(open.size)
-  copied
-}
-
-test "an upload with no room to double isn't copied again for every chunk" {
-  expect copied_in_traffic(total: 1024, size: 440, extra: 60, others: 1, seed: 1) <= 3 * 500
-}
-
-type OtherRequests = Int where 1 <= it <= 4
-
-test "growing among short requests copies at most n log n bytes, wherever it starts" (
-  others: OtherRequests,
-  seed: u64,
-) {
-  total = 1024
-  for size in 1..total by 64 {
-    copied = copied_in_traffic(total, size, extra: total, others, seed)
-    expect copied <= total * total.bit_width()
-  }
-}
-
-test "an upload that a budget stops from doubling takes what it may, and so moves only once" {
-  size = each(100, 200)
-  most = size + each(1, 2, 50, 99)
-  expect copied_in_traffic(1024, size, extra: 1024, others: 1, seed: 1, limit: most) == size
-  expect copied_in_traffic(1024, size, extra: 1024, others: 1, seed: 1, promised: 1023 - most)
-    == size
-}
-
-type Allowed = Int where 1 <= it <= 1024
-
-test "growing within budgets copies at most n log n bytes, where n is what they allow" (
-  others: OtherRequests,
-  limit: Allowed,
-  unpromised: Allowed,
-  seed: u64,
-) {
-  total = 1024
-  allowed = min(limit, unpromised)
-  for size in 1..=allowed by 64 {
-    copied = copied_in_traffic(total, size, total, others, seed, limit, total - unpromised)
-    expect copied <= allowed * allowed.bit_width()
-  }
-}
-
-// Reads `body` a packet at a time, into a window of zeros that's then truncated. After each read, a
-// neighbor takes a chunk to get in its way. Returns the object's size at each of its moves.
-fn moves_of_upload(take region: Region, body: [u8], window: Size, packet_size: Size) -> List<Size> {
-  (arena, neighbor) = (region.open(), region.open())
-  var moves = List<Size>(), size = 0, start = 0
-  for packet in body.chunks(packet_size) {
-    region.extend_zeros(arena, window)[..packet.size].copy_from(packet)
-    region.truncate(arena, size + packet.size)
-    if replace(edit start, region.cursor.start) != start { moves.push(size) }
-    size += packet.size
-    _ = region.allocate(neighbor, region.chunk_size)
-  }
-
-  object = region.finish(arena)
-  expect region.bytes(object) == body
-  moves
-}
-
-test "a large upload that's read into a window moves fewer than a hundred times" {
-  body = numbered(4_000_000)
-  moves = moves_of_upload(Region.new(65_536), body, window: 65_536, packet_size: 1000)
-  expect moves.size < 100 and moves.sum() <= 3 * body.size
-}
-
-type Window = Int where 1 <= it <= 200
-
-test "once an upload is as large as its window, it's only copied a few times over" (
-  chunk_size: TinyChunkSize,
-  window: Window,
-  packet: Window,
-) {
-  body = numbered(2000)
-  region = Region.new(16_000, chunk_size)
-  moves = moves_of_upload(region, body, window, min(packet, window)).filter(size => size >= window)
-  expect moves.size <= body.size.bit_width() + 1 and moves.sum() <= 4 * body.size
-}
-
 const huge_sizes: List<Size> = [
   1 << 32,
   Size.max_items(),
@@ -445,260 +340,4 @@ test "with_arena closes its arena whether the work returns or fails" {
   }) fails :out_of_memory
 
   expect region.free_bytes() == 8
-}
-
-// In the model, each request keeps a separate list for each of its objects.
-type Request { arena: Arena, finished: List<(Object, List<u8>)> = [], open: List<u8> = [] }
-
-type Model { region: Region, requests: List<Request>, stale: List<Object> = [], rng: random.Rng }
-
-type Length = Int where 0 <= it <= 40
-type RequestNumber = Int where 0 <= it < 3
-
-// Only chunks like these have room for the write that stands for a shorter one.
-type RoomyChunkSize = Int where overrun_size - 1 <= it <= 4 * overrun_size
-
-type Call =
-  | allocate
-  | store
-  | push
-  | extend
-  | extend_zeros
-  | extend_object
-  | overwrite
-  | truncate
-  | discard
-  | finish
-  | empty
-  | close
-
-test "interleaved requests agree with the model" (
-  chunk_size: TinyChunkSize,
-  steps: List<(RequestNumber, Call, Length)>,
-) {
-  var model = Model.new(96 / chunk_size, chunk_size)
-  for (number, call, size) in steps { model.run(number, call, size) }
-  model.close_all()
-}
-
-test "a long run in a crowded region agrees with the model" (chunk_size: TinyChunkSize, seed: u64) {
-  var model = Model.new(256 / chunk_size, chunk_size)
-  model.run_at_random(seed, usual_size: chunk_size, large_size: 40)
-}
-
-test "short writes in roomy chunks agree with the model" (chunk_size: RoomyChunkSize, seed: u64) {
-  var model = Model.new(12, chunk_size)
-  model.run_at_random(seed, usual_size: overrun_size + 1, large_size: 2 * chunk_size)
-}
-
-fn Model.new(chunk_count: Size, chunk_size: ChunkSize) -> Model {
-  var region = Region.new(chunk_count, chunk_size)
-  region.memory.fill(0xff)  // A byte that should have been cleared then shows from the first call.
-  requests = List.filled_by(3, _ => Request { arena: region.open() })
-  Model { region, requests, rng: random.new(1) }
-}
-
-fn Model.run_at_random(edit self, seed: u64, usual_size: Size, large_size: Size) {
-  var rng = random.new(seed)
-  for _ in 0..300 {
-    size = rng.between(0, if rng.below(4) == 0 { large_size } else { usual_size })
-    call: Call = match rng.below(21) {
-      0 => :allocate
-      1..=3 => :store
-      4..=6 => :push
-      7..=8 => :extend
-      9 => :extend_zeros
-      10..=11 => :extend_object
-      12 => :overwrite
-      13 => :truncate
-      14 => :discard
-      15..=18 => :finish
-      19 => :empty
-      else => :close
-    }
-
-    @run(rng.below(3), call, size)
-  }
-
-  @close_all()
-}
-
-fn Model.run(edit self, number: RequestNumber, call: Call, size: Size) {
-  arena = @requests[number].arena
-  match call {
-    :allocate => {
-      @check_new(number, List.filled(size, u8(0)), (edit region) => region.allocate(arena, size))
-    }
-    :store => {
-      bytes = @random_bytes(size)
-      @check_new(number, bytes, (edit region) => region.store(arena, bytes))
-    }
-    :push => for byte in @random_bytes(size) {
-      @check_growth(number, [byte], (edit region) => region.push(arena, byte))
-    }
-    :extend => {
-      bytes = @random_bytes(size)
-      @check_growth(number, bytes, (edit region) => region.extend(arena, bytes))
-    }
-    :extend_zeros => {
-      zeros = List.filled(size, u8(0))
-      @check_growth(number, zeros, (edit region) => {
-        added = region.extend_zeros(arena, size)
-        expect added == zeros
-      })
-    }
-    :extend_object => {
-      (object, bytes) = @rng.choice(@requests[@rng.below(3)].finished) else return
-      @check_growth(number, bytes, (edit region) => region.extend_object(arena, object))
-    }
-    :overwrite => {
-      open = @random_bytes(@requests[number].open.size)
-      @region.open_bytes(arena).copy_from(open)
-      @requests[number].open = open
-      for edit (object, bytes) in @requests[number].finished {
-        bytes = @rng.bytes(object.size)
-        @region.bytes(object).copy_from(bytes)
-      }
-    }
-    :truncate => {
-      @region.truncate(arena, size)
-      @requests[number].open.truncate(size)
-    }
-    :discard => {
-      @region.discard(arena)
-      @requests[number].open.clear()
-    }
-    :finish => {
-      room = @region.room(arena)
-      object = @region.finish(arena)
-      bytes = replace(edit @requests[number].open, [])
-      @record(number, object, bytes, room)
-    }
-    :empty => {
-      @region.empty(arena)
-      @stale = @requests[number].finished.map(((object, _)) => object)
-      @requests[number] = Request { arena }
-    }
-    :close => {
-      @region.close(arena)
-      @stale = @requests[number].finished.map(((object, _)) => object)
-      @requests[number] = Request { arena: @region.open() }
-    }
-  }
-
-  for object in @stale { expect @region.bytes(object) fails :arena_closed }
-  for request in @requests {
-    expect @region.open_bytes(request.arena) == request.open
-    for (object, bytes) in request.finished { expect @region.bytes(object) == bytes }
-  }
-
-  expect @region.free_bytes() == @holders().count(holder => holder is :nobody) * @region.chunk_size
-}
-
-fn Model.random_bytes(edit self, size: Size) -> List<u8> {
-  List.filled_by(size, _ => u8(1 + @rng.below(255)))
-}
-
-fn Model.check_new(
-  edit self,
-  number: RequestNumber,
-  bytes: [u8],
-  make: fn(edit Region) -> Object fails Refusal,
-) {
-  arena = @requests[number].arena
-  if not @requests[number].open.is_empty() {
-    expect make(edit @region) fails :object_open
-    return
-  }
-
-  room = @region.room(arena)
-  object = make(edit @region) catch refusal {
-    expect refusal == :out_of_memory and @region.room(arena) == room
-    expect bytes.size > max(room, @longest_stretch(number))
-    return
-  }
-
-  @record(number, object, bytes, room)
-}
-
-fn Model.check_growth(
-  edit self,
-  number: RequestNumber,
-  bytes: [u8],
-  add: fn(edit Region) fails Refusal,
-) {
-  arena = @requests[number].arena
-  room = @region.room(arena)
-  free_bytes = @region.free_bytes()
-  add(edit @region) catch refusal {
-    expect refusal == :out_of_memory
-    expect @region.room(arena) == room and @region.free_bytes() == free_bytes
-    expect @requests[number].open.size + bytes.size > max(room, @longest_stretch(number))
-    return
-  }
-
-  expect @region.room(arena) == room
-  @requests[number].open.extend(bytes)
-}
-
-// Remembers a finished object, and checks what it did to the room that there was before it.
-fn Model.record(edit self, number: RequestNumber, object: Object, bytes: [u8], room: Size) {
-  expected = if bytes.size > @region.chunk_size {
-    room
-  } else if bytes.size <= room {
-    room - bytes.size
-  } else {
-    max(room, @region.chunk_size - bytes.size)
-  }
-
-  expect @region.room(@requests[number].arena) == expected
-  @requests[number].finished.push((object, copy bytes))
-}
-
-fn Model.close_all(edit self) {
-  for request in @requests { @region.close(request.arena) }
-  expect @region.free_bytes() == @region.total_bytes()
-  arena = @region.open()
-  expect @region.allocate(arena, @region.total_bytes()).offset == 0
-}
-
-type Holder = nobody | small_objects(Int) | oversized_object | open_object(Int)
-
-// Works out who holds each block from where the objects are, and checks that none is held twice.
-fn Model.holders(self) -> List<Holder> {
-  chunk_size = @region.chunk_size
-  var holders = List.filled(@region.total_bytes() / chunk_size, Holder.nobody)
-  for number, request in @requests {
-    for (object, _) in request.finished {
-      if object.size == 0 { continue }
-      is_small = object.size <= chunk_size
-      for block in object.offset / chunk_size..(object.offset + object.size).ceil_div(chunk_size) {
-        expect holders[block] is :nobody or (is_small and holders[block] == :small_objects(number))
-        holders[block] = if is_small { :small_objects(number) } else { :oversized_object }
-      }
-    }
-
-    // Only the region knows how much it has set aside for an open object to grow into.
-    if @region.ledger.slots[slot_of(request.arena.id)].spill is some(spill) {
-      expect not request.open.is_empty()
-      expect spill.chunk.count <= 2 * request.open.size.ceil_div(chunk_size)
-      for block in spill.chunk.first..spill.chunk.end() {
-        expect holders[block] is :nobody
-        holders[block] = :open_object(number)
-      }
-    }
-  }
-
-  holders
-}
-
-// The most adjacent bytes that are free, or that are held for this request's open object.
-fn Model.longest_stretch(self, number: RequestNumber) -> Int {
-  var longest = 0, length = 0
-  for holder in @holders() {
-    length = if holder is :nobody or holder == :open_object(number) { length + 1 } else { 0 }
-    longest = max(longest, length)
-  }
-
-  longest * @region.chunk_size
 }
