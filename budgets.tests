@@ -1,5 +1,5 @@
 // Counts and budgets, as a caller sees them.
-import ./chunkarena { Refusal, Region }
+import ./chunkarena { Region }
 import ./helpers { numbered, three_arenas }
 
 test "an arena holds whole chunks, and its peak outlasts them" {
@@ -123,15 +123,6 @@ test "promised bytes are kept from others, and are promised again when they're g
 
   for _ in 0..3 { _ = region.store(a, numbered(16)) }
   expect region.store(a, numbered(16)) fails :out_of_memory
-}
-
-test "the message for out of memory gives promises as a cause, as well as stretches" {
-  var (region, a, b, _) = three_arenas()
-  region.set_budget(a, guarantee: 128)
-  expect region.store(b, "x") fails :out_of_memory
-  expect region.free_bytes() == 128
-  expect "{Refusal.out_of_memory}"
-    == "the free chunks are promised to other arenas, or no stretch is long enough"
 }
 
 test "an open object reserves no promised chunk, and goes on once the promise ends" {

@@ -1,5 +1,5 @@
 // Emptying an arena, as a caller sees it.
-import ./chunkarena { Refusal, Region }
+import ./chunkarena { Region, set_times_emptied }
 import ./helpers { numbered, three_arenas }
 
 test "an emptied arena is open, holds nothing and starts a new peak" {
@@ -151,13 +151,13 @@ test "the next request's zeros show nothing of the last one" {
   expect region.bytes(object).all(byte => byte == 0)
 }
 
-test "a dropped object's refusal gives emptying as a cause, since its arena is still open" {
-  var (region, a, _, _) = three_arenas()
-  dropped = region.store(a, "old")
-  region.empty(a)
+test "a dropped object stays dropped when the count of emptyings passes a power of two" {
+  var region = Region.new(1)
+  arena = region.open()
+  dropped = region.store(arena, "old")
+  set_times_emptied(edit region, (u64(1) << each(1..64)) - 1)
+  region.empty(arena)
+  fresh = region.store(arena, "new")
   expect region.bytes(dropped) fails :arena_closed
-  expect region.is_open(a)
-  expect "{Refusal.arena_closed}"
-    == "the arena is closed, it has been emptied since the object was made, "
-      + "or the handle has another region's tag"
+  expect region.bytes(fresh) == "new"
 }

@@ -1,5 +1,6 @@
 // A refusal's message has to name the mistake that caused it, or a log would point at another.
 import ./chunkarena { Refusal, Region }
+import ./helpers { three_arenas }
 
 table Mistake    | words: Str {
   closed_arena   | "closed"
@@ -41,4 +42,24 @@ test "a refusal's message names the mistake that caused it" {
   }
 
   panic("the mistake wasn't refused")
+}
+
+test "the message for out of memory gives promises as a cause, as well as stretches" {
+  var (region, a, b, _) = three_arenas()
+  region.set_budget(a, guarantee: 128)
+  expect region.store(b, "x") fails :out_of_memory
+  expect region.free_bytes() == 128
+  expect "{Refusal.out_of_memory}"
+    == "the free chunks are promised to other arenas, or no stretch is long enough"
+}
+
+test "a dropped object's refusal gives emptying as a cause, since its arena is still open" {
+  var (region, a, _, _) = three_arenas()
+  dropped = region.store(a, "old")
+  region.empty(a)
+  expect region.bytes(dropped) fails :arena_closed
+  expect region.is_open(a)
+  expect "{Refusal.arena_closed}"
+    == "the arena is closed, it has been emptied since the object was made, "
+      + "or the handle has another region's tag"
 }

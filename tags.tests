@@ -125,3 +125,18 @@ test "a long turnover of arenas never makes one region's handle fit another" {
     expect other.region.bytes(home.object) fails :arena_closed
   }
 }
+
+test "an object of another region with the same tag is refused if it lies past this one's end" {
+  var large = Region.new(1, chunk_size: 100), small = Region.new(1, chunk_size: 8)
+  owner = large.open()
+  _ = large.allocate(owner, each(6, 90))
+  foreign = large.store(owner, "tea")
+  arena = small.open()
+  expect arena == owner
+
+  var out = List<u8>()
+  expect small.bytes(foreign) fails :arena_closed
+  expect small.append_to(foreign, edit out) fails :arena_closed
+  expect small.extend_object(arena, foreign) fails :arena_closed
+  expect out.is_empty() and small.open_bytes(arena).is_empty() and small.free_bytes() == 8
+}

@@ -69,3 +69,13 @@ test "a thousand slow clients can each read into a large window" {
 
   expect region.free_bytes() == 8_585_216
 }
+
+test "an object that's cut short enough moves back to the current chunk" {
+  var region = Region.new(4, chunk_size: 8)
+  arena = region.open()
+  _ = region.store(arena, "GET")
+  region.extend(arena, "/tea?milk=no")
+  region.truncate(arena, 4)
+  path = region.finish(arena)
+  expect path.offset == 3 and region.bytes(path) == "/tea" and region.free_bytes() == 24
+}
