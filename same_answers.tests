@@ -7,68 +7,64 @@ import ./plain
 
 type Request { arena: Arena, plain_arena: Size, objects: List<(Object, plain.Object)> = [] }
 
-// Request 0 is always a closed one, so that its stale handles get used too.
-type Pair {
-  region: Region,
-  plain: plain.Region,
-  requests: List<Request> = [],
-  rng: Rng,
-  sets_budgets: Bool = false,
-  empties: Bool = false,
+// Every mix makes these calls, each as often as its weight says, and closes arenas between turns.
+table Call      | weight: Size {
+  store         | 2
+  allocate      | 1
+  push          | 1
+  extend        | 2
+  extend_zeros  | 1
+  extend_object | 2
+  truncate      | 1
+  finish        | 4
 }
+
+const weighted_calls: List<Call> = Call.all.flat_map(call => List.filled(call.weight, call))
+
+// What a run does besides. A budget is set before one turn in two, and an arena is emptied before
+// one call in eight.
+table Mix       | sets_budgets: Bool | empties: Bool {
+  calls_only    | false              | false
+  with_budgets  | true               | false
+  with_emptying | false              | true
+  with_both     | true               | true
+}
+
+// Request 0 is always a closed one, so that its stale handles get used too.
+type Pair { region: Region, plain: plain.Region, mix: Mix, requests: List<Request> = [], rng: Rng }
 
 type CrowdedChunkSize = Int where 1 <= it <= 300
 
-test "a crowded region gives the plain one's answers" (chunk_size: CrowdedChunkSize, seed: u64) {
-  var pair = Pair.new(2000 / chunk_size, chunk_size, seed)
-  pair.run(turns: 60, longest_turn: 5, large_size: 600)
-}
+type Crowd { tag: RegionTag, chunk_size: CrowdedChunkSize, seed: u64 }
 
-test "a region with budgets gives the plain one's answers" (
-  chunk_size: CrowdedChunkSize,
-  seed: u64,
-) {
-  var pair = Pair.new(2000 / chunk_size, chunk_size, seed)
-  pair.sets_budgets = true
-  pair.run(turns: 60, longest_turn: 5, large_size: 600)
-}
+// Each mix has a test, since a single test would have to share one test's runs among all four.
+test "a crowded region gives the plain one's answers" (crowd: Crowd) { crowd.run(:calls_only) }
+test "a crowded region with budgets does too" (crowd: Crowd) { crowd.run(:with_budgets) }
+test "a crowded region with emptying does too" (crowd: Crowd) { crowd.run(:with_emptying) }
+test "a crowded region with both does too" (crowd: Crowd) { crowd.run(:with_both) }
 
-test "a region whose arenas are emptied gives the plain one's answers" (
-  tag: RegionTag,
-  chunk_size: CrowdedChunkSize,
-  sets_budgets: Bool,
-  seed: u64,
-) {
-  var pair = Pair.new(2000 / chunk_size, chunk_size, seed, tag)
-  (pair.sets_budgets, pair.empties) = (sets_budgets, true)
-  pair.run(turns: 60, longest_turn: 5, large_size: 600)
-}
-
-test "objects of many chunks move within their budgets as the plain region's do" {
-  var pair = Pair.new(250, 8, each(0..40))
-  pair.sets_budgets = true
-  pair.run(turns: 300, longest_turn: 3, large_size: 600)
-}
-
-test "a server's turns give the plain one's answers" {
-  var pair = Pair.new(256, 4096, each(0..3))
-  pair.run(turns: 60, longest_turn: 50, large_size: 20_000)
-}
-
-test "a region gives the plain one's answers whatever its tag is" (
-  tag: RegionTag,
-  chunk_size: CrowdedChunkSize,
-  seed: u64,
-) {
-  var pair = Pair.new(2000 / chunk_size, chunk_size, seed, tag)
+// The plain region has no tag, so this also shows that the answers don't depend on one.
+fn Crowd.run(self, mix: Mix) {
+  tag = each(0, @tag)
+  var pair = Pair.new(2000 / @chunk_size, @chunk_size, mix, @seed, tag)
   pair.run(turns: 60, longest_turn: 5, large_size: 600)
   expect pair.region.tag == tag
 }
 
+test "objects of many chunks move within their budgets as the plain region's do" {
+  var pair = Pair.new(250, 8, :with_budgets, seed: each(0..40))
+  pair.run(turns: 300, longest_turn: 3, large_size: 600)
+}
+
+test "a server's turns give the plain one's answers" {
+  var pair = Pair.new(256, 4096, :calls_only, seed: each(0..3))
+  pair.run(turns: 60, longest_turn: 50, large_size: 20_000)
+}
+
 test "a region treats another tag's handles as a closed arena's" (tag: u16, seed: u64) {
   // Tags that differ in just one bit are the likeliest to be confused.
-  var pair = Pair.new(100, 16, seed, tag)
-  var other = Pair.new(100, 16, seed +% 1, tag ^ (1 << pair.rng.below(16)))
+  var pair = Pair.new(100, 16, :calls_only, seed, tag)
+  var other = Pair.new(100, 16, :calls_only, seed +% 1, tag ^ (1 << pair.rng.below(16)))
   closed = pair.requests[0].plain_arena
   for _ in 0..10 {
     other.run(turns: 6, longest_turn: 5, large_size: 600)
@@ -80,10 +76,17 @@ test "a region treats another tag's handles as a closed arena's" (tag: u16, seed
   }
 }
 
-fn Pair.new(chunk_count: Size, chunk_size: ChunkSize, seed: i128, tag: RegionTag = 0) -> Pair {
+fn Pair.new(
+  chunk_count: Size,
+  chunk_size: ChunkSize,
+  mix: Mix,
+  seed: i128,
+  tag: RegionTag = 0,
+) -> Pair {
   var pair = Pair {
     region: Region.new(chunk_count, chunk_size, tag),
     plain: plain.Region.new(chunk_count, chunk_size),
+    mix,
     rng: random.new(seed),
   }
 
@@ -115,9 +118,9 @@ fn Pair.empty(edit self, number: Size) {
 fn Pair.run(edit self, turns: Size, longest_turn: Size, large_size: Size) {
   for _ in 0..turns {
     number = @rng.below(@requests.size)
-    if @sets_budgets and @rng.below(2) == 0 { @set_budget(number, large_size) }
+    if @mix.sets_budgets and @rng.below(2) == 0 { @set_budget(number, large_size) }
     for _ in 0..@rng.between(1, longest_turn) {
-      if @empties and @rng.below(8) == 0 {
+      if @mix.empties and @rng.below(8) == 0 {
         @empty(if @rng.below(2) == 0 { number } else { @rng.below(@requests.size) })
       }
 
@@ -150,18 +153,18 @@ fn Pair.step(edit self, number: Size, size: Size) {
   Request { arena, plain_arena, .. } = @requests[number]
   bytes = @rng.bytes(size)
   zeros = List.filled(size, u8(0))
-  match @rng.below(14) {
-    0..=1 => @make(
+  match weighted_calls[@rng.below(weighted_calls.size)] {
+    :store => @make(
       number,
       (edit region) => region.store(arena, bytes),
       (edit region) => region.store(plain_arena, bytes),
     )
-    2 => @make(
+    :allocate => @make(
       number,
       (edit region) => region.allocate(arena, size),
       (edit region) => region.store(plain_arena, zeros),
     )
-    3 => @change(
+    :push => @change(
       (edit region) => {
         for byte in bytes.first_items(100) { region.push(arena, byte) }
       },
@@ -169,18 +172,18 @@ fn Pair.step(edit self, number: Size, size: Size) {
         for byte in bytes.first_items(100) { region.extend(plain_arena, [byte]) }
       },
     )
-    4..=5 => @change(
+    :extend => @change(
       (edit region) => region.extend(arena, bytes),
       (edit region) => region.extend(plain_arena, bytes),
     )
-    6 => @change(
+    :extend_zeros => @change(
       (edit region) => {
         added = region.extend_zeros(arena, size)
         expect added == zeros
       },
       (edit region) => region.extend(plain_arena, zeros),
     )
-    7..=8 => {
+    :extend_object => {
       owner = if @rng.below(3) == 0 { @rng.below(@requests.size) } else { number }
       objects = @requests[owner].objects.last_items(if @rng.below(2) == 0 { 1 } else { 20 })
       (object, plain_object) = @rng.choice(objects) else return
@@ -189,11 +192,11 @@ fn Pair.step(edit self, number: Size, size: Size) {
         (edit region) => region.extend(plain_arena, region.bytes(plain_object)),
       )
     }
-    9 => @change(
+    :truncate => @change(
       (edit region) => region.truncate(arena, size),
       (edit region) => region.truncate(plain_arena, size),
     )
-    else => @make(
+    :finish => @make(
       number,
       (edit region) => region.finish(arena),
       (edit region) => region.finish(plain_arena),
