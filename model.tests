@@ -15,19 +15,21 @@ type RequestNumber = Int where 0 <= it < 3
 // Only chunks like these have room for the write that stands for a shorter one.
 type RoomyChunkSize = Int where overrun - 1 <= it <= 4 * overrun
 
-type Call =
-  | allocate
-  | store
-  | push
-  | extend
-  | extend_zeros
-  | extend_object
-  | overwrite
-  | truncate
-  | discard
-  | finish
-  | empty
-  | close
+// A call's weight is how often a long run makes it.
+table Call      | weight: Size {
+  allocate      | 1
+  store         | 3
+  push          | 3
+  extend        | 2
+  extend_zeros  | 1
+  extend_object | 2
+  overwrite     | 1
+  truncate      | 1
+  discard       | 1
+  finish        | 4
+  empty         | 1
+  close         | 1
+}
 
 test "interleaved requests agree with the model" (
   chunk_size: TinyChunkSize,
@@ -56,24 +58,11 @@ fn Model.new(chunk_count: Size, chunk_size: ChunkSize) -> Model {
 }
 
 fn Model.run_at_random(edit self, seed: u64, usual_size: Size, large_size: Size) {
+  calls = Call.all.flat_map(call => List.filled(call.weight, call))
   var rng = random.new(seed)
   for _ in 0..300 {
     size = rng.between(0, if rng.below(4) == 0 { large_size } else { usual_size })
-    call: Call = match rng.below(21) {
-      0 => :allocate
-      1..=3 => :store
-      4..=6 => :push
-      7..=8 => :extend
-      9 => :extend_zeros
-      10..=11 => :extend_object
-      12 => :overwrite
-      13 => :truncate
-      14 => :discard
-      15..=18 => :finish
-      19 => :empty
-      else => :close
-    }
-
+    call = calls[rng.below(calls.size)]
     @run(rng.below(3), call, size)
   }
 

@@ -42,6 +42,8 @@ test "an open object can grow to fill the region, wherever it started" {
   expect region.bytes(object) == numbered(48)
 }
 
+type Ending = finish | discard | close
+
 test "the spare chunks of an open object come back however it ends" {
   var region = Region.new(20, chunk_size: 8)
   arena = region.open()
@@ -51,14 +53,14 @@ test "the spare chunks of an open object come back however it ends" {
   region.push(arena, 0)
   expect region.free_bytes() == 160 - 8 - 64
 
-  ending = each(0, 1, 2)
+  ending = each(Ending.all)
   match ending {
-    0 => _ = region.finish(arena)
-    1 => region.discard(arena)
-    else => region.close(arena)
+    :finish => _ = region.finish(arena)
+    :discard => region.discard(arena)
+    :close => region.close(arena)
   }
 
-  expect region.free_bytes() == if ending == 0 { 160 - 8 - 40 } else { 160 - 8 }
+  expect region.free_bytes() == if ending is :finish { 160 - 8 - 40 } else { 160 - 8 }
 }
 
 test "only the newest object can be open" {

@@ -2,6 +2,8 @@
 import ./chunkarena { Region }
 import ./helpers { numbered }
 
+type ShortWrite = allocate | extend_zeros | extend_object
+
 test "a short write near the end of a chunk leaves the next chunk alone" {
   var region = Region.new(2, chunk_size: 128)
   arena = region.open()
@@ -9,10 +11,10 @@ test "a short write near the end of a chunk leaves the next chunk alone" {
   neighbor = region.open()
   next = region.store(neighbor, numbered(128))
   _ = region.allocate(arena, each(58..=64))
-  match each(0, 1, 2) {
-    0 => _ = region.allocate(arena, 3)
-    1 => _ = region.extend_zeros(arena, 3).size
-    else => region.extend_object(arena, word)
+  match each(ShortWrite.all) {
+    :allocate => _ = region.allocate(arena, 3)
+    :extend_zeros => _ = region.extend_zeros(arena, 3).size
+    :extend_object => region.extend_object(arena, word)
   }
 
   expect region.bytes(next) == numbered(128)

@@ -42,12 +42,12 @@ fn Core.new(take region: Region, bytes: [u8]) -> Core {
 
 // A test that calls this runs once for each pair of tags.
 fn two_cores() -> (Core, Core) {
-  (first, second) = match each(0..4) {
-    0 => (Region.new(4, 16, tag: 1), Region.new(4, 16, tag: 2))
-    1 => (Region.new(4, 16), Region.new(4, 16, tag: 65_535))
-    2 => (Region.new(4, 16, tag: 0), Region.new(4, 16, tag: 256))
-    else => (Region.new(4, 16, tag: 32_767), Region.new(4, 16, tag: 65_535))
-  }
+  (first, second) = each(
+    (Region.new(4, 16, tag: 1), Region.new(4, 16, tag: 2)),
+    (Region.new(4, 16), Region.new(4, 16, tag: 65_535)),
+    (Region.new(4, 16, tag: 0), Region.new(4, 16, tag: 256)),
+    (Region.new(4, 16, tag: 32_767), Region.new(4, 16, tag: 65_535)),
+  )
 
   (Core.new(first, "hello, world"), Core.new(second, "password=123"))
 }
