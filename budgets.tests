@@ -196,3 +196,15 @@ test "an endless upload can't take the chunks that a hundred replies need" {
   expect region.held_bytes(upload) == 824 * 4096
   for arena in requests { _ = region.allocate(arena, 4096) }
 }
+
+test "room counts the open object's bytes, so less than that can be over the limit" {
+  var (region, a, _, _) = three_arenas()
+  region.set_budget(a, limit: 16)
+  _ = region.store(a, numbered(4))
+  region.extend(a, numbered(10))
+  expect region.room(a) == 12
+  expect region.extend(a, numbered(3)) fails :over_limit
+  region.extend(a, numbered(2))
+  object = region.finish(a)
+  expect object.offset == 4 and object.size == 12 and region.room(a) == 0
+}

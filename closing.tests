@@ -1,6 +1,6 @@
 // Closing an arena, as a caller sees it.
 import ./chunkarena { Region, share_a_slot }
-import ./helpers { numbered }
+import ./helpers { numbered, three_arenas }
 
 test "closing every arena makes the whole region usable again" {
   var region = Region.new(12, chunk_size: 8)
@@ -62,4 +62,15 @@ test "a closed arena's handles can't reach the arena that took its place" {
   expect region.finish(closed) fails :arena_closed
   region.close(closed)
   expect region.bytes(fresh) == "new" and region.free_bytes() == 0
+}
+
+test "bytes that were joined from another arena outlast its closing" {
+  var (region, a, b, c) = three_arenas()
+  tea = region.store(b, "tea")
+  region.extend_object(a, tea)
+  region.close(b)
+  expect region.store(c, "pot").offset == 0
+  expect region.bytes(tea) fails :arena_closed
+  joined = region.finish(a)
+  expect joined.offset == 16 and region.bytes(joined) == "tea"
 }

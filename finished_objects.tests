@@ -1,5 +1,6 @@
 // Making finished objects, and where they go, as a caller sees it.
 import ./chunkarena { Region }
+import ./helpers { numbered, three_arenas }
 
 test "small objects are packed end to end, and then go on in another chunk" {
   var region = Region.new(4, chunk_size: 8)
@@ -20,6 +21,13 @@ test "the arena stays in its chunk if a new one has less room" {
   first = region.allocate(arena, 2)
   _ = region.allocate(arena, 7)
   expect region.allocate(arena, 6).offset == first.offset + 2
+}
+
+test "the arena stays in its chunk if a new one has just as much room" {
+  var (region, a, _, _) = three_arenas()
+  expect region.store(a, numbered(10)).offset == 0
+  expect region.store(a, numbered(10)).offset == 16
+  expect region.store(a, numbered(6)).offset == 10 and region.held_bytes(a) == 32
 }
 
 test "an oversized object leaves the current chunk's free space in use" {
@@ -51,4 +59,17 @@ test "an empty object needs no chunk" {
   empty = region.store(arena, "")
   expect region.bytes(empty).is_empty()
   expect region.allocate(arena, 1) fails :out_of_memory
+}
+
+test "empty objects are equal, unless their arenas differ or it was emptied between them" {
+  var (region, a, b, _) = three_arenas()
+  (stored, finished) = (region.store(a, ""), region.finish(a))
+  expect stored == finished
+  other = region.store(b, "")
+  expect other != stored and other != finished
+
+  region.empty(a)
+  later = region.finish(a)
+  expect later != stored and later != finished
+  expect region.free_bytes() == 128
 }

@@ -79,3 +79,28 @@ test "an object that's cut short enough moves back to the current chunk" {
   path = region.finish(arena)
   expect path.offset == 3 and region.bytes(path) == "/tea" and region.free_bytes() == 24
 }
+
+test "a limit that was too low is accepted once the object is shortened" {
+  var (region, a, _, _) = three_arenas()
+  region.extend(a, numbered(128))
+  expect region.set_budget(a, limit: 32) fails :over_limit
+  region.truncate(a, 10)
+  region.set_budget(a, limit: 32)
+  expect region.held_bytes(a) == 32 and region.peak_bytes(a) == 128
+  region.extend(a, numbered(22))
+  expect region.push(a, 1) fails :over_limit
+}
+
+test "another arena can take a window that was given back, until it's closed" {
+  var (region, a, b, _) = three_arenas()
+  _ = region.extend_zeros(a, 128).size
+  region.truncate(a, 10)
+  expect region.store(b, "x").offset == 32
+  expect region.extend_zeros(a, 118) fails :out_of_memory
+  expect region.open_bytes(a) == List.filled(10, u8(0)) and region.held_bytes(a) == 32
+
+  region.close(b)
+  _ = region.extend_zeros(a, 118).size
+  object = region.finish(a)
+  expect object.offset == 0 and object.size == 128
+}
