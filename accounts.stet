@@ -1,26 +1,26 @@
-// Counts the blocks that each arena holds, and keeps it within its budget. A call only comes here
+// Counts the chunks that each arena holds, and keeps it within its budget. A call only comes here
 // when it takes or gives back a chunk, so allocating in the current one pays nothing for it.
 
 part of chunkarena
 
-// This is more blocks than any call can need. An optional limit would be slower to check.
+// This is more chunks than any call can need. An optional limit would be slower to check.
 const no_limit = 1 << 62
 
-type BlockLimit = Int where 0 <= it <= no_limit
+type ChunkLimit = Int where 0 <= it <= no_limit
 
-// These are all numbers of blocks.
-type Account { held: Size = 0, peak: Size = 0, limit: BlockLimit = no_limit, guarantee: Size = 0 }
+// These are all numbers of chunks.
+type Account { held: Size = 0, peak: Size = 0, limit: ChunkLimit = no_limit, guarantee: Size = 0 }
 
 fn Account.promised(self) -> Size { max(@guarantee - @held, 0) }
 
-fn Ledger.unpromised(self) -> Int { @pool.free_blocks - @promised }
+fn Ledger.unpromised(self) -> Int { @pool.free_chunks - @promised }
 
 fn Ledger.account_of(self, arena: Arena) -> Account fails Refusal {
   if not @is_open(arena) { fail :arena_closed }
   @slots[slot_of(arena.id)].account
 }
 
-// Refuses an arena `needed` more blocks, or else returns the most that it may take.
+// Refuses an arena `needed` more chunks, or else returns the most that it may take.
 fn Ledger.allowance(self, arena: Arena, needed: Int) -> Int fails Refusal {
   account = @slots[slot_of(arena.id)].account
   below_limit = account.limit - account.held
@@ -30,7 +30,7 @@ fn Ledger.allowance(self, arena: Arena, needed: Int) -> Int fails Refusal {
   min(below_limit, available)
 }
 
-fn Ledger.set_budget(edit self, arena: Arena, limit: BlockLimit, guarantee: Size) fails Refusal {
+fn Ledger.set_budget(edit self, arena: Arena, limit: ChunkLimit, guarantee: Size) fails Refusal {
   current = @account_of(arena)
   account = Account { ..current, limit, guarantee }
   extra = account.promised() - current.promised()
@@ -40,8 +40,8 @@ fn Ledger.set_budget(edit self, arena: Arena, limit: BlockLimit, guarantee: Size
   @promised += extra
 }
 
-// Records that an arena holds `change` more blocks, or fewer if that's negative. A call does this
-// once, so the peak doesn't count both of the chunks that an object moves between.
+// Records that an arena holds `change` more chunks, or fewer if that's negative. A call does this
+// once, so the peak doesn't count both of the runs that an object moves between.
 fn Ledger.charge(edit self, arena: Arena, change: Int) {
   edit account = @slots[slot_of(arena.id)].account
   was_promised = account.promised()

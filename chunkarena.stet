@@ -116,7 +116,7 @@ pub fn Region.total_bytes(self) -> Size { @memory.size }
 pub fn Region.free_bytes(self) -> Size {
   claim never panics
 
-  @ledger.pool.free_blocks * @chunk_size
+  @ledger.pool.free_chunks * @chunk_size
 }
 
 // The free bytes that aren't kept for any arena's guarantee.
@@ -148,9 +148,9 @@ pub fn Region.close(edit self, arena: Arena) {
   claim leaves_others_alone(old self, self, arena)
   claim every object: Object { object.arena == arena or keeps(old self, self, object) }
 
-  // Every block that the arena held becomes free, and no other does.
-  claim every block, owner in old @ledger.owners {
-    @ledger.pool.is_free(block)
+  // Every chunk that the arena held becomes free, and no other does.
+  claim every chunk, owner in old @ledger.owners {
+    @ledger.pool.is_free(chunk)
       == (owner is :nobody or ((old self).is_open(arena) and owner.is_slot(slot_of(arena.id))))
   }
 
@@ -190,10 +190,10 @@ pub fn Region.empty(edit self, arena: Arena) fails Refusal {
     @free_bytes() == (old self).free_bytes() + (old self).held_bytes(arena)
   }
 
-  // Every block that the arena held becomes free, and no other does.
+  // Every chunk that the arena held becomes free, and no other does.
   claim if succeeds {
-    every block, owner in old @ledger.owners {
-      @ledger.pool.is_free(block) == (owner is :nobody or owner.is_slot(slot_of(arena.id)))
+    every chunk, owner in old @ledger.owners {
+      @ledger.pool.is_free(chunk) == (owner is :nobody or owner.is_slot(slot_of(arena.id)))
     }
   }
 
@@ -263,8 +263,8 @@ pub fn Region.set_budget(edit self, arena: Arena, limit: Size? = none, guarantee
       and @peak_bytes(arena) == (old self).peak_bytes(arena)
   }
 
-  block_limit = limit?.ceil_div(@chunk_size) else no_limit
-  @ledger.set_budget(arena, block_limit, guarantee.ceil_div(@chunk_size))
+  chunk_limit = limit?.ceil_div(@chunk_size) else no_limit
+  @ledger.set_budget(arena, chunk_limit, guarantee.ceil_div(@chunk_size))
 }
 
 // Makes an object of `size` zeros.
@@ -480,7 +480,7 @@ pub inline fn Region.truncate(edit self, arena: Arena, size: Size) fails Refusal
   claim if succeeds {
     given_back = (old self).open_chunks(arena) - @open_chunks(arena)
     @account(arena).held == (old self).account(arena).held - given_back
-      and @ledger.pool.free_blocks == old @ledger.pool.free_blocks + given_back
+      and @ledger.pool.free_chunks == old @ledger.pool.free_chunks + given_back
       and @account(arena).peak == (old self).account(arena).peak
   }
 
@@ -491,7 +491,7 @@ pub inline fn Region.truncate(edit self, arena: Arena, size: Size) fails Refusal
   @cursor.end = min(@cursor.end, @cursor.start + size)
 }
 
-// Drops the open object, and gives back any chunk that it moved to.
+// Drops the open object, and gives back any chunks that it moved to.
 pub fn Region.discard(edit self, arena: Arena) fails Refusal {
   claim never allocates
   claim never panics

@@ -32,7 +32,7 @@ pub fn open_offset(region: Region, arena: Arena) -> Size fails Refusal {
 }
 
 pub fn spill_of(region: Region, arena: Arena) -> Run? {
-  region.ledger.slots[slot_of(arena.id)].spill?.chunk
+  region.ledger.slots[slot_of(arena.id)].spill?.run
 }
 
 pub fn share_a_slot(arena: Arena, other: Arena) -> Bool { slot_of(arena.id) == slot_of(other.id) }

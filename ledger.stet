@@ -1,5 +1,8 @@
 // Keeps track of the arenas and their chunks. A call only comes here when the region's cursor isn't
 // enough: it's for another arena than the last call was, or its object changes chunks.
+//
+// An arena holds its chunks as runs. Those of its finished objects are linked in a chain, and its
+// open object may have one more, which is its spill.
 
 part of chunkarena
 
@@ -15,8 +18,8 @@ const last_generation = (1 << tag_shift) - 2
 // No handle has this id, since opening a slot makes its generation at least 1.
 const no_arena: u64 = 0
 
-// A turn is a run of calls for one arena. If the last made this many objects, the next is expected
-// to be long enough to repay a prefetch.
+// A turn is a series of calls for one arena. If the last made this many objects, the next is
+// expected to be long enough to repay a prefetch.
 const long_turn = 8
 
 // How much is prefetched on each side of an arena's position.
@@ -29,14 +32,14 @@ const lines_ahead = 8
 type Ledger {
   chunk_size: ChunkSize,
   pool: Pool,
-  older_chunk: List<Run?>,  // By a chunk's first block, the next chunk in its arena's chain.
+  older_run: List<Run?>,  // By a run's first chunk, the next run in its arena's chain.
   slots: List<Slot> = [],
   first_vacant: u32? = none,
-  promised: Size = 0,  // How many of the pool's free blocks are promised to arenas.
+  promised: Size = 0,  // How many of the pool's free chunks are promised to arenas.
   // The region passes its tag to `open`. A real field here would take a register in hot loops.
   tag: ProofOnly<Int>,
-  owners: ProofOnly<List<Owner>>,                       // By block.
-  chains: ProofOnly<List<List<Run>>> = proof_only([]),  // By slot, its chunks from the oldest on.
+  owners: ProofOnly<List<Owner>>,                       // By chunk.
+  chains: ProofOnly<List<List<Run>>> = proof_only([]),  // By slot, its runs from the oldest on.
   vacant: ProofOnly<List<u32>> = proof_only([]),        // The vacant slots. The last is used first.
 }
 
@@ -46,7 +49,7 @@ type Slot {
   // While the arena is the active one, the region has its cursor, and only the id here is current.
   cursor: Cursor,
   spill: Spill? = none,
-  newest_chunk: Run? = none,
+  newest_run: Run? = none,
   next_vacant: u32? = none,
   account: Account = Account {},
 }
@@ -65,9 +68,9 @@ type Cursor {
   objects_in_turn: u32 = 0,
 }
 
-// The chunk that an open object moved to when it outgrew the current one. Until it's finished,
+// The run that an open object moved to when it outgrew the current chunk. Until it's finished,
 // nobody knows whether it will be oversized, so the current chunk's free space is parked here.
-type Spill { chunk: Run, parked_start: Size, parked_limit: Size }
+type Spill { run: Run, parked_start: Size, parked_limit: Size }
 
 fn first_id(slot: u32, tag: RegionTag) -> u64 {
   proved require slot < max_slots
@@ -96,7 +99,7 @@ fn next_generation(id: u64) -> u64 {
 }
 
 // This is quicker than `ceil_div`, since most objects need no division, and none is negative.
-fn blocks_for(size: Size, chunk_size: ChunkSize) -> Size {
+fn chunks_for(size: Size, chunk_size: ChunkSize) -> Size {
   proved require size > 0
   claim result == size.ceil_div(chunk_size)
 
@@ -107,7 +110,7 @@ fn Ledger.new(chunk_count: Size, chunk_size: ChunkSize, tag: RegionTag) -> Ledge
   Ledger {
     chunk_size,
     pool: Pool.new(chunk_count),
-    older_chunk: List.filled(chunk_count, none),
+    older_run: List.filled(chunk_count, none),
     tag: proof_only(tag),
     owners: proof_only(repeated(Owner.nobody, chunk_count)),
   }
@@ -191,20 +194,20 @@ inline fn Ledger.reset(edit self, edit active: Cursor, arena: Arena) {
 
   proof one_account(self, number)
   edit slot = @slots[slot_of(arena.id)]
-  if slot.spill is some(spill) { @pool.release(spill.chunk) }
-  var next = slot.newest_chunk
+  if slot.spill is some(spill) { @pool.release(spill.run) }
+  var next = slot.newest_run
   spec var left = @chains[number].size
-  while next is some(chunk) {
+  while next is some(run) {
     invariant 0 <= left <= @chains[number].size and next == @chains[number].get(left - 1)
     invariant has_released(@pool, @owners, number, left)
-    invariant @pool.free_blocks + blocks_in(@chains[number][..left])
-      == old @pool.free_blocks + slot.account.held
+    invariant @pool.free_chunks + chunks_in(@chains[number][..left])
+      == old @pool.free_chunks + slot.account.held
     decreases left
 
     spec left -= 1
-    prove is_owned(@owners, chunk, :chain(number, left))
-    next = @older_chunk[chunk.first]
-    @pool.release(chunk)
+    prove is_owned(@owners, run, :chain(number, left))
+    next = @older_run[run.first]
+    @pool.release(run)
   }
 
   @promised -= slot.account.promised()
@@ -273,7 +276,7 @@ fn prefetch_around(memory: [u8], at: Size) {
   for line in 0..lines_behind + lines_ahead { memory.prefetch(first + line * cache_line) }
 }
 
-// Makes an object in any arena, in a new chunk if need be, and returns its offset.
+// Makes an object in any arena, in a new run if need be, and returns its offset.
 fn Ledger.place(edit self, edit active: Cursor, memory: [u8], arena: Arena, size: Size) -> Size
     fails Refusal {
   proved require @is_sound(active) and pool_agrees(@pool, @owners)
@@ -306,14 +309,14 @@ fn Ledger.place(edit self, edit active: Cursor, memory: [u8], arena: Arena, size
     return cursor.start
   }
 
-  count = blocks_for(size, @chunk_size)
+  count = chunks_for(size, @chunk_size)
   _ = @allowance(arena, count)
-  chunk = @pool.acquire(count) else fail :out_of_memory
-  @charge(arena, chunk.count)
+  run = @pool.acquire(count) else fail :out_of_memory
+  @charge(arena, run.count)
   @switch(edit active, memory, cursor)
-  proof bytes_of_run(chunk, @chunk_size, @owners.size)
-  @adopt(edit active, chunk, size)
-  chunk.first * @chunk_size
+  proof bytes_of_run(run, @chunk_size, @owners.size)
+  @adopt(edit active, run, size)
+  run.first * @chunk_size
 }
 
 // Lengthens any arena's open object, moving it if need be, and returns the offset of its new bytes.
@@ -342,31 +345,28 @@ fn Ledger.grow(edit self, edit active: Cursor, edit memory: [u8], arena: Arena, 
 
   size = cursor.end - cursor.start
   count = (size + extra).ceil_div(@chunk_size)
-  reserved = @slots[slot_of(arena.id)].spill?.chunk.count else 0
+  reserved = @slots[slot_of(arena.id)].spill?.run.count else 0
   most = reserved + @allowance(arena, count - reserved)
 
   edit slot = @slots[slot_of(arena.id)]
   spill = match slot.spill {
-    some(last) => Spill {
-      ..last,
-      chunk: @pool.grow(last.chunk, count, most) else fail :out_of_memory,
-    }
+    some(last) => Spill { ..last, run: @pool.grow(last.run, count, most) else fail :out_of_memory }
     none => Spill {
-      chunk: @pool.acquire(count) else fail :out_of_memory,
+      run: @pool.acquire(count) else fail :out_of_memory,
       parked_start: cursor.start,
       parked_limit: cursor.limit,
     }
   }
 
   @owners = proof_only(without_spill(@owners, slot.spill))
-  prove is_owned(@owners, spill.chunk, :nobody)  // The new chunk takes nobody else's blocks.
-  @owners = proof_only(with_run(@owners, spill.chunk, Owner.spill(slot_of(arena.id))))
+  prove is_owned(@owners, spill.run, :nobody)  // The new run takes nobody else's chunks.
+  @owners = proof_only(with_run(@owners, spill.run, Owner.spill(slot_of(arena.id))))
   slot.spill = spill
-  @charge(arena, spill.chunk.count - reserved)
-  proof bytes_of_run(spill.chunk, @chunk_size, @owners.size)
-  proof needs_half(spill.chunk.count, size + extra, @chunk_size)
-  start = spill.chunk.first * @chunk_size
-  limit = spill.chunk.end() * @chunk_size
+  @charge(arena, spill.run.count - reserved)
+  proof bytes_of_run(spill.run, @chunk_size, @owners.size)
+  proof needs_half(spill.run.count, size + extra, @chunk_size)
+  start = spill.run.first * @chunk_size
+  limit = spill.run.end() * @chunk_size
   if start != cursor.start { memory.copy_items(cursor.start, start, size) }
   end = start + size + extra
   moved = Cursor { ..cursor, start, end, limit, has_spilled: true }
@@ -415,16 +415,16 @@ fn Ledger.truncate(edit self, edit active: Cursor, edit memory: [u8], arena: Are
 
   // An object that fits the current chunk again moves back, or a few bytes could hold a whole
   // chunk.
-  if @unpark(edit active) is some(chunk) {
-    memory.copy_items(chunk.first * @chunk_size, active.start, size)
-    @pool.release(chunk)
-    @charge(arena, -chunk.count)
+  if @unpark(edit active) is some(run) {
+    memory.copy_items(run.first * @chunk_size, active.start, size)
+    @pool.release(run)
+    @charge(arena, -run.count)
   }
 
   active.end = active.start + size
 }
 
-// Shortens a spilled object where it is, and gives back its blocks beyond twice what it then needs.
+// Shortens a spilled object where it is, and gives back its chunks beyond twice what it then needs.
 // With no spares at all, others could make it move whenever it grew again.
 inline fn Ledger.shorten_spill(edit self, edit active: Cursor, arena: Arena, size: Size) {
   spec number = slot_of(arena.id)
@@ -435,25 +435,25 @@ inline fn Ledger.shorten_spill(edit self, edit active: Cursor, arena: Arena, siz
   claim @has_charged(old self, number) and @follows(active, old self, old active)
   claim old @slots[number].spill is some(was)
     and @slots[number].spill is some(now)
-    and now == Spill { ..was, chunk: now.chunk }
-    and now.chunk.count == min(was.chunk.count, 2 * size.ceil_div(@chunk_size))
+    and now == Spill { ..was, run: now.run }
+    and now.run.count == min(was.run.count, 2 * size.ceil_div(@chunk_size))
 
   active.end = active.start + size
   edit spill = @slots[slot_of(arena.id)].spill else return
-  kept = Run { ..spill.chunk, count: min(spill.chunk.count, 2 * blocks_for(size, @chunk_size)) }
+  kept = Run { ..spill.run, count: min(spill.run.count, 2 * chunks_for(size, @chunk_size)) }
   proof needs_half(kept.count, size, @chunk_size)
-  spare = Run { first: kept.end(), count: spill.chunk.count - kept.count }
+  spare = Run { first: kept.end(), count: spill.run.count - kept.count }
   if spare.count == 0 { return }
 
   proof bytes_of_run(kept, @chunk_size, @owners.size)
-  spill.chunk = kept
+  spill.run = kept
   active.limit = kept.end() * @chunk_size
   @owners = proof_only(with_run(@owners, spare, Owner.nobody))
   @pool.release(spare)
   @charge(arena, -spare.count)
 }
 
-// Finishes any arena's open object. If it has spilled, it keeps the blocks that it covers, and the
+// Finishes any arena's open object. If it has spilled, it keeps the chunks that it covers, and the
 // rest are given back.
 fn Ledger.finish(edit self, edit active: Cursor, memory: [u8], arena: Arena) -> Object
     fails Refusal {
@@ -472,10 +472,10 @@ fn Ledger.finish(edit self, edit active: Cursor, memory: [u8], arena: Arena) -> 
   proof one_account(self, slot_of(arena.id))
   @activate(edit active, memory, arena)
   object = active.object_at(active.start, active.end - active.start)
-  if @unpark(edit active) is some(chunk) {
-    used = Run { ..chunk, count: object.size.ceil_div(@chunk_size) }
-    prove 0 < used.count <= chunk.count  // This keeps the division out of the later steps.
-    spare = Run { first: used.end(), count: chunk.count - used.count }
+  if @unpark(edit active) is some(run) {
+    used = Run { ..run, count: object.size.ceil_div(@chunk_size) }
+    prove 0 < used.count <= run.count  // This keeps the division out of the later steps.
+    spare = Run { first: used.end(), count: run.count - used.count }
     if spare.count > 0 { @pool.release(spare) }
     @charge(arena, -spare.count)
     proof bytes_of_run(used, @chunk_size, @owners.size)
@@ -488,27 +488,27 @@ fn Ledger.finish(edit self, edit active: Cursor, memory: [u8], arena: Arena) -> 
   object
 }
 
-// Chains a chunk that begins with a finished object of this size. The arena goes on in the chunk
+// Chains a run that begins with a finished object of this size. The arena goes on in the chunk
 // with more room, which is never an oversized object's.
-fn Ledger.adopt(edit self, edit active: Cursor, chunk: Run, size: Size) {
+fn Ledger.adopt(edit self, edit active: Cursor, run: Run, size: Size) {
   proved require @is_sound(active) and active.id != no_arena and not active.has_spilled
-  proved require chunk.count > 0 and is_owned(@owners, chunk, :nobody)
+  proved require run.count > 0 and is_owned(@owners, run, :nobody)
   claim @is_sound(active) and @follows(active, old self, old active)
 
   spec number = slot_of(active.id)
-  proof bytes_of_run(chunk, @chunk_size, @owners.size)
-  proof one_more_chunk(@chains[number], chunk)
-  proof chain_grows(@chains, @older_chunk, @owners, number, chunk)
-  @owners = proof_only(with_run(@owners, chunk, Owner.chain(number, @chains[number].size)))
-  @chains = proof_only(@chains.with_item_at(number, @chains[number] + [chunk]))
-  @older_chunk[chunk.first] = replace(edit @slots[slot_of(active.id)].newest_chunk, chunk)
+  proof bytes_of_run(run, @chunk_size, @owners.size)
+  proof one_more_run(@chains[number], run)
+  proof chain_grows(@chains, @older_run, @owners, number, run)
+  @owners = proof_only(with_run(@owners, run, Owner.chain(number, @chains[number].size)))
+  @chains = proof_only(@chains.with_item_at(number, @chains[number] + [run]))
+  @older_run[run.first] = replace(edit @slots[slot_of(active.id)].newest_run, run)
   if @chunk_size - size > active.limit - active.start {
-    offset = chunk.first * @chunk_size
+    offset = run.first * @chunk_size
     active.continue_in(offset + size, offset + @chunk_size)
   }
 }
 
-// If the open object has spilled, goes back to the parked space and returns the object's chunk.
+// If the open object has spilled, goes back to the parked space and returns the object's run.
 fn Ledger.unpark(edit self, edit active: Cursor) -> Run? {
   proved require @is_sound(active) and active.id != no_arena
   claim @is_sound(active) and @follows(active, old self, old active)
@@ -516,7 +516,7 @@ fn Ledger.unpark(edit self, edit active: Cursor) -> Run? {
   spill = try @slots[slot_of(active.id)].spill.take()
   @owners = proof_only(without_spill(@owners, spill))
   active.continue_in(spill.parked_start, spill.parked_limit)
-  spill.chunk
+  spill.run
 }
 
 fn Cursor.object_at(self, offset: Size, size: Size) -> Object {

@@ -210,7 +210,7 @@ fn Model.close_all(edit self) {
 
 type Holder = nobody | small_objects(Int) | oversized_object | open_object(Int)
 
-// Works out who holds each block from where the objects are, and checks that none is held twice.
+// Works out who holds each chunk from where the objects are, and checks that none is held twice.
 fn Model.holders(self) -> List<Holder> {
   chunk_size = @region.chunk_size
   var holders = List.filled(@region.total_bytes() / chunk_size, Holder.nobody)
@@ -218,9 +218,9 @@ fn Model.holders(self) -> List<Holder> {
     for (object, _) in request.finished {
       if object.size == 0 { continue }
       is_small = object.size <= chunk_size
-      for block in object.offset / chunk_size..(object.offset + object.size).ceil_div(chunk_size) {
-        expect holders[block] is :nobody or (is_small and holders[block] == :small_objects(number))
-        holders[block] = if is_small { :small_objects(number) } else { :oversized_object }
+      for chunk in object.offset / chunk_size..(object.offset + object.size).ceil_div(chunk_size) {
+        expect holders[chunk] is :nobody or (is_small and holders[chunk] == :small_objects(number))
+        holders[chunk] = if is_small { :small_objects(number) } else { :oversized_object }
       }
     }
 
@@ -228,9 +228,9 @@ fn Model.holders(self) -> List<Holder> {
     if spill_of(@region, request.arena) is some(spill) {
       expect not request.open.is_empty()
       expect spill.count <= 2 * request.open.size.ceil_div(chunk_size)
-      for block in spill.first..spill.end() {
-        expect holders[block] is :nobody
-        holders[block] = :open_object(number)
+      for chunk in spill.first..spill.end() {
+        expect holders[chunk] is :nobody
+        holders[chunk] = :open_object(number)
       }
     }
   }

@@ -19,21 +19,21 @@ type Slot {
   end: Size = 0,
   limit: Size = 0,
   spill: Spill? = none,
-  chunks: List<Run> = [],
+  runs: List<Run> = [],
   objects: List<Size> = [],
   peak_bytes: Size = 0,
   limit_bytes: Int? = none,
   guarantee_bytes: Int = 0,
 }
 
-type Spill { chunk: Run, parked_start: Size, parked_limit: Size }
+type Spill { run: Run, parked_start: Size, parked_limit: Size }
 
 pub fn Region.new(chunk_count: Size, chunk_size: ChunkSize) -> Region {
   memory = List.filled(chunk_count * chunk_size, u8(0))
   Region { chunk_size, memory, pool: Pool.new(chunk_count) }
 }
 
-pub fn Region.free_bytes(self) -> Size { @pool.free_blocks() * @chunk_size }
+pub fn Region.free_bytes(self) -> Size { @pool.free_chunks() * @chunk_size }
 
 pub fn Region.unpromised_bytes(self) -> Int {
   @free_bytes() - @slots.sum(slot => slot.promised_bytes(@chunk_size))
@@ -45,8 +45,8 @@ pub fn Region.open(edit self) -> Size {
 }
 
 pub fn Region.close(edit self, arena: Size) {
-  if @slots[arena].spill is some(spill) { @pool.release(spill.chunk) }
-  for chunk in reverse @slots[arena].chunks { @pool.release(chunk) }
+  if @slots[arena].spill is some(spill) { @pool.release(spill.run) }
+  for run in reverse @slots[arena].runs { @pool.release(run) }
   @slots[arena] = Slot { is_open: false }
 }
 
@@ -104,9 +104,9 @@ pub fn Region.store(edit self, arena: Size, bytes: [u8]) -> Object fails Refusal
     slot.continue_in(offset + bytes.size, slot.limit)
   } else {
     if refusal is some(reason) { fail reason }
-    chunk = @pool.acquire(bytes.size.ceil_div(@chunk_size)) else fail :out_of_memory
-    slot.adopt(chunk, bytes.size, @chunk_size)
-    offset = chunk.first * @chunk_size
+    run = @pool.acquire(bytes.size.ceil_div(@chunk_size)) else fail :out_of_memory
+    slot.adopt(run, bytes.size, @chunk_size)
+    offset = run.first * @chunk_size
   }
 
   @memory[offset..offset + bytes.size].copy_from(bytes)
@@ -127,18 +127,18 @@ pub fn Region.extend(edit self, arena: Size, bytes: [u8]) fails Refusal {
     spill = match slot.spill {
       some(last) => Spill {
         ..last,
-        chunk: @pool.grow(last.chunk, count, most) else fail :out_of_memory,
+        run: @pool.grow(last.run, count, most) else fail :out_of_memory,
       }
       none => Spill {
-        chunk: @pool.acquire(count) else fail :out_of_memory,
+        run: @pool.acquire(count) else fail :out_of_memory,
         parked_start: slot.start,
         parked_limit: slot.limit,
       }
     }
 
-    offset = spill.chunk.first * @chunk_size
+    offset = spill.run.first * @chunk_size
     @memory.copy_items(slot.start, offset, size)
-    limit = spill.chunk.end() * @chunk_size
+    limit = spill.run.end() * @chunk_size
     (slot.start, slot.end, slot.limit, slot.spill) = (offset, offset + size, limit, spill)
   }
 
@@ -152,17 +152,17 @@ pub fn Region.truncate(edit self, arena: Size, size: Size) fails Refusal {
   @check_open(arena)
   edit slot = @slots[arena]
   if size >= slot.end - slot.start { return }
-  if size <= slot.room() and slot.unpark() is some(chunk) {
-    @memory.copy_items(chunk.first * @chunk_size, slot.start, size)
-    @pool.release(chunk)
+  if size <= slot.room() and slot.unpark() is some(run) {
+    @memory.copy_items(run.first * @chunk_size, slot.start, size)
+    @pool.release(run)
   }
 
   slot.end = slot.start + size
   if edit slot.spill is some(spill) {
-    while spill.chunk.count > 2 * size.ceil_div(@chunk_size) {
-      spill.chunk.count -= 1
+    while spill.run.count > 2 * size.ceil_div(@chunk_size) {
+      spill.run.count -= 1
       slot.limit -= @chunk_size
-      @pool.release(Run { first: spill.chunk.end(), count: 1 })
+      @pool.release(Run { first: spill.run.end(), count: 1 })
     }
   }
 }
@@ -171,9 +171,9 @@ pub fn Region.finish(edit self, arena: Size) -> Object fails Refusal {
   @check_open(arena)
   object = @new_object(arena, @slots[arena].start, @slots[arena].end - @slots[arena].start)
   edit slot = @slots[arena]
-  if slot.unpark() is some(chunk) {
-    used = Run { ..chunk, count: object.size.ceil_div(@chunk_size) }
-    spare = Run { first: used.end(), count: chunk.count - used.count }
+  if slot.unpark() is some(run) {
+    used = Run { ..run, count: object.size.ceil_div(@chunk_size) }
+    spare = Run { first: used.end(), count: run.count - used.count }
     if spare.count > 0 { @pool.release(spare) }
     slot.adopt(used, object.size, @chunk_size)
   } else {
@@ -197,7 +197,7 @@ fn Region.check_open(self, arena: Size) fails Refusal {
 // Why an arena may not hold its finished objects' chunks and `count` more, if it may not.
 fn Region.budget_refusal(self, arena: Size, count: Size) -> Refusal? {
   slot = @slots[arena]
-  bytes = (slot.chunks.sum(chunk => chunk.count) + count) * @chunk_size
+  bytes = (slot.runs.sum(run => run.count) + count) * @chunk_size
   if slot.limit_bytes is some(limit) and bytes > limit { return :over_limit }
   left_free = @free_bytes() + slot.held_chunks() * @chunk_size - bytes
   if left_free < @promised_to_others(arena) { :out_of_memory } else { none }
@@ -216,17 +216,15 @@ fn Region.note_peak(edit self, arena: Size) fails Refusal {
   @slots[arena].peak_bytes = max(@peak_bytes(arena), @held_bytes(arena))
 }
 
-fn Slot.held_chunks(self) -> Int {
-  @chunks.sum(chunk => chunk.count) + (@spill?.chunk.count else 0)
-}
+fn Slot.held_chunks(self) -> Int { @runs.sum(run => run.count) + (@spill?.run.count else 0) }
 
 fn Slot.promised_bytes(self, chunk_size: ChunkSize) -> Int {
   max(@guarantee_bytes - @held_chunks() * chunk_size, 0)
 }
 
-fn Slot.adopt(edit self, chunk: Run, size: Size, chunk_size: ChunkSize) {
-  @chunks.push(chunk)
-  offset = chunk.first * chunk_size
+fn Slot.adopt(edit self, run: Run, size: Size, chunk_size: ChunkSize) {
+  @runs.push(run)
+  offset = run.first * chunk_size
   if chunk_size - size > @room() { @continue_in(offset + size, offset + chunk_size) }
 }
 
@@ -237,7 +235,7 @@ fn Slot.room(self) -> Int {
 fn Slot.unpark(edit self) -> Run? {
   spill = try @spill.take()
   @continue_in(spill.parked_start, spill.parked_limit)
-  spill.chunk
+  spill.run
 }
 
 fn Slot.continue_in(edit self, start: Size, limit: Size) {

@@ -1,4 +1,4 @@
-// A pool that chooses the same blocks as the real one, from a single list that it searches in full.
+// A pool that chooses the same chunks as the real one, from a single list that it searches in full.
 // It shares no code with the real one, so a slip there can't hide by being in both.
 
 pub data Run { first: Size, count: Size }
@@ -7,13 +7,13 @@ pub fn Run.end(self) -> Int { @first + @count }
 
 pub type Pool { free_runs: List<Run> = [] }  // The newest comes first.
 
-pub fn Pool.new(block_count: Size) -> Pool {
+pub fn Pool.new(chunk_count: Size) -> Pool {
   var pool = Pool {}
-  if block_count > 0 { pool.release(Run { first: 0, count: block_count }) }
+  if chunk_count > 0 { pool.release(Run { first: 0, count: chunk_count }) }
   pool
 }
 
-pub fn Pool.free_blocks(self) -> Size { @free_runs.sum(run => run.count) }
+pub fn Pool.free_chunks(self) -> Size { @free_runs.sum(run => run.count) }
 
 pub fn Pool.acquire(edit self, count: Size) -> Run? {
   similar = @free_runs.filter(run => run.count.bit_width() == count.bit_width())

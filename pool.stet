@@ -1,5 +1,6 @@
-// Keeps track of which of a region's blocks are free. A block is the size of a standard chunk, and
-// every chunk is a run of one or more blocks.
+// Keeps track of which of a region's chunks are free. Chunks all have the same size, and are handed
+// out and given back in runs of one or more. A stretch is any adjacent chunks that a caller could
+// have, which may include those of a run that it's trading in.
 //
 // Free runs are kept in doubly linked lists, one for each power of two, and a run that's released
 // merges with its free neighbors at once. None of this is stored in the region's own bytes.
@@ -9,27 +10,27 @@
 
 part proofs/pool
 
-// Adjacent blocks, by number.
+// Adjacent chunks, by number.
 internal data Run { first: Size, count: Size }
 
 internal fn Run.end(self) -> Int { @first + @count }
 
-internal spec fn Run.has(self, block: Int) -> Bool { @first <= block < @first + @count }
+internal spec fn Run.has(self, chunk: Int) -> Bool { @first <= chunk < @first + @count }
 
-// The first and last blocks of a free run hold its count, and every other block holds 0. Only the
-// first block's links mean anything.
+// The first and last chunks of a free run hold its count, and every other chunk holds 0. Only the
+// first chunk's links mean anything.
 type Tag { count: Size = 0, previous: Size? = none, next: Size? = none }
 
 internal type Pool {
   tags: List<Tag>,
   heads: [Size?; 64],  // The first free run of each size class.
   classes: u64,        // A bit for each size class that has a free run.
-  pub readonly free_blocks: Size,
-  run_at: ProofOnly<List<Run?>>,  // By block, the free run that it's in.
-  ranks: ProofOnly<List<Rank>>,   // By a free run's first block.
+  pub readonly free_chunks: Size,
+  run_at: ProofOnly<List<Run?>>,  // By chunk, the free run that it's in.
+  ranks: ProofOnly<List<Rank>>,   // By a free run's first chunk.
 }
   claim @run_at.size == @tags.size and @ranks.size == @tags.size
-  claim @free_blocks == count_free(@run_at)
+  claim @free_chunks == count_free(@run_at)
   claim runs_are_whole(@run_at)
   claim counts_agree(@tags, @run_at)
   claim heads_agree(@tags, @heads, @run_at, @ranks)
@@ -37,56 +38,56 @@ internal type Pool {
   claim links_skip_nothing(@tags, @run_at, @ranks)
   claim bits_agree(@classes, @heads)
 
-internal fn Pool.new(block_count: Size) -> Pool {
-  claim result.block_count() == block_count and result.free_blocks == block_count
-  claim every block in 0..block_count { result.is_free(block) }
+internal fn Pool.new(chunk_count: Size) -> Pool {
+  claim result.chunk_count() == chunk_count and result.free_chunks == chunk_count
+  claim every chunk in 0..chunk_count { result.is_free(chunk) }
 
   var pool = Pool {
-    tags: List.filled(block_count, Tag {}),
+    tags: List.filled(chunk_count, Tag {}),
     heads: [none; 64],
     classes: 0,
-    free_blocks: 0,
-    run_at: proof_only(repeated<Run?>(none, block_count)),
-    ranks: proof_only(repeated(Rank { value: 0 }, block_count)),
+    free_chunks: 0,
+    run_at: proof_only(repeated<Run?>(none, chunk_count)),
+    ranks: proof_only(repeated(Rank { value: 0 }, chunk_count)),
   }
 
-  if block_count > 0 { pool.link(Run { first: 0, count: block_count }) }
+  if chunk_count > 0 { pool.link(Run { first: 0, count: chunk_count }) }
   pool
 }
 
-internal spec fn Pool.block_count(self) -> Int { @tags.size }
+internal spec fn Pool.chunk_count(self) -> Int { @tags.size }
 
-internal spec fn Pool.is_free(self, block: Int) -> Bool { run_of(@run_at, block) is not none }
+internal spec fn Pool.is_free(self, chunk: Int) -> Bool { run_of(@run_at, chunk) is not none }
 
 internal spec fn Pool.is_in_use(self, run: Run) -> Bool {
-  run.end() <= @block_count() and every block in run.first..run.end() { not @is_free(block) }
+  run.end() <= @chunk_count() and every chunk in run.first..run.end() { not @is_free(chunk) }
 }
 
-// Whether each of the `count` blocks from `first` on is free, or is part of `own`.
+// Whether each of the `count` chunks from `first` on is free, or is part of `own`.
 internal spec fn Pool.is_available(self, first: Int, count: Int, own: Run?) -> Bool {
-  every block in first..first + count { @is_free(block) or (own is some(run) and run.has(block)) }
+  every chunk in first..first + count { @is_free(chunk) or (own is some(run) and run.has(chunk)) }
 }
 
 internal spec fn Pool.has_stretch(self, count: Int, own: Run?) -> Bool {
-  any first in 0..@block_count() { @is_available(first, count, own) }
+  any first in 0..@chunk_count() { @is_available(first, count, own) }
 }
 
-// Takes `count` adjacent blocks, or returns none if no free run is that long.
+// Takes `count` adjacent chunks, or returns none if no free run is that long.
 internal fn Pool.acquire(edit self, count: Size) -> Run? {
   require count > 0
-  claim @block_count() == (old self).block_count()
+  claim @chunk_count() == (old self).chunk_count()
   claim if result is some(run) {
     run.count == count
-      and run.end() <= @block_count()
+      and run.end() <= @chunk_count()
       and (old self).is_available(run.first, count, none)
-      and every block in 0..@block_count() {
-        @is_free(block) == ((old self).is_free(block) and not run.has(block))
+      and every chunk in 0..@chunk_count() {
+        @is_free(chunk) == ((old self).is_free(chunk) and not run.has(chunk))
       }
   } else {
     identical(self, old self) and not @has_stretch(count, none)
   }
 
-  claim @free_blocks == old @free_blocks - (result?.count else 0)
+  claim @free_chunks == old @free_chunks - (result?.count else 0)
 
   @carve(try @find(count), count)
 }
@@ -95,12 +96,12 @@ internal fn Pool.acquire(edit self, count: Size) -> Run? {
 internal fn Pool.release(edit self, run: Run) {
   require run.count > 0
   proved require @is_in_use(run)
-  claim @block_count() == (old self).block_count()
-  claim every block in 0..@block_count() {
-    @is_free(block) == ((old self).is_free(block) or run.has(block))
+  claim @chunk_count() == (old self).chunk_count()
+  claim every chunk in 0..@chunk_count() {
+    @is_free(chunk) == ((old self).is_free(chunk) or run.has(chunk))
   }
 
-  claim @free_blocks == old @free_blocks + run.count
+  claim @free_chunks == old @free_chunks + run.count
 
   merged = @with_free_neighbors(run)
   if merged.first < run.first { @unlink(merged.first) }
@@ -108,25 +109,25 @@ internal fn Pool.release(edit self, run: Run) {
   @link(merged)
 }
 
-// Trades a run for one of `count` to `most` blocks, or returns none and changes nothing. The new
+// Trades a run for one of `count` to `most` chunks, or returns none and changes nothing. The new
 // run may overlap the old one.
 internal fn Pool.grow(edit self, run: Run, count: Size, most: Size = Size.largest()) -> Run? {
   require 0 < run.count < count <= most
   proved require @is_in_use(run)
-  claim @block_count() == (old self).block_count()
+  claim @chunk_count() == (old self).chunk_count()
   claim if result is some(grown) {
     count <= grown.count < 2 * count
-      and grown.end() <= @block_count()
+      and grown.end() <= @chunk_count()
       and (old self).is_available(grown.first, grown.count, run)
-      and every block in 0..@block_count() {
-        @is_free(block) == (((old self).is_free(block) or run.has(block)) and not grown.has(block))
+      and every chunk in 0..@chunk_count() {
+        @is_free(chunk) == (((old self).is_free(chunk) or run.has(chunk)) and not grown.has(chunk))
       }
   } else {
     identical(self, old self) and not @has_stretch(count, run)
   }
 
   claim if result is some(grown) {
-    grown.count <= most and @free_blocks == old @free_blocks + run.count - grown.count
+    grown.count <= most and @free_chunks == old @free_chunks + run.count - grown.count
   }
 
   // The caller copies every byte when a run moves, so a move has to be worth it. If it doesn't
@@ -149,10 +150,10 @@ internal fn Pool.grow(edit self, run: Run, count: Size, most: Size = Size.larges
   }
 
   // A move doubles the run if it can, so that the caller's copying takes linear time in all. If it
-  // can't, it takes some spare blocks, or a neighbor could make it move again for the next one.
+  // can't, it takes some spare chunks, or a neighbor could make it move again for the next one.
   doubled = max(count, 2 * run.count)
   wanted = if @find(doubled) is none {
-    count + @spare_blocks(run, count, doubled - count)
+    count + @spare_chunks(run, count, doubled - count)
   } else {
     doubled
   }
@@ -169,9 +170,9 @@ internal fn Pool.grow(edit self, run: Run, count: Size, most: Size = Size.larges
   @carve(around.first, padded)
 }
 
-// How many blocks a run that moves should take beyond `count`, up to `most`. It leaves at least as
+// How many chunks a run that moves should take beyond `count`, up to `most`. It leaves at least as
 // many of the longest stretch for others.
-fn Pool.spare_blocks(self, run: Run, count: Size, most: Size) -> Size {
+fn Pool.spare_chunks(self, run: Run, count: Size, most: Size) -> Size {
   proved require run.count > 0 and @is_in_use(run)
   claim terminates
   claim result <= most
@@ -188,7 +189,7 @@ fn Pool.spare_blocks(self, run: Run, count: Size, most: Size) -> Size {
   spare
 }
 
-// Whether a run could be traded for `count` blocks.
+// Whether a run could be traded for `count` chunks.
 fn Pool.can_hold(self, count: Int, run: Run) -> Bool {
   proved require count > 0 and run.count > 0 and @is_in_use(run)
   claim result == @has_stretch(count, run)
@@ -205,7 +206,7 @@ fn Pool.can_hold(self, count: Int, run: Run) -> Bool {
 // Widens a run that's in use to cover the free runs on both sides of it.
 fn Pool.with_free_neighbors(self, run: Run) -> Run {
   proved require run.count > 0 and @is_in_use(run)
-  claim result.first <= run.first and run.end() <= result.end() <= @block_count()
+  claim result.first <= run.first and run.end() <= result.end() <= @chunk_count()
   claim not @is_free(result.first - 1) and not @is_free(result.end())
   claim if result.first < run.first {
     run_of(@run_at, result.first) is some(free)
@@ -224,7 +225,7 @@ fn Pool.with_free_neighbors(self, run: Run) -> Run {
   Run { first: run.first - before, count: before + run.count + after }
 }
 
-// Returns the first block of a free run of at least `count`. It prefers a short run, which keeps
+// Returns the first chunk of a free run of at least `count`. It prefers a short run, which keeps
 // the long ones for oversized objects.
 fn Pool.find(self, count: Size) -> Size? {
   require count > 0
@@ -234,7 +235,7 @@ fn Pool.find(self, count: Size) -> Size? {
   }
 
   claim if result is none {
-    every block in 0..@tags.size { class_at(@run_at, block) < 0 or @tags[block].count < count }
+    every chunk in 0..@tags.size { class_at(@run_at, chunk) < 0 or @tags[chunk].count < count }
   }
 
   class = size_class(count)
@@ -243,13 +244,13 @@ fn Pool.find(self, count: Size) -> Size? {
   larger = @classes >> (class + 1)
   if larger != 0 { return @heads[class + 1 + larger.trailing_zeros()] }
 
-  // Only a run of the same class can be long enough now. A single block never needs this search.
+  // Only a run of the same class can be long enough now. A single chunk never needs this search.
   var candidate = @heads[class]
   while candidate is some(first) {
-    invariant if candidate is some(block) { class_at(@run_at, block) == class }
-    invariant every block in 0..@tags.size {
-      if class_at(@run_at, block) == class and @tags[block].count >= count {
-        rank_of(@ranks, block) < rank_above(@ranks, candidate).value
+    invariant if candidate is some(chunk) { class_at(@run_at, chunk) == class }
+    invariant every chunk in 0..@tags.size {
+      if class_at(@run_at, chunk) == class and @tags[chunk].count >= count {
+        rank_of(@ranks, chunk) < rank_above(@ranks, candidate).value
       }
     }
 
@@ -262,18 +263,18 @@ fn Pool.find(self, count: Size) -> Size? {
   none
 }
 
-// Takes `count` blocks from the front of the free run that starts at `first`.
+// Takes `count` chunks from the front of the free run that starts at `first`.
 fn Pool.carve(edit self, first: Size, count: Size) -> Run {
   proved require class_at(@run_at, first) >= 0 and 0 < count <= @tags[first].count
-  claim @block_count() == (old self).block_count()
+  claim @chunk_count() == (old self).chunk_count()
   claim result == Run { first, count }
-    and result.end() <= @block_count()
+    and result.end() <= @chunk_count()
     and (old self).is_available(first, count, none)
-  claim every block in 0..@block_count() {
-    @is_free(block) == ((old self).is_free(block) and not result.has(block))
+  claim every chunk in 0..@chunk_count() {
+    @is_free(chunk) == ((old self).is_free(chunk) and not result.has(chunk))
   }
 
-  claim @free_blocks == old @free_blocks - count
+  claim @free_chunks == old @free_chunks - count
 
   rest = Run { first: first + count, count: @tags[first].count - count }
   @unlink(first)
@@ -288,12 +289,12 @@ fn Pool.link(edit self, run: Run) {
 
   class = size_class(run.count)
   next = @heads[class]
-  if next is some(block) { @tags[block].previous = run.first }
+  if next is some(chunk) { @tags[chunk].previous = run.first }
   @tags[run.first] = Tag { count: run.count, next }
   @tags[run.end() - 1].count = run.count
   @heads[class] = run.first
   @classes |= u64(1) << class
-  @free_blocks += run.count
+  @free_chunks += run.count
   proof count_after(@run_at, run, run)
   @run_at = proof_only(with_run(@run_at, run, some(run)))
   @ranks = proof_only(@ranks.with_item_at(run.first, rank_above(@ranks, next)))
@@ -305,17 +306,17 @@ fn Pool.unlink(edit self, first: Size) {
 
   Tag { count, previous, next } = @tags[first]
   class = size_class(count)
-  if next is some(block) { @tags[block].previous = previous }
-  if previous is some(block) { @tags[block].next = next } else { @heads[class] = next }
+  if next is some(chunk) { @tags[chunk].previous = previous }
+  if previous is some(chunk) { @tags[chunk].next = next } else { @heads[class] = next }
   if @heads[class] is none { @classes &= ~(u64(1) << class) }
   @tags[first].count = 0
   @tags[first + count - 1].count = 0
-  @free_blocks -= count
+  @free_chunks -= count
   proof count_after(@run_at, Run { first, count }, none)
   @run_at = proof_only(with_run(@run_at, Run { first, count }, none))
 }
 
-// Class k has the runs of at least 2^k blocks, and fewer than 2^(k + 1).
+// Class k has the runs of at least 2^k chunks, and fewer than 2^(k + 1).
 fn size_class(count: Size) -> Int {
   require count > 0
   claim result == class_of(count)

@@ -5,7 +5,7 @@ test "released runs merge with both neighbors" {
   right = try pool.acquire(1)
   pool.release(left)
   pool.release(right)
-  expect pool.free_blocks == 2 and pool.acquire(2) is none
+  expect pool.free_chunks == 2 and pool.acquire(2) is none
   pool.release(middle)
   expect pool.acquire(3) == Run { first: 0, count: 3 }
 }
@@ -19,7 +19,7 @@ test "a run that's long enough is found behind shorter ones of its class" {
   expect pool.acquire(6) == Run { first: 0, count: 6 }
 }
 
-test "a single block comes from a short run and not a long one" {
+test "a single chunk comes from a short run and not a long one" {
   var pool = Pool.new(20)
   _ = try pool.acquire(20)
   pool.release(Run { first: 18, count: 2 })
@@ -44,7 +44,7 @@ test "a run that can't double takes no more than half of what's to spare" {
   _ = try pool.acquire(1)
   pool.release(before)
 
-  // It needs 13 blocks. The longest stretch is the 16 at the end, or the 20 that it's in.
+  // It needs 13 chunks. The longest stretch is the 16 at the end, or the 20 that it's in.
   expect pool.grow(run, 13)
     == if before.count == 1 { Run { first: 14, count: 14 } } else { Run { first: 0, count: 15 } }
 }
@@ -59,7 +59,7 @@ test "a run that moves takes no more than it may, and no less than it would othe
     == Run { first: run.count + 1, count: min(unlimited, most) }
 }
 
-test "a run slides back over its own blocks if nothing else is long enough" {
+test "a run slides back over its own chunks if nothing else is long enough" {
   var pool = Pool.new(5)
   before = try pool.acquire(1)
   run = try pool.acquire(3)
@@ -71,9 +71,9 @@ test "a run slides back over its own blocks if nothing else is long enough" {
 const model_size = 24
 
 type Count = Int where 1 <= it <= 10
-type Step = acquire(Count) | grow(u8, Count) | release(u8) | release_last_block(u8)
+type Step = acquire(Count) | grow(u8, Count) | release(u8) | release_last_chunk(u8)
 
-test "the pool agrees with a flag for each block" (steps: List<Step>) {
+test "the pool agrees with a flag for each chunk" (steps: List<Step>) {
   var pool = Pool.new(model_size), is_free = [true; model_size], held = List<Run>()
   for step in steps {
     match step {
@@ -102,7 +102,7 @@ test "the pool agrees with a flag for each block" (steps: List<Step>) {
         pool.release(run)
         is_free[run.first..run.end()].fill(true)
       }
-      :release_last_block(pick) => if not held.is_empty() {
+      :release_last_chunk(pick) => if not held.is_empty() {
         run = held.swap_remove(Int(pick) % held.size)
         pool.release(Run { first: run.end() - 1, count: 1 })
         is_free[run.end() - 1] = true
@@ -111,7 +111,7 @@ test "the pool agrees with a flag for each block" (steps: List<Step>) {
     }
 
     expect pool.listed_runs() == free_runs(is_free)
-    expect pool.free_blocks == is_free.count(flag => flag)
+    expect pool.free_chunks == is_free.count(flag => flag)
   }
 }
 
@@ -122,9 +122,9 @@ fn mark_used(edit is_free: [Bool], run: Run) {
 
 fn free_runs(is_free: [Bool]) -> List<Run> {
   var runs = List<Run>()
-  for block, flag in is_free {
+  for chunk, flag in is_free {
     if not flag { continue }
-    if block == 0 or not is_free[block - 1] { runs.push(Run { first: block, count: 0 }) }
+    if chunk == 0 or not is_free[chunk - 1] { runs.push(Run { first: chunk, count: 0 }) }
     runs[runs.size - 1].count += 1
   }
 
@@ -147,6 +147,6 @@ fn Pool.listed_runs(self) -> List<Run> {
     }
   }
 
-  for block, tag in @tags { expect tag.count == counts[block] }
+  for chunk, tag in @tags { expect tag.count == counts[chunk] }
   runs.sorted_by(run => run.first)
 }

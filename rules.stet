@@ -8,7 +8,7 @@ pub proof fn nothing_leaks(region: Region) {
   require every arena: Arena { not region.is_open(arena) }
   claim region.free_bytes() == region.total_bytes()
   claim region.unpromised_bytes() == region.total_bytes()
-  claim region.ledger.pool.is_available(0, region.ledger.pool.block_count(), none)
+  claim region.ledger.pool.is_available(0, region.ledger.pool.chunk_count(), none)
 
   prove every slot in region.ledger.slots { not is_live(slot.cursor.id) } by {
     if is_live(slot.cursor.id) { prove region.is_open(Arena { id: slot.cursor.id }) }
@@ -16,7 +16,7 @@ pub proof fn nothing_leaks(region: Region) {
 
   prove every owner in region.ledger.owners { owner is :nobody }
 
-  region.ledger.pool.counts_every_block()
+  region.ledger.pool.counts_every_chunk()
 }
 
 // Every byte is free or is held by an open arena, and all promises together fit in the free ones.
@@ -41,7 +41,7 @@ pub proof fn promise_is_kept(region: Region, arena: Arena, extra: Int) {
   }
 
   one_account(region.ledger, slot_of(arena.id))
-  region.ledger.pool.has_free_block(region.ledger.slots.get(slot_of(arena.id))?.spill?.chunk)
+  region.ledger.pool.has_free_chunk(region.ledger.slots.get(slot_of(arena.id))?.spill?.run)
 }
 
 // Whatever calls came before, an open object holds at most twice the chunks that its bytes need.
@@ -122,32 +122,29 @@ spec fn Ledger.may_deny(self, cursor: Cursor, extra: Int, refusal: Refusal) -> B
   opaque
   slot = @slots.get(slot_of(cursor.id)) else return false
   fewest = (cursor.end - cursor.start + extra).ceil_div(@chunk_size)
-  needed = fewest - (slot.spill?.chunk.count else 0)
+  needed = fewest - (slot.spill?.run.count else 0)
   if slot.account.limit != no_limit and slot.account.held + needed > slot.account.limit {
     return refusal is :over_limit
   }
 
   promised_to_others = @promised - slot.account.promised()
   refusal is :out_of_memory
-    and (@pool.free_blocks - needed < promised_to_others or @lacks_room(cursor, extra))
+    and (@pool.free_chunks - needed < promised_to_others or @lacks_room(cursor, extra))
 }
 
 // Whether no stretch of free chunks could hold a cursor's open object and `extra` more bytes. A
-// chunk that the object has already moved to counts as free, since it can be used again.
+// run that the object has already moved to counts as free, since it can be used again.
 spec fn Ledger.lacks_room(self, cursor: Cursor, extra: Int) -> Bool {
   opaque
   slot = @slots.get(slot_of(cursor.id)) else return false
-  not @pool.has_stretch(
-    (cursor.end - cursor.start + extra).ceil_div(@chunk_size),
-    slot.spill?.chunk,
-  )
+  not @pool.has_stretch((cursor.end - cursor.start + extra).ceil_div(@chunk_size), slot.spill?.run)
 }
 
 spec fn Region.account(self, arena: Arena) -> Account { @ledger.slots[slot_of(arena.id)].account }
 
 // How many chunks an arena holds besides those of its finished objects.
 spec fn Region.open_chunks(self, arena: Arena) -> Int {
-  @account(arena).held - blocks_in(@ledger.chains[slot_of(arena.id)])
+  @account(arena).held - chunks_in(@ledger.chains[slot_of(arena.id)])
 }
 
 spec fn Region.sum_over_arenas(self, count: fn(Account) -> Int) -> Int {
@@ -171,7 +168,7 @@ spec fn Region.budget_refusal(self, arena: Arena, limit: Size?, guarantee: Size)
   }
 
   promised = @ledger.promised - account.promised() + max(guaranteed - account.held, 0)
-  if promised > @ledger.pool.free_blocks { :out_of_memory } else { none }
+  if promised > @ledger.pool.free_chunks { :out_of_memory } else { none }
 }
 
 // Whether each arena that's still open has the same budget, and has brought its peak up to date.

@@ -2,12 +2,12 @@
 
 part of chunkarena
 
-spec fn blocks_in(chunks: [Run]) -> Int {
+spec fn chunks_in(runs: [Run]) -> Int {
   opaque
 
   claim result >= 0
 
-  chunks.sum(chunk => chunk.count)
+  runs.sum(run => run.count)
 }
 
 spec fn total_held(slots: [Slot]) -> Int {
@@ -21,9 +21,9 @@ spec fn total_promised(slots: [Slot]) -> Int {
 }
 
 // Whether a slot's account counts just its chunks, and is within its budget.
-spec fn Slot.is_counted(self, chain: [Run], block_count: Int) -> Bool {
-  @account.held == blocks_in(chain) + (@spill?.chunk.count else 0)
-    and @account.held <= @account.peak <= block_count
+spec fn Slot.is_counted(self, chain: [Run], chunk_count: Int) -> Bool {
+  @account.held == chunks_in(chain) + (@spill?.run.count else 0)
+    and @account.held <= @account.peak <= chunk_count
     and max(@account.held, @account.guarantee) <= @account.limit
     and (is_live(@cursor.id) or @account == Account {})
 }
@@ -31,19 +31,19 @@ spec fn Slot.is_counted(self, chain: [Run], block_count: Int) -> Bool {
 spec fn Ledger.accounts_agree(self) -> Bool {
   opaque
   @chains.size == @slots.size
-    and @pool.free_blocks + total_held(@slots) == @older_chunk.size
+    and @pool.free_chunks + total_held(@slots) == @older_run.size
     and @promised == total_promised(@slots)
-    and @promised <= @pool.free_blocks
-    and every number, slot in @slots { slot.is_counted(@chains[number], @older_chunk.size) }
+    and @promised <= @pool.free_chunks
+    and every number, slot in @slots { slot.is_counted(@chains[number], @older_run.size) }
 }
 
 // This is what `accounts_agree` says about one slot, so that other proofs needn't add anything up.
 spec fn Ledger.account_agrees(self, number: Int) -> Bool {
   0 <= number < @slots.size
     and @chains.size == @slots.size
-    and @slots[number].is_counted(@chains[number], @older_chunk.size)
-    and @pool.free_blocks + @slots[number].account.held <= @older_chunk.size
-    and @slots[number].account.promised() <= @promised <= @pool.free_blocks
+    and @slots[number].is_counted(@chains[number], @older_run.size)
+    and @pool.free_chunks + @slots[number].account.held <= @older_run.size
+    and @slots[number].account.promised() <= @promised <= @pool.free_chunks
 }
 
 proof fn one_account(ledger: Ledger, number: Int) {
@@ -57,15 +57,15 @@ spec fn Ledger.is_settled(self, before: Ledger, number: Int) -> Bool {
   if not (@account_agrees(number) and before.account_agrees(number)) { return false }
   (now, was) = (@slots[number].account, before.slots[number].account)
   @slots.size == before.slots.size
-    and @older_chunk.size == before.older_chunk.size
-    and @pool.free_blocks + now.held == before.pool.free_blocks + was.held
+    and @older_run.size == before.older_run.size
+    and @pool.free_chunks + now.held == before.pool.free_chunks + was.held
     and @promised - now.promised() == before.promised - was.promised()
     and every other, slot in @slots {
       if other != number {
         slot.account == before.slots[other].account
           and slot.spill == before.slots[other].spill
           and slot.cursor.id == before.slots[other].cursor.id
-          and blocks_in(@chains[other]) == blocks_in(before.chains[other])
+          and chunks_in(@chains[other]) == chunks_in(before.chains[other])
       }
     }
 }
@@ -88,8 +88,8 @@ proof fn totals_after(after: [Slot], before: [Slot], number: Int) {
   claim total_promised(after) - now.promised() == total_promised(before) - was.promised()
 }
 
-proof fn one_more_chunk(chunks: [Run], chunk: Run) {
-  claim blocks_in(chunks + [chunk]) == blocks_in(chunks) + chunk.count
+proof fn one_more_run(runs: [Run], run: Run) {
+  claim chunks_in(runs + [run]) == chunks_in(runs) + run.count
 }
 
 // Whether this slot's account is settled, with the budget that it had.

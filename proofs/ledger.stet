@@ -1,8 +1,8 @@
-// Who holds each block and byte of a region, and the lemmas about that. None of this is compiled.
+// Who holds each chunk and byte of a region, and the lemmas about that. None of this is compiled.
 
 part of chunkarena
 
-// A block is free, or is in a slot's spill, or is in the chunk at some position in a slot's chain.
+// A chunk is free, or is in a slot's spill, or is in the run at some position in a slot's chain.
 spec type Owner = nobody | spill(Int) | chain(Int, Int)
 
 spec fn Owner.is_slot(self, number: Int) -> Bool {
@@ -12,26 +12,26 @@ spec fn Owner.is_slot(self, number: Int) -> Bool {
   }
 }
 
-spec fn block_of(at: Int, chunk_size: ChunkSize) -> Int {
+spec fn chunk_of(at: Int, chunk_size: ChunkSize) -> Int {
   opaque
   at / chunk_size
 }
 
-spec fn owner_of(owners: [Owner], block: Int) -> Owner {
-  if 0 <= block < owners.size { owners[block] } else { :nobody }
+spec fn owner_of(owners: [Owner], chunk: Int) -> Owner {
+  if 0 <= chunk < owners.size { owners[chunk] } else { :nobody }
 }
 
 spec fn is_owned(owners: [Owner], run: Run, owner: Owner) -> Bool {
-  run.end() <= owners.size and every block in run.first..run.end() { owners[block] == owner }
+  run.end() <= owners.size and every chunk in run.first..run.end() { owners[chunk] == owner }
 }
 
 spec fn without_spill(owners: [Owner], spill: Spill?) -> [Owner] {
-  if spill is some(last) { with_run(owners, last.chunk, Owner.nobody) } else { owners }
+  if spill is some(last) { with_run(owners, last.run, Owner.nobody) } else { owners }
 }
 
-spec fn Ledger.total_bytes(self) -> Int { @older_chunk.size * @chunk_size }
+spec fn Ledger.total_bytes(self) -> Int { @older_run.size * @chunk_size }
 
-spec fn Ledger.owner_at(self, at: Int) -> Owner { owner_of(@owners, block_of(at, @chunk_size)) }
+spec fn Ledger.owner_at(self, at: Int) -> Owner { owner_of(@owners, chunk_of(at, @chunk_size)) }
 
 spec fn Ledger.cursor_at(self, active: Cursor, number: Int) -> Cursor {
   require 0 <= number < @slots.size
@@ -45,7 +45,7 @@ spec fn Ledger.cursor_at(self, active: Cursor, number: Int) -> Cursor {
 
 // Whether the ledger and the active cursor make sense together.
 spec fn Ledger.is_sound(self, active: Cursor) -> Bool {
-  @owners.size == @older_chunk.size
+  @owners.size == @older_run.size
     and @chains.size == @slots.size
     and @total_bytes() <= Size.max_items()
     and (active.id == no_arena
@@ -55,16 +55,16 @@ spec fn Ledger.is_sound(self, active: Cursor) -> Bool {
     and ids_agree(@slots, @tag)
     and vacancies_agree(@slots, @first_vacant, @vacant)
     and spills_agree(@slots, @owners)
-    and chains_agree(@chains, @older_chunk, @owners)
-    and newest_chunks_agree(@slots, @chains)
+    and chains_agree(@chains, @older_run, @owners)
+    and newest_runs_agree(@slots, @chains)
     and @cursors_fit(active)
 }
 
-// A block is free just if nobody holds it. That's briefly untrue while a chunk changes hands.
+// A chunk is free just if nobody holds it. That's briefly untrue while a run changes hands.
 spec fn pool_agrees(pool: Pool, owners: [Owner]) -> Bool {
   opaque
-  pool.block_count() == owners.size
-    and every block in 0..owners.size { pool.is_free(block) == (owners[block] is :nobody) }
+  pool.chunk_count() == owners.size
+    and every chunk in 0..owners.size { pool.is_free(chunk) == (owners[chunk] is :nobody) }
 }
 
 // A slot's id has its number and the region's tag, and a slot with no arena has no chunks.
@@ -75,7 +75,7 @@ spec fn ids_agree(slots: [Slot], tag: Int) -> Bool {
       and tag_of(slot.cursor.id) == tag
       and generation_of(slot.cursor.id) <= last_generation
       and (is_live(slot.cursor.id)
-        or (slot.spill is none and slot.newest_chunk is none and slot.cursor.limit == 0))
+        or (slot.spill is none and slot.newest_run is none and slot.cursor.limit == 0))
   }
 }
 
@@ -94,45 +94,45 @@ spec fn vacancies_agree(slots: [Slot], first_vacant: u32?, vacant: [u32]) -> Boo
     }
 }
 
-// A slot's spill has just the blocks that `owners` gives it.
+// A slot's spill has just the chunks that `owners` gives it.
 spec fn spills_agree(slots: [Slot], owners: [Owner]) -> Bool {
   opaque
   (every number, slot in slots {
     if slot.spill is some(spill) {
-      spill.chunk.count > 0 and is_owned(owners, spill.chunk, :spill(number))
+      spill.run.count > 0 and is_owned(owners, spill.run, :spill(number))
     }
   })
-    and every block, owner in owners {
+    and every chunk, owner in owners {
       if owner is :spill(number) {
-        0 <= number < slots.size and slots[number].spill is some(spill) and spill.chunk.has(block)
+        0 <= number < slots.size and slots[number].spill is some(spill) and spill.run.has(chunk)
       }
     }
 }
 
-// So does each chunk in a chain, and it links to the chunk before it.
-spec fn chains_agree(chains: [List<Run>], older_chunk: [Run?], owners: [Owner]) -> Bool {
+// So does each run in a chain, and it links to the run before it.
+spec fn chains_agree(chains: [List<Run>], older_run: [Run?], owners: [Owner]) -> Bool {
   opaque
-  older_chunk.size == owners.size
+  older_run.size == owners.size
     and (every number, chain in chains {
-      every position, chunk in chain {
-        chunk.count > 0
-          and is_owned(owners, chunk, :chain(number, position))
-          and older_chunk[chunk.first] == chain.get(position - 1)
+      every position, run in chain {
+        run.count > 0
+          and is_owned(owners, run, :chain(number, position))
+          and older_run[run.first] == chain.get(position - 1)
       }
     })
-    and every block, owner in owners {
+    and every chunk, owner in owners {
       if owner is :chain(number, position) {
         0 <= number < chains.size
           and 0 <= position < chains[number].size
-          and chains[number][position].has(block)
+          and chains[number][position].has(chunk)
       }
     }
 }
 
-spec fn newest_chunks_agree(slots: [Slot], chains: [List<Run>]) -> Bool {
+spec fn newest_runs_agree(slots: [Slot], chains: [List<Run>]) -> Bool {
   opaque
   chains.size == slots.size
-    and every number, slot in slots { slot.newest_chunk == chains[number].last() }
+    and every number, slot in slots { slot.newest_run == chains[number].last() }
 }
 
 // Each arena's free space is inside its own chunks.
@@ -151,19 +151,19 @@ spec fn Cursor.fits(self, spill: Spill?, chunk_size: Int, total_bytes: Int) -> B
   (free_start, free_limit) = @free_space(spill)
   @start <= @end <= @limit <= total_bytes
     and free_limit <= total_bytes
-    // A current chunk is always a standard one, so an oversized object never fits in it.
+    // The free space is within one chunk, so an oversized object never fits in it.
     and 0 <= free_limit - free_start <= chunk_size
     and @has_spilled == (spill is not none)
-    // A spilled object has its chunk to itself, is never empty, and needs at least half its blocks.
+    // A spilled object has its run to itself, is never empty, and needs at least half its chunks.
     and if spill is some(moved) {
-      @start == moved.chunk.first * chunk_size
-        and @limit == moved.chunk.end() * chunk_size
+      @start == moved.run.first * chunk_size
+        and @limit == moved.run.end() * chunk_size
         and @start < @end
-        and @end - @start >= least_size(moved.chunk.count, chunk_size)
+        and @end - @start >= least_size(moved.run.count, chunk_size)
     }
 }
 
-// The size of the smallest open object that may hold this many blocks.
+// The size of the smallest open object that may hold this many chunks.
 spec fn least_size(count: Int, chunk_size: Int) -> Int {
   opaque
   (count - 1) / 2 * chunk_size + 1
@@ -196,7 +196,7 @@ spec fn Ledger.is_protected(self, active: Cursor, number: Int, at: Int) -> Bool 
 spec fn Ledger.follows(self, active: Cursor, before: Ledger, was_active: Cursor) -> Bool {
   opaque
   @chunk_size == before.chunk_size
-    and @older_chunk.size == before.older_chunk.size
+    and @older_run.size == before.older_run.size
     and @slots.size == before.slots.size
     and (every number, slot in @slots {
       slot.cursor.id == before.slots[number].cursor.id
@@ -216,13 +216,13 @@ spec fn Ledger.follows(self, active: Cursor, before: Ledger, was_active: Cursor)
     }
 }
 
-// This relates blocks to bytes, so that other proofs needn't multiply or divide.
-proof fn bytes_of_run(run: Run, chunk_size: ChunkSize, block_count: Int) {
-  require run.count > 0, run.end() <= block_count
+// This relates chunks to bytes, so that other proofs needn't multiply or divide.
+proof fn bytes_of_run(run: Run, chunk_size: ChunkSize, chunk_count: Int) {
+  require run.count > 0, run.end() <= chunk_count
   claim 0 <= run.first * chunk_size
-    and run.first * chunk_size + chunk_size <= run.end() * chunk_size <= block_count * chunk_size
-  claim every at in 0..block_count * chunk_size {
-    run.has(block_of(at, chunk_size)) == (run.first * chunk_size <= at < run.end() * chunk_size)
+    and run.first * chunk_size + chunk_size <= run.end() * chunk_size <= chunk_count * chunk_size
+  claim every at in 0..chunk_count * chunk_size {
+    run.has(chunk_of(at, chunk_size)) == (run.first * chunk_size <= at < run.end() * chunk_size)
   }
 }
 
@@ -241,17 +241,17 @@ spec fn without_slot(owners: [Owner], number: Int) -> [Owner] {
   opaque
 
   claim result.size == owners.size
-  claim every block, owner in owners {
-    result[block] == if owner.is_slot(number) { :nobody } else { owner }
+  claim every chunk, owner in owners {
+    result[chunk] == if owner.is_slot(number) { :nobody } else { owner }
   }
 
   owners.map(owner => if owner.is_slot(number) { Owner.nobody } else { owner })
 }
 
-// Whether the pool has got back all of a slot's blocks but those of its `left` oldest chunks.
+// Whether the pool has got back all of a slot's chunks but those of its `left` oldest runs.
 spec fn has_released(pool: Pool, owners: [Owner], number: Int, left: Int) -> Bool {
-  pool.block_count() == owners.size and every block, owner in owners {
-    pool.is_free(block) == match owner {
+  pool.chunk_count() == owners.size and every chunk, owner in owners {
+    pool.is_free(chunk) == match owner {
       :nobody => true
       :spill(slot) => slot == number
       :chain(slot, position) => slot == number and position >= left
@@ -261,17 +261,17 @@ spec fn has_released(pool: Pool, owners: [Owner], number: Int, left: Int) -> Boo
 
 proof fn chain_grows(
   chains: [List<Run>],
-  older_chunk: [Run?],
+  older_run: [Run?],
   owners: [Owner],
   number: Int,
-  chunk: Run,
+  run: Run,
 ) {
-  require chains_agree(chains, older_chunk, owners), 0 <= number < chains.size
-  require chunk.count > 0, is_owned(owners, chunk, :nobody)
+  require chains_agree(chains, older_run, owners), 0 <= number < chains.size
+  require run.count > 0, is_owned(owners, run, :nobody)
   claim chains_agree(
-    chains.with_item_at(number, chains[number] + [chunk]),
-    older_chunk.with_item_at(chunk.first, chains[number].last()),
-    with_run(owners, chunk, Owner.chain(number, chains[number].size)),
+    chains.with_item_at(number, chains[number] + [run]),
+    older_run.with_item_at(run.first, chains[number].last()),
+    with_run(owners, run, Owner.chain(number, chains[number].size)),
   )
 }
 

@@ -5,16 +5,16 @@ part of pool
 // Ranks fall along each list of free runs, which rules out a cycle.
 spec data Rank { value: Int }
 
-spec fn rank_above(ranks: [Rank], block: Size?) -> Rank {
-  Rank { value: if block is some(at) { rank_of(ranks, at) + 1 } else { 0 } }
+spec fn rank_above(ranks: [Rank], chunk: Size?) -> Rank {
+  Rank { value: if chunk is some(at) { rank_of(ranks, at) + 1 } else { 0 } }
 }
 
-spec fn rank_of(ranks: [Rank], block: Int) -> Int {
-  if 0 <= block < ranks.size { ranks[block].value } else { 0 }
+spec fn rank_of(ranks: [Rank], chunk: Int) -> Int {
+  if 0 <= chunk < ranks.size { ranks[chunk].value } else { 0 }
 }
 
-spec fn run_of(run_at: [Run?], block: Int) -> Run? {
-  if 0 <= block < run_at.size { run_at[block] } else { none }
+spec fn run_of(run_at: [Run?], chunk: Int) -> Run? {
+  if 0 <= chunk < run_at.size { run_at[chunk] } else { none }
 }
 
 spec fn class_of(count: Size) -> Int {
@@ -25,9 +25,9 @@ spec fn class_of(count: Size) -> Int {
   count.bit_width() - 1
 }
 
-// The size class of the free run that starts at this block, or -1 if none does.
-spec fn class_at(run_at: [Run?], block: Int) -> Int {
-  if run_of(run_at, block) is some(run) and run.first == block { class_of(run.count) } else { -1 }
+// The size class of the free run that starts at this chunk, or -1 if none does.
+spec fn class_at(run_at: [Run?], chunk: Int) -> Int {
+  if run_of(run_at, chunk) is some(run) and run.first == chunk { class_of(run.count) } else { -1 }
 }
 
 spec fn count_free(run_at: [Run?]) -> Int {
@@ -35,12 +35,12 @@ spec fn count_free(run_at: [Run?]) -> Int {
   run_at.count(run => run is not none)
 }
 
-// A free run has all of its blocks, and never touches another.
+// A free run has all of its chunks, and never touches another.
 spec fn runs_are_whole(run_at: [Run?]) -> Bool {
   opaque
-  every block in 0..run_at.size {
-    if run_at[block] is some(run) {
-      run.has(block)
+  every chunk in 0..run_at.size {
+    if run_at[chunk] is some(run) {
+      run.has(chunk)
         and run.end() <= run_at.size
         and run_of(run_at, run.first - 1) is none
         and run_of(run_at, run.end()) is none
@@ -52,9 +52,9 @@ spec fn runs_are_whole(run_at: [Run?]) -> Bool {
 // Only the two ends of a free run hold its count.
 spec fn counts_agree(tags: [Tag], run_at: [Run?]) -> Bool {
   opaque
-  every block in 0..tags.size {
-    tags[block].count
-      == if run_of(run_at, block) is some(run) and (block == run.first or block == run.end() - 1) {
+  every chunk in 0..tags.size {
+    tags[chunk].count
+      == if run_of(run_at, chunk) is some(run) and (chunk == run.first or chunk == run.end() - 1) {
         run.count
       } else {
         0
@@ -70,13 +70,13 @@ spec fn heads_agree(tags: [Tag], heads: [Size?; 64], run_at: [Run?], ranks: [Ran
       head < tags.size and class_at(run_at, head) == class and tags[head].previous is none
     }
   })
-    and every block in 0..tags.size {
-      class = class_at(run_at, block)
+    and every chunk in 0..tags.size {
+      class = class_at(run_at, chunk)
       if 0 <= class < 64 {
         heads[class] is some(head)
-          and 0 <= rank_of(ranks, block)
-          and (head == block
-            or (rank_of(ranks, block) < rank_of(ranks, head) and tags[block].previous is not none))
+          and 0 <= rank_of(ranks, chunk)
+          and (head == chunk
+            or (rank_of(ranks, chunk) < rank_of(ranks, head) and tags[chunk].previous is not none))
       }
     }
 }
@@ -84,19 +84,19 @@ spec fn heads_agree(tags: [Tag], heads: [Size?; 64], run_at: [Run?], ranks: [Ran
 // A free run only links to others of its class, and they link back.
 spec fn links_agree(tags: [Tag], run_at: [Run?], ranks: [Rank]) -> Bool {
   opaque
-  (every block in 0..tags.size {
-    if class_at(run_at, block) >= 0 and tags[block].next is some(next) {
+  (every chunk in 0..tags.size {
+    if class_at(run_at, chunk) >= 0 and tags[chunk].next is some(next) {
       next < tags.size
-        and class_at(run_at, next) == class_at(run_at, block)
-        and tags[next].previous == block
-        and rank_of(ranks, next) < rank_of(ranks, block)
+        and class_at(run_at, next) == class_at(run_at, chunk)
+        and tags[next].previous == chunk
+        and rank_of(ranks, next) < rank_of(ranks, chunk)
     }
   })
-    and every block in 0..tags.size {
-      if class_at(run_at, block) >= 0 and tags[block].previous is some(previous) {
+    and every chunk in 0..tags.size {
+      if class_at(run_at, chunk) >= 0 and tags[chunk].previous is some(previous) {
         previous < tags.size
-          and class_at(run_at, previous) == class_at(run_at, block)
-          and tags[previous].next == block
+          and class_at(run_at, previous) == class_at(run_at, chunk)
+          and tags[previous].next == chunk
       }
     }
 }
@@ -104,13 +104,13 @@ spec fn links_agree(tags: [Tag], run_at: [Run?], ranks: [Rank]) -> Bool {
 // A link never passes over a free run of the same class.
 spec fn links_skip_nothing(tags: [Tag], run_at: [Run?], ranks: [Rank]) -> Bool {
   opaque
-  every block in 0..tags.size {
+  every chunk in 0..tags.size {
     every other in 0..tags.size {
-      if class_at(run_at, block) >= 0
-          and class_at(run_at, other) == class_at(run_at, block)
-          and other != block
-          and rank_of(ranks, other) <= rank_of(ranks, block) {
-        tags[block].next is some(next) and rank_of(ranks, other) <= rank_of(ranks, next)
+      if class_at(run_at, chunk) >= 0
+          and class_at(run_at, other) == class_at(run_at, chunk)
+          and other != chunk
+          and rank_of(ranks, other) <= rank_of(ranks, chunk) {
+        tags[chunk].next is some(next) and rank_of(ranks, other) <= rank_of(ranks, next)
       }
     }
   }
@@ -135,7 +135,7 @@ internal spec fn repeated<T: Exact>(item: T, count: Int) -> List<T> {
   range_list(0, count).map(_ => item)
 }
 
-// Returns the list with `item` at each of a run's blocks.
+// Returns the list with `item` at each of a run's chunks.
 internal spec fn with_run<T: Exact>(items: [T], run: Run, item: T) -> List<T> {
   opaque
 
@@ -149,7 +149,7 @@ internal spec fn with_run<T: Exact>(items: [T], run: Run, item: T) -> List<T> {
 
 proof fn count_after(run_at: [Run?], run: Run, item: Run?) {
   require run.end() <= run_at.size
-  require every block in run.first..run.end() { (run_at[block] is none) != (item is none) }
+  require every chunk in run.first..run.end() { (run_at[chunk] is none) != (item is none) }
   decreases run.count
   claim count_free(with_run(run_at, run, item))
     == count_free(run_at) + if item is none { -run.count } else { run.count }
@@ -162,11 +162,11 @@ proof fn count_after(run_at: [Run?], run: Run, item: Run?) {
   }
 }
 
-internal proof fn Pool.counts_every_block(self) {
-  require @is_available(0, @block_count(), none)
-  claim @free_blocks == @block_count()
+internal proof fn Pool.counts_every_chunk(self) {
+  require @is_available(0, @chunk_count(), none)
+  claim @free_chunks == @chunk_count()
 }
 
-internal proof fn Pool.has_free_block(self, own: Run?) {
-  claim if @free_blocks > 0 { @has_stretch(1, own) }
+internal proof fn Pool.has_free_chunk(self, own: Run?) {
+  claim if @free_chunks > 0 { @has_stretch(1, own) }
 }
