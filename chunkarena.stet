@@ -32,7 +32,7 @@ pub unique type Region {
   cursor: Cursor = Cursor { id: no_arena },
   ledger: Ledger,
   pub readonly tag: RegionTag,
-} where cursor.limit <= memory.size
+} where cursor.bound <= memory.size
   claim @chunk_size == @ledger.chunk_size and @memory.size == @ledger.total_bytes()
   claim @tag == @ledger.tag
   claim @ledger.is_sound(@cursor) and pool_agrees(@ledger.pool, @ledger.owners)
@@ -348,7 +348,7 @@ pub inline fn Region.push(edit self, arena: Arena, byte: u8) fails Refusal {
   claim if succeeds { same_free_space(old self, self, arena) }
 
   at = @cursor.end
-  if not @is_active(arena) or at >= @cursor.limit {
+  if not @is_active(arena) or at >= @cursor.bound {
     return @ledger.push(edit @cursor, edit @memory[..], arena, byte)
   }
 
@@ -431,7 +431,7 @@ pub fn Region.extend_object(edit self, arena: Arena, object: Object) fails Refus
 
   // Moving the open object hasn't touched the bytes that are about to be copied.
   prove if (old self).has(object) {
-    not object.overlaps(@cursor.start, @cursor.limit)
+    not object.overlaps(@cursor.start, @cursor.bound)
       and every from in object.offset..object.offset + object.size {
         @memory[from] == (old @memory)[from]
       }
@@ -564,7 +564,7 @@ inline fn Region.place(edit self, arena: Arena, size: Size) -> Object fails Refu
   }
 
   offset = @cursor.end
-  if not @is_active(arena) or @cursor.start != offset or offset + size > @cursor.limit {
+  if not @is_active(arena) or @cursor.start != offset or offset + size > @cursor.bound {
     placed = @ledger.place(edit @cursor, @memory, arena, size)
     return @cursor.object_at(placed, size)
   }
@@ -589,7 +589,7 @@ inline fn Region.grow(edit self, arena: Arena, extra: Size) -> Size fails Refusa
   claim if succeeds { writes_only(old self, self, @cursor.start, @cursor.end) }
 
   at = @cursor.end
-  if not @is_active(arena) or at + extra > @cursor.limit {
+  if not @is_active(arena) or at + extra > @cursor.bound {
     return @ledger.grow(edit @cursor, edit @memory[..], arena, extra)
   }
 
@@ -606,7 +606,7 @@ inline fn Region.clear(edit self, at: Size, size: Size) {
     if at <= offset < at + size {
       byte == 0
     } else {
-      byte == (old @memory)[offset] or @cursor.end <= offset < @cursor.limit
+      byte == (old @memory)[offset] or @cursor.end <= offset < @cursor.bound
     }
   }
 
@@ -620,5 +620,5 @@ inline fn Region.clear(edit self, at: Size, size: Size) {
 // Whether a write of `overrun_size` would cover these bytes, and put the rest in the active arena's
 // free space. What lands there is never seen, since every call overwrites the bytes that it adds.
 inline fn Region.can_overrun(self, at: Size, size: Size) -> Bool {
-  size <= overrun_size and at + size == @cursor.end and at + overrun_size <= @cursor.limit
+  size <= overrun_size and at + size == @cursor.end and at + overrun_size <= @cursor.bound
 }

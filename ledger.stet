@@ -54,14 +54,14 @@ type Slot {
   account: Account = Account {},
 }
 
-// Where an arena goes on. Its open object is start..end, and can grow up to limit without moving.
+// Where an arena goes on. Its open object is start..end, and can grow up to bound without moving.
 type Cursor {
   id: u64,  // Its generation counts both opens and closes, so no handle matches a vacant slot.
   // Emptying has to leave the id alone, so this is what tells a dropped object from a later one.
   times_emptied: u64 = 0,
   start: Size = 0,
   end: Size = 0,
-  limit: Size = 0,
+  bound: Size = 0,
   has_spilled: Bool = false,
   // Roughly how many it has made since it became the active one. It's only a hint, so it may wrap.
   // It shares a word with has_spilled, since a wider cursor makes switching arenas slower.
@@ -70,7 +70,7 @@ type Cursor {
 
 // The run that an open object moved to when it outgrew the current chunk. Until it's finished,
 // nobody knows whether it will be oversized, so the current chunk's free space is parked here.
-type Spill { run: Run, parked_start: Size, parked_limit: Size }
+type Spill { run: Run, parked_start: Size, parked_bound: Size }
 
 fn first_id(slot: u32, tag: RegionTag) -> u64 {
   proved require slot < max_slots
@@ -230,8 +230,8 @@ fn Ledger.cursor_of(self, active: Cursor, arena: Arena) -> Cursor fails Refusal 
 fn Ledger.room(self, cursor: Cursor) -> Int {
   proved require slot_of(cursor.id) < @slots.size
 
-  spill = @slots[slot_of(cursor.id)].spill else return cursor.limit - cursor.start
-  spill.parked_limit - spill.parked_start
+  spill = @slots[slot_of(cursor.id)].spill else return cursor.bound - cursor.start
+  spill.parked_bound - spill.parked_start
 }
 
 // Makes an arena the active one.
@@ -304,7 +304,7 @@ fn Ledger.place(edit self, edit active: Cursor, memory: [u8], arena: Arena, size
   if cursor.end != cursor.start { fail :object_open }
 
   end = cursor.start + size
-  if end <= cursor.limit {
+  if end <= cursor.bound {
     @switch(edit active, memory, Cursor { ..cursor, start: end, end })
     return cursor.start
   }
@@ -338,7 +338,7 @@ fn Ledger.grow(edit self, edit active: Cursor, edit memory: [u8], arena: Arena, 
 
   proof one_account(self, slot_of(arena.id))
   cursor = @cursor_of(active, arena)
-  if cursor.end + extra <= cursor.limit {
+  if cursor.end + extra <= cursor.bound {
     @switch(edit active, memory, Cursor { ..cursor, end: cursor.end + extra })
     return cursor.end
   }
@@ -354,7 +354,7 @@ fn Ledger.grow(edit self, edit active: Cursor, edit memory: [u8], arena: Arena, 
     none => Spill {
       run: @pool.acquire(count) else fail :out_of_memory,
       parked_start: cursor.start,
-      parked_limit: cursor.limit,
+      parked_bound: cursor.bound,
     }
   }
 
@@ -366,10 +366,10 @@ fn Ledger.grow(edit self, edit active: Cursor, edit memory: [u8], arena: Arena, 
   proof bytes_of_run(spill.run, @chunk_size, @owners.size)
   proof needs_half(spill.run.count, size + extra, @chunk_size)
   start = spill.run.first * @chunk_size
-  limit = spill.run.end() * @chunk_size
+  bound = spill.run.end() * @chunk_size
   if start != cursor.start { memory.copy_items(cursor.start, start, size) }
   end = start + size + extra
-  moved = Cursor { ..cursor, start, end, limit, has_spilled: true }
+  moved = Cursor { ..cursor, start, end, bound, has_spilled: true }
   @switch(edit active, memory, moved)
   prove spills_agree(@slots, @owners)  // These two are much quicker to prove one at a time.
   prove @cursors_fit(active)
@@ -447,7 +447,7 @@ inline fn Ledger.shorten_spill(edit self, edit active: Cursor, arena: Arena, siz
 
   proof bytes_of_run(kept, @chunk_size, @owners.size)
   spill.run = kept
-  active.limit = kept.end() * @chunk_size
+  active.bound = kept.end() * @chunk_size
   @owners = proof_only(with_run(@owners, spare, Owner.nobody))
   @pool.release(spare)
   @charge(arena, -spare.count)
@@ -502,7 +502,7 @@ fn Ledger.adopt(edit self, edit active: Cursor, run: Run, size: Size) {
   @owners = proof_only(with_run(@owners, run, Owner.chain(number, @chains[number].size)))
   @chains = proof_only(@chains.with_item_at(number, @chains[number] + [run]))
   @older_run[run.first] = replace(edit @slots[slot_of(active.id)].newest_run, run)
-  if @chunk_size - size > active.limit - active.start {
+  if @chunk_size - size > active.bound - active.start {
     offset = run.first * @chunk_size
     active.continue_in(offset + size, offset + @chunk_size)
   }
@@ -515,7 +515,7 @@ fn Ledger.unpark(edit self, edit active: Cursor) -> Run? {
 
   spill = try @slots[slot_of(active.id)].spill.take()
   @owners = proof_only(without_spill(@owners, spill))
-  active.continue_in(spill.parked_start, spill.parked_limit)
+  active.continue_in(spill.parked_start, spill.parked_bound)
   spill.run
 }
 
@@ -525,6 +525,6 @@ fn Cursor.object_at(self, offset: Size, size: Size) -> Object {
   Object { arena: Arena { id: @id }, times_emptied: @times_emptied, offset, size }
 }
 
-fn Cursor.continue_in(edit self, start: Size, limit: Size) {
-  (@start, @end, @limit, @has_spilled) = (start, start, limit, false)
+fn Cursor.continue_in(edit self, start: Size, bound: Size) {
+  (@start, @end, @bound, @has_spilled) = (start, start, bound, false)
 }

@@ -17,7 +17,7 @@ type Slot {
   is_open: Bool = true,
   start: Size = 0,
   end: Size = 0,
-  limit: Size = 0,
+  bound: Size = 0,
   spill: Spill? = none,
   runs: List<Run> = [],
   objects: List<Size> = [],
@@ -26,7 +26,7 @@ type Slot {
   guarantee_bytes: Int = 0,
 }
 
-type Spill { run: Run, parked_start: Size, parked_limit: Size }
+type Spill { run: Run, parked_start: Size, parked_bound: Size }
 
 pub fn Region.new(chunk_count: Size, chunk_size: ChunkSize) -> Region {
   memory = List.filled(chunk_count * chunk_size, u8(0))
@@ -100,8 +100,8 @@ pub fn Region.store(edit self, arena: Size, bytes: [u8]) -> Object fails Refusal
   edit slot = @slots[arena]
   var offset = slot.start
   if slot.end != offset { fail :object_open }
-  if offset + bytes.size <= slot.limit {
-    slot.continue_in(offset + bytes.size, slot.limit)
+  if offset + bytes.size <= slot.bound {
+    slot.continue_in(offset + bytes.size, slot.bound)
   } else {
     if refusal is some(reason) { fail reason }
     run = @pool.acquire(bytes.size.ceil_div(@chunk_size)) else fail :out_of_memory
@@ -116,7 +116,7 @@ pub fn Region.store(edit self, arena: Size, bytes: [u8]) -> Object fails Refusal
 
 pub fn Region.extend(edit self, arena: Size, bytes: [u8]) fails Refusal {
   @check_open(arena)
-  if @slots[arena].end + bytes.size > @slots[arena].limit {
+  if @slots[arena].end + bytes.size > @slots[arena].bound {
     size = @slots[arena].end - @slots[arena].start
     count = (size + bytes.size).ceil_div(@chunk_size)
     if @budget_refusal(arena, count) is some(reason) { fail reason }
@@ -132,14 +132,14 @@ pub fn Region.extend(edit self, arena: Size, bytes: [u8]) fails Refusal {
       none => Spill {
         run: @pool.acquire(count) else fail :out_of_memory,
         parked_start: slot.start,
-        parked_limit: slot.limit,
+        parked_bound: slot.bound,
       }
     }
 
     offset = spill.run.first * @chunk_size
     @memory.copy_items(slot.start, offset, size)
-    limit = spill.run.end() * @chunk_size
-    (slot.start, slot.end, slot.limit, slot.spill) = (offset, offset + size, limit, spill)
+    bound = spill.run.end() * @chunk_size
+    (slot.start, slot.end, slot.bound, slot.spill) = (offset, offset + size, bound, spill)
   }
 
   edit slot = @slots[arena]
@@ -161,7 +161,7 @@ pub fn Region.truncate(edit self, arena: Size, size: Size) fails Refusal {
   if edit slot.spill is some(spill) {
     while spill.run.count > 2 * size.ceil_div(@chunk_size) {
       spill.run.count -= 1
-      slot.limit -= @chunk_size
+      slot.bound -= @chunk_size
       @pool.release(Run { first: spill.run.end(), count: 1 })
     }
   }
@@ -229,15 +229,15 @@ fn Slot.adopt(edit self, run: Run, size: Size, chunk_size: ChunkSize) {
 }
 
 fn Slot.room(self) -> Int {
-  if @spill is some(spill) { spill.parked_limit - spill.parked_start } else { @limit - @start }
+  if @spill is some(spill) { spill.parked_bound - spill.parked_start } else { @bound - @start }
 }
 
 fn Slot.unpark(edit self) -> Run? {
   spill = try @spill.take()
-  @continue_in(spill.parked_start, spill.parked_limit)
+  @continue_in(spill.parked_start, spill.parked_bound)
   spill.run
 }
 
-fn Slot.continue_in(edit self, start: Size, limit: Size) {
-  (@start, @end, @limit) = (start, start, limit)
+fn Slot.continue_in(edit self, start: Size, bound: Size) {
+  (@start, @end, @bound) = (start, start, bound)
 }

@@ -19,23 +19,23 @@ internal spec fn Run.has(self, chunk: Int) -> Bool { @first <= chunk < @first + 
 
 // The first and last chunks of a free run hold its count, and every other chunk holds 0. Only the
 // first chunk's links mean anything.
-type Tag { count: Size = 0, previous: Size? = none, next: Size? = none }
+type Marker { count: Size = 0, previous: Size? = none, next: Size? = none }
 
 internal type Pool {
-  tags: List<Tag>,
+  markers: List<Marker>,
   heads: [Size?; 64],  // The first free run of each size class.
   classes: u64,        // A bit for each size class that has a free run.
   pub readonly free_chunks: Size,
   run_at: ProofOnly<List<Run?>>,  // By chunk, the free run that it's in.
   ranks: ProofOnly<List<Rank>>,   // By a free run's first chunk.
 }
-  claim @run_at.size == @tags.size and @ranks.size == @tags.size
+  claim @run_at.size == @markers.size and @ranks.size == @markers.size
   claim @free_chunks == count_free(@run_at)
   claim runs_are_whole(@run_at)
-  claim counts_agree(@tags, @run_at)
-  claim heads_agree(@tags, @heads, @run_at, @ranks)
-  claim links_agree(@tags, @run_at, @ranks)
-  claim links_skip_nothing(@tags, @run_at, @ranks)
+  claim counts_agree(@markers, @run_at)
+  claim heads_agree(@markers, @heads, @run_at, @ranks)
+  claim links_agree(@markers, @run_at, @ranks)
+  claim links_skip_nothing(@markers, @run_at, @ranks)
   claim bits_agree(@classes, @heads)
 
 internal fn Pool.new(chunk_count: Size) -> Pool {
@@ -43,7 +43,7 @@ internal fn Pool.new(chunk_count: Size) -> Pool {
   claim every chunk in 0..chunk_count { result.is_free(chunk) }
 
   var pool = Pool {
-    tags: List.filled(chunk_count, Tag {}),
+    markers: List.filled(chunk_count, Marker {}),
     heads: [none; 64],
     classes: 0,
     free_chunks: 0,
@@ -55,7 +55,7 @@ internal fn Pool.new(chunk_count: Size) -> Pool {
   pool
 }
 
-internal spec fn Pool.chunk_count(self) -> Int { @tags.size }
+internal spec fn Pool.chunk_count(self) -> Int { @markers.size }
 
 internal spec fn Pool.is_free(self, chunk: Int) -> Bool { run_of(@run_at, chunk) is not none }
 
@@ -200,7 +200,7 @@ fn Pool.can_hold(self, count: Int, run: Run) -> Bool {
     return true
   }
 
-  count <= @tags.size and @find(count) is not none
+  count <= @markers.size and @find(count) is not none
 }
 
 // Widens a run that's in use to cover the free runs on both sides of it.
@@ -220,8 +220,8 @@ fn Pool.with_free_neighbors(self, run: Run) -> Run {
       and free.end() == result.end()
   }
 
-  before = if run.first > 0 { @tags[run.first - 1].count } else { 0 }
-  after = if run.end() < @tags.size { @tags[run.end()].count } else { 0 }
+  before = if run.first > 0 { @markers[run.first - 1].count } else { 0 }
+  after = if run.end() < @markers.size { @markers[run.end()].count } else { 0 }
   Run { first: run.first - before, count: before + run.count + after }
 }
 
@@ -231,15 +231,17 @@ fn Pool.find(self, count: Size) -> Size? {
   require count > 0
   claim terminates
   claim if result is some(first) {
-    class_at(@run_at, first) >= 0 and @tags[first].count >= count
+    class_at(@run_at, first) >= 0 and @markers[first].count >= count
   }
 
   claim if result is none {
-    every chunk in 0..@tags.size { class_at(@run_at, chunk) < 0 or @tags[chunk].count < count }
+    every chunk in 0..@markers.size {
+      class_at(@run_at, chunk) < 0 or @markers[chunk].count < count
+    }
   }
 
   class = size_class(count)
-  if @heads[class] is some(head) and @tags[head].count >= count { return head }
+  if @heads[class] is some(head) and @markers[head].count >= count { return head }
 
   larger = @classes >> (class + 1)
   if larger != 0 { return @heads[class + 1 + larger.trailing_zeros()] }
@@ -248,16 +250,16 @@ fn Pool.find(self, count: Size) -> Size? {
   var candidate = @heads[class]
   while candidate is some(first) {
     invariant if candidate is some(chunk) { class_at(@run_at, chunk) == class }
-    invariant every chunk in 0..@tags.size {
-      if class_at(@run_at, chunk) == class and @tags[chunk].count >= count {
+    invariant every chunk in 0..@markers.size {
+      if class_at(@run_at, chunk) == class and @markers[chunk].count >= count {
         rank_of(@ranks, chunk) < rank_above(@ranks, candidate).value
       }
     }
 
     decreases rank_above(@ranks, candidate).value
 
-    if @tags[first].count >= count { return first }
-    candidate = @tags[first].next
+    if @markers[first].count >= count { return first }
+    candidate = @markers[first].next
   }
 
   none
@@ -265,7 +267,7 @@ fn Pool.find(self, count: Size) -> Size? {
 
 // Takes `count` chunks from the front of the free run that starts at `first`.
 fn Pool.carve(edit self, first: Size, count: Size) -> Run {
-  proved require class_at(@run_at, first) >= 0 and 0 < count <= @tags[first].count
+  proved require class_at(@run_at, first) >= 0 and 0 < count <= @markers[first].count
   claim @chunk_count() == (old self).chunk_count()
   claim result == Run { first, count }
     and result.end() <= @chunk_count()
@@ -276,7 +278,7 @@ fn Pool.carve(edit self, first: Size, count: Size) -> Run {
 
   claim @free_chunks == old @free_chunks - count
 
-  rest = Run { first: first + count, count: @tags[first].count - count }
+  rest = Run { first: first + count, count: @markers[first].count - count }
   @unlink(first)
   if rest.count > 0 { @link(rest) }
   Run { first, count }
@@ -289,9 +291,9 @@ fn Pool.link(edit self, run: Run) {
 
   class = size_class(run.count)
   next = @heads[class]
-  if next is some(chunk) { @tags[chunk].previous = run.first }
-  @tags[run.first] = Tag { count: run.count, next }
-  @tags[run.end() - 1].count = run.count
+  if next is some(chunk) { @markers[chunk].previous = run.first }
+  @markers[run.first] = Marker { count: run.count, next }
+  @markers[run.end() - 1].count = run.count
   @heads[class] = run.first
   @classes |= u64(1) << class
   @free_chunks += run.count
@@ -302,15 +304,15 @@ fn Pool.link(edit self, run: Run) {
 
 fn Pool.unlink(edit self, first: Size) {
   proved require class_at(@run_at, first) >= 0
-  claim @run_at == with_run(old @run_at, Run { first, count: old @tags[first].count }, none)
+  claim @run_at == with_run(old @run_at, Run { first, count: old @markers[first].count }, none)
 
-  Tag { count, previous, next } = @tags[first]
+  Marker { count, previous, next } = @markers[first]
   class = size_class(count)
-  if next is some(chunk) { @tags[chunk].previous = previous }
-  if previous is some(chunk) { @tags[chunk].next = next } else { @heads[class] = next }
+  if next is some(chunk) { @markers[chunk].previous = previous }
+  if previous is some(chunk) { @markers[chunk].next = next } else { @heads[class] = next }
   if @heads[class] is none { @classes &= ~(u64(1) << class) }
-  @tags[first].count = 0
-  @tags[first + count - 1].count = 0
+  @markers[first].count = 0
+  @markers[first + count - 1].count = 0
   @free_chunks -= count
   proof count_after(@run_at, Run { first, count }, none)
   @run_at = proof_only(with_run(@run_at, Run { first, count }, none))

@@ -131,22 +131,22 @@ fn free_runs(is_free: [Bool]) -> List<Run> {
   runs
 }
 
-// Returns the runs in the free lists in order, and checks the links and tags on the way.
+// Returns the runs in the free lists in order, and checks the links and markers on the way.
 fn Pool.listed_runs(self) -> List<Run> {
-  var runs = List<Run>(), counts = List.filled(@tags.size, 0)
+  var runs = List<Run>(), counts = List.filled(@markers.size, 0)
   for class, head in @heads {
     expect (head is not none) == (((@classes >> class) & 1) == 1)
     var previous: Size? = none, current = head
     while current is some(first) {
-      tag = @tags[first]
-      expect tag.previous == previous and (tag.count >> class) == 1
-      runs.push(Run { first, count: tag.count })
-      counts[first] = tag.count
-      counts[first + tag.count - 1] = tag.count
-      (previous, current) = (current, tag.next)
+      marker = @markers[first]
+      expect marker.previous == previous and (marker.count >> class) == 1
+      runs.push(Run { first, count: marker.count })
+      counts[first] = marker.count
+      counts[first + marker.count - 1] = marker.count
+      (previous, current) = (current, marker.next)
     }
   }
 
-  for chunk, tag in @tags { expect tag.count == counts[chunk] }
+  for chunk, marker in @markers { expect marker.count == counts[chunk] }
   runs.sorted_by(run => run.first)
 }

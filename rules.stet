@@ -64,18 +64,18 @@ pub proof fn dropped_is_refused(region: Region, object: Object) {
 pub proof fn open_space_is_private(region: Region, arena: Arena) {
   cursor = if region.is_open(arena) { region.cursor_of(arena) } else { Cursor { id: no_arena } }
   claim every object: Object {
-    if region.has(object) { not object.overlaps(cursor.start, cursor.limit) }
+    if region.has(object) { not object.overlaps(cursor.start, cursor.bound) }
   }
 
   claim every other: Arena {
     if other != arena and region.is_open(other) { not region.cursor_of(other).overlaps(cursor) }
   } by {
-    owns_to_limit(region.ledger, region.cursor, slot_of(other.id))
+    owns_to_bound(region.ledger, region.cursor, slot_of(other.id))
     cases region.ledger.owner_at(max(region.cursor_of(other).start, cursor.start))
   }
 
   if region.is_open(arena) {
-    owns_to_limit(region.ledger, region.cursor, slot_of(arena.id))
+    owns_to_bound(region.ledger, region.cursor, slot_of(arena.id))
   }
 }
 
@@ -97,7 +97,7 @@ spec fn Region.has_open_object(self, arena: Arena) -> Bool {
 }
 
 spec fn Region.can_grow_in_place(self, arena: Arena, extra: Int) -> Bool {
-  @is_open(arena) and @cursor_of(arena).end + extra <= @cursor_of(arena).limit
+  @is_open(arena) and @cursor_of(arena).end + extra <= @cursor_of(arena).bound
 }
 
 // Whether no object is open, and one of this size fits in the current chunk.
@@ -249,7 +249,7 @@ spec fn leaves_others_alone(before: Region, after: Region, arena: Arena) -> Bool
 // chunk.
 spec fn writes_only(before: Region, after: Region, start: Int, end: Int) -> Bool {
   after.memory.size == before.memory.size and every at, byte in after.memory {
-    byte == before.memory[at] or start <= at < end or after.cursor.end <= at < after.cursor.limit
+    byte == before.memory[at] or start <= at < end or after.cursor.end <= at < after.cursor.bound
   }
 }
 
@@ -291,5 +291,5 @@ internal spec fn Object.overlaps(self, start: Int, end: Int) -> Bool {
 }
 
 spec fn Cursor.overlaps(self, other: Cursor) -> Bool {
-  max(@start, other.start) < min(@limit, other.limit)
+  max(@start, other.start) < min(@bound, other.bound)
 }

@@ -75,7 +75,7 @@ spec fn ids_agree(slots: [Slot], tag: Int) -> Bool {
       and tag_of(slot.cursor.id) == tag
       and generation_of(slot.cursor.id) <= last_generation
       and (is_live(slot.cursor.id)
-        or (slot.spill is none and slot.newest_run is none and slot.cursor.limit == 0))
+        or (slot.spill is none and slot.newest_run is none and slot.cursor.bound == 0))
   }
 }
 
@@ -140,24 +140,24 @@ spec fn Ledger.cursors_fit(self, active: Cursor) -> Bool {
   opaque
   every number, slot in @slots {
     cursor = @cursor_at(active, number)
-    (free_start, free_limit) = cursor.free_space(slot.spill)
-    cursor.fits(slot.spill, @chunk_size, @total_bytes()) and every at in free_start..free_limit {
+    (free_start, free_bound) = cursor.free_space(slot.spill)
+    cursor.fits(slot.spill, @chunk_size, @total_bytes()) and every at in free_start..free_bound {
       @owner_at(at) is :chain(owner, _) and owner == number
     }
   }
 }
 
 spec fn Cursor.fits(self, spill: Spill?, chunk_size: Int, total_bytes: Int) -> Bool {
-  (free_start, free_limit) = @free_space(spill)
-  @start <= @end <= @limit <= total_bytes
-    and free_limit <= total_bytes
+  (free_start, free_bound) = @free_space(spill)
+  @start <= @end <= @bound <= total_bytes
+    and free_bound <= total_bytes
     // The free space is within one chunk, so an oversized object never fits in it.
-    and 0 <= free_limit - free_start <= chunk_size
+    and 0 <= free_bound - free_start <= chunk_size
     and @has_spilled == (spill is not none)
     // A spilled object has its run to itself, is never empty, and needs at least half its chunks.
     and if spill is some(moved) {
       @start == moved.run.first * chunk_size
-        and @limit == moved.run.end() * chunk_size
+        and @bound == moved.run.end() * chunk_size
         and @start < @end
         and @end - @start >= least_size(moved.run.count, chunk_size)
     }
@@ -176,15 +176,15 @@ proof fn needs_half(count: Int, size: Int, chunk_size: ChunkSize) {
 }
 
 spec fn Cursor.free_space(self, spill: Spill?) -> (Int, Int) {
-  if spill is some(moved) { (moved.parked_start, moved.parked_limit) } else { (@start, @limit) }
+  if spill is some(moved) { (moved.parked_start, moved.parked_bound) } else { (@start, @bound) }
 }
 
 // A byte is sealed if it's in one of an arena's chunks, and the arena will never hand it out again.
 spec fn Ledger.is_sealed(self, active: Cursor, at: Int) -> Bool {
   :chain(number, _) = @owner_at(at) else return false
   if not 0 <= number < @slots.size { return false }
-  (free_start, free_limit) = @cursor_at(active, number).free_space(@slots[number].spill)
-  not free_start <= at < free_limit
+  (free_start, free_bound) = @cursor_at(active, number).free_space(@slots[number].spill)
+  not free_start <= at < free_bound
 }
 
 // Whether a call for the arena in this slot has to leave the byte alone.
@@ -307,24 +307,24 @@ spec fn Ledger.has_sealed_chunks(
   }
 }
 
-// The active arena may write anywhere from the start of its open object to its limit.
-proof fn may_write_to_limit(ledger: Ledger, active: Cursor, before: Ledger, was_active: Cursor) {
+// The active arena may write anywhere from the start of its open object to its bound.
+proof fn may_write_to_bound(ledger: Ledger, active: Cursor, before: Ledger, was_active: Cursor) {
   require ledger.is_sound(active), active.id != no_arena, ledger.follows(active, before, was_active)
 
   about ledger.follows(active, before, was_active)
-  claim every at in active.start..active.limit {
+  claim every at in active.start..active.bound {
     not before.is_protected(was_active, slot_of(active.id), at)
   }
 
-  owns_to_limit(ledger, active, slot_of(active.id))
+  owns_to_bound(ledger, active, slot_of(active.id))
 }
 
-proof fn owns_to_limit(ledger: Ledger, active: Cursor, number: Int) {
+proof fn owns_to_bound(ledger: Ledger, active: Cursor, number: Int) {
   require ledger.is_sound(active), 0 <= number < ledger.slots.size
 
   cursor = ledger.cursor_at(active, number)
-  claim cursor.start <= cursor.end <= cursor.limit <= ledger.total_bytes()
-  claim every at in cursor.start..cursor.limit {
+  claim cursor.start <= cursor.end <= cursor.bound <= ledger.total_bytes()
+  claim every at in cursor.start..cursor.bound {
     ledger.owner_at(at).is_slot(number) and not ledger.is_sealed(active, at)
   }
 }

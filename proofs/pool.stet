@@ -50,10 +50,10 @@ spec fn runs_are_whole(run_at: [Run?]) -> Bool {
 }
 
 // Only the two ends of a free run hold its count.
-spec fn counts_agree(tags: [Tag], run_at: [Run?]) -> Bool {
+spec fn counts_agree(markers: [Marker], run_at: [Run?]) -> Bool {
   opaque
-  every chunk in 0..tags.size {
-    tags[chunk].count
+  every chunk in 0..markers.size {
+    markers[chunk].count
       == if run_of(run_at, chunk) is some(run) and (chunk == run.first or chunk == run.end() - 1) {
         run.count
       } else {
@@ -63,54 +63,55 @@ spec fn counts_agree(tags: [Tag], run_at: [Run?]) -> Bool {
 }
 
 // A class's list starts at its highest rank, which is its only run with nothing before it.
-spec fn heads_agree(tags: [Tag], heads: [Size?; 64], run_at: [Run?], ranks: [Rank]) -> Bool {
+spec fn heads_agree(markers: [Marker], heads: [Size?; 64], run_at: [Run?], ranks: [Rank]) -> Bool {
   opaque
   (every class in 0..64 {
     if heads[class] is some(head) {
-      head < tags.size and class_at(run_at, head) == class and tags[head].previous is none
+      head < markers.size and class_at(run_at, head) == class and markers[head].previous is none
     }
   })
-    and every chunk in 0..tags.size {
+    and every chunk in 0..markers.size {
       class = class_at(run_at, chunk)
       if 0 <= class < 64 {
         heads[class] is some(head)
           and 0 <= rank_of(ranks, chunk)
           and (head == chunk
-            or (rank_of(ranks, chunk) < rank_of(ranks, head) and tags[chunk].previous is not none))
+            or (rank_of(ranks, chunk) < rank_of(ranks, head)
+              and markers[chunk].previous is not none))
       }
     }
 }
 
 // A free run only links to others of its class, and they link back.
-spec fn links_agree(tags: [Tag], run_at: [Run?], ranks: [Rank]) -> Bool {
+spec fn links_agree(markers: [Marker], run_at: [Run?], ranks: [Rank]) -> Bool {
   opaque
-  (every chunk in 0..tags.size {
-    if class_at(run_at, chunk) >= 0 and tags[chunk].next is some(next) {
-      next < tags.size
+  (every chunk in 0..markers.size {
+    if class_at(run_at, chunk) >= 0 and markers[chunk].next is some(next) {
+      next < markers.size
         and class_at(run_at, next) == class_at(run_at, chunk)
-        and tags[next].previous == chunk
+        and markers[next].previous == chunk
         and rank_of(ranks, next) < rank_of(ranks, chunk)
     }
   })
-    and every chunk in 0..tags.size {
-      if class_at(run_at, chunk) >= 0 and tags[chunk].previous is some(previous) {
-        previous < tags.size
+    and every chunk in 0..markers.size {
+      if class_at(run_at, chunk) >= 0 and markers[chunk].previous is some(previous) {
+        previous < markers.size
           and class_at(run_at, previous) == class_at(run_at, chunk)
-          and tags[previous].next == chunk
+          and markers[previous].next == chunk
       }
     }
 }
 
 // A link never passes over a free run of the same class.
-spec fn links_skip_nothing(tags: [Tag], run_at: [Run?], ranks: [Rank]) -> Bool {
+spec fn links_skip_nothing(markers: [Marker], run_at: [Run?], ranks: [Rank]) -> Bool {
   opaque
-  every chunk in 0..tags.size {
-    every other in 0..tags.size {
+  every chunk in 0..markers.size {
+    every other in 0..markers.size {
       if class_at(run_at, chunk) >= 0
           and class_at(run_at, other) == class_at(run_at, chunk)
           and other != chunk
           and rank_of(ranks, other) <= rank_of(ranks, chunk) {
-        tags[chunk].next is some(next) and rank_of(ranks, other) <= rank_of(ranks, next)
+        markers[chunk].next is some(next) and rank_of(ranks, other) <= rank_of(ranks, next)
       }
     }
   }

@@ -39,7 +39,7 @@ proof fn others_are_left_alone(before: Region, after: Region, arena: Arena) {
       after.open_bytes(other) == before.open_bytes(other)
     }
   } by {
-    owns_to_limit(before.ledger, before.cursor, slot_of(other.id))
+    owns_to_bound(before.ledger, before.cursor, slot_of(other.id))
   }
 }
 
