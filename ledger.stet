@@ -99,7 +99,7 @@ fn next_generation(id: u64) -> u64 {
 }
 
 // This is quicker than `ceil_div`, since most objects need no division, and none is negative.
-fn chunks_for(size: Size, chunk_size: ChunkSize) -> Size {
+fn chunks_for(size: Int, chunk_size: ChunkSize) -> Int {
   proved require size > 0
   claim result == size.ceil_div(chunk_size)
 
@@ -344,12 +344,24 @@ fn Ledger.grow(edit self, edit active: Cursor, edit memory: [u8], arena: Arena, 
   }
 
   size = cursor.end - cursor.start
-  count = (size + extra).ceil_div(@chunk_size)
+  spill = @acquire_spill(arena, cursor, size + extra)
+  @record_spill(arena, spill)
+  moved = cursor.moved_to(spill.run, size + extra, @chunk_size)
+  if moved.start != cursor.start { memory.copy_items(cursor.start, moved.start, size) }
+  @switch(edit active, memory, moved)
+  prove spills_agree(@slots, @owners)  // These two are much quicker to prove one at a time.
+  prove @cursors_fit(active)
+  moved.start + size
+}
+
+// Takes the chunks for an open object of this size, if the budgets allow it, and charges the arena.
+// Any run that the object has already is traded in, so the new one may overlap it.
+inline fn Ledger.acquire_spill(edit self, arena: Arena, cursor: Cursor, size: Int) -> Spill
+    fails Refusal {
+  count = chunks_for(size, @chunk_size)
   reserved = @slots[slot_of(arena.id)].spill?.run.count else 0
   most = reserved + @allowance(arena, count - reserved)
-
-  edit slot = @slots[slot_of(arena.id)]
-  spill = match slot.spill {
+  spill = match @slots[slot_of(arena.id)].spill {
     some(last) => Spill { ..last, run: @pool.grow(last.run, count, most) else fail :out_of_memory }
     none => Spill {
       run: @pool.acquire(count) else fail :out_of_memory,
@@ -358,22 +370,19 @@ fn Ledger.grow(edit self, edit active: Cursor, edit memory: [u8], arena: Arena, 
     }
   }
 
+  @charge(arena, spill.run.count - reserved)
+  proof bytes_of_run(spill.run, @chunk_size, @owners.size)
+  proof needs_half(spill.run.count, size, @chunk_size)
+  spill
+}
+
+// Makes an arena the owner of this spill, in place of any that it had.
+inline fn Ledger.record_spill(edit self, arena: Arena, spill: Spill) {
+  edit slot = @slots[slot_of(arena.id)]
   @owners = proof_only(without_spill(@owners, slot.spill))
   prove is_owned(@owners, spill.run, :nobody)  // The new run takes nobody else's chunks.
   @owners = proof_only(with_run(@owners, spill.run, Owner.spill(slot_of(arena.id))))
   slot.spill = spill
-  @charge(arena, spill.run.count - reserved)
-  proof bytes_of_run(spill.run, @chunk_size, @owners.size)
-  proof needs_half(spill.run.count, size + extra, @chunk_size)
-  start = spill.run.first * @chunk_size
-  bound = spill.run.end() * @chunk_size
-  if start != cursor.start { memory.copy_items(cursor.start, start, size) }
-  end = start + size + extra
-  moved = Cursor { ..cursor, start, end, bound, has_spilled: true }
-  @switch(edit active, memory, moved)
-  prove spills_agree(@slots, @owners)  // These two are much quicker to prove one at a time.
-  prove @cursors_fit(active)
-  start + size
 }
 
 fn Ledger.push(edit self, edit active: Cursor, edit memory: [u8], arena: Arena, byte: u8)
@@ -523,6 +532,12 @@ fn Cursor.object_at(self, offset: Size, size: Size) -> Object {
   proved require is_live(@id)
 
   Object { arena: Arena { id: @id }, times_emptied: @times_emptied, offset, size }
+}
+
+// The cursor of an open object of this size, once it has spilled to a run.
+inline fn Cursor.moved_to(self, run: Run, size: Int, chunk_size: ChunkSize) -> Cursor {
+  start = run.first * chunk_size
+  Cursor { ..self, start, end: start + size, bound: run.end() * chunk_size, has_spilled: true }
 }
 
 fn Cursor.continue_in(edit self, start: Size, bound: Size) {
