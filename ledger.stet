@@ -426,8 +426,7 @@ fn Ledger.truncate(edit self, edit active: Cursor, edit memory: [u8], arena: Are
   // chunk.
   if @unpark(edit active) is some(run) {
     memory.copy_items(run.first * @chunk_size, active.start, size)
-    @pool.release(run)
-    @charge(arena, -run.count)
+    _ = @give_back(arena, run, keep: 0)
   }
 
   active.end = active.start + size
@@ -435,6 +434,9 @@ fn Ledger.truncate(edit self, edit active: Cursor, edit memory: [u8], arena: Are
 
 // Shortens a spilled object where it is, and gives back its chunks beyond twice what it then needs.
 // With no spares at all, others could make it move whenever it grew again.
+//
+// This is inline because a call here made `truncate` 8% slower for two arenas that take turns, even
+// if neither left its current chunk.
 inline fn Ledger.shorten_spill(edit self, edit active: Cursor, arena: Arena, size: Size) {
   spec number = slot_of(arena.id)
   proved require @is_sound(active) and pool_agrees(@pool, @owners)
@@ -449,17 +451,15 @@ inline fn Ledger.shorten_spill(edit self, edit active: Cursor, arena: Arena, siz
 
   active.end = active.start + size
   edit spill = @slots[slot_of(arena.id)].spill else return
-  kept = Run { ..spill.run, count: min(spill.run.count, 2 * chunks_for(size, @chunk_size)) }
-  proof needs_half(kept.count, size, @chunk_size)
-  spare = Run { first: kept.end(), count: spill.run.count - kept.count }
-  if spare.count == 0 { return }
+  run = spill.run
+  most = 2 * chunks_for(size, @chunk_size)
+  proof needs_half(min(run.count, most), size, @chunk_size)
+  if run.count <= most { return }
 
-  proof bytes_of_run(kept, @chunk_size, @owners.size)
-  spill.run = kept
-  active.bound = kept.end() * @chunk_size
-  @owners = proof_only(with_run(@owners, spare, Owner.nobody))
-  @pool.release(spare)
-  @charge(arena, -spare.count)
+  spill.run.count = most
+  proof bytes_of_run(spill.run, @chunk_size, @owners.size)
+  active.bound = spill.run.end() * @chunk_size
+  _ = @give_back(arena, run, keep: most)
 }
 
 // Finishes any arena's open object. If it has spilled, it keeps the chunks that it covers, and the
@@ -482,11 +482,9 @@ fn Ledger.finish(edit self, edit active: Cursor, memory: [u8], arena: Arena) -> 
   @activate(edit active, memory, arena)
   object = active.object_at(active.start, active.end - active.start)
   if @unpark(edit active) is some(run) {
-    used = Run { ..run, count: object.size.ceil_div(@chunk_size) }
-    prove 0 < used.count <= run.count  // This keeps the division out of the later steps.
-    spare = Run { first: used.end(), count: run.count - used.count }
-    if spare.count > 0 { @pool.release(spare) }
-    @charge(arena, -spare.count)
+    count = chunks_for(object.size, @chunk_size)
+    prove 0 < count <= run.count  // This keeps the division out of the later steps.
+    used = @give_back(arena, run, keep: count)
     proof bytes_of_run(used, @chunk_size, @owners.size)
     proof chunks_of_object(object, used, @chunk_size)
     @adopt(edit active, used, object.size)
@@ -495,6 +493,19 @@ fn Ledger.finish(edit self, edit active: Cursor, memory: [u8], arena: Arena) -> 
   }
 
   object
+}
+
+// Gives back all but the first `keep` chunks of a run that an arena holds, and returns those.
+inline fn Ledger.give_back(edit self, arena: Arena, run: Run, keep: Int) -> Run {
+  kept = Run { ..run, count: keep }
+  spare = Run { first: kept.end(), count: run.count - keep }
+  if spare.count > 0 {
+    @owners = proof_only(with_run(@owners, spare, Owner.nobody))
+    @pool.release(spare)
+    @charge(arena, -spare.count)
+  }
+
+  kept
 }
 
 // Chains a run that begins with a finished object of this size. The arena goes on in the chunk
