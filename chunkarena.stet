@@ -549,7 +549,7 @@ inline fn Region.place(edit self, arena: Arena, size: Size) -> Object fails Refu
   claim if fails refusal { (old self).may_refuse_new(arena, size, refusal) }
   claim if succeeds and size > @chunk_size { same_free_space(old self, self, arena) }
   claim if succeeds {
-    @is_active(arena) and @follows(old self) and @memory == old @memory
+    @is_active(arena) and @has_written_safely(old self) and @memory == old @memory
   }
 
   claim if succeeds {
@@ -579,7 +579,7 @@ inline fn Region.grow(edit self, arena: Arena, extra: Size) -> Size fails Refusa
   claim if fails { identical(self, old self) }
   claim if succeeds { @ledger.has_charged(old @ledger, slot_of(arena.id)) }
   claim if fails refusal { (old self).may_refuse(arena, extra, refusal) }
-  claim if succeeds { @is_active(arena) and @follows(old self) }
+  claim if succeeds { @is_active(arena) and @has_written_safely(old self) }
   claim if succeeds { @cursor.start <= result and result + extra == @cursor.end }
   claim if succeeds {
     @memory[@cursor.start..result] == (old self).open_bytes(arena)

@@ -239,7 +239,7 @@ fn Ledger.activate(edit self, edit active: Cursor, memory: [u8], arena: Arena) f
   proved require @is_sound(active)
   claim @is_sound(active)
   claim if succeeds {
-    active.id == arena.id and @follows(active, old self, old active)
+    active.id == arena.id and @changes_only_active(active, old self, old active)
   }
 
   @switch(edit active, memory, @cursor_of(active, arena))
@@ -284,7 +284,7 @@ fn Ledger.place(edit self, edit active: Cursor, memory: [u8], arena: Arena, size
   claim @is_sound(active) and pool_agrees(@pool, @owners)
   claim if succeeds { @has_charged(old self, slot_of(arena.id)) }
   claim if succeeds {
-    active.id == arena.id and @follows(active, old self, old active)
+    active.id == arena.id and @changes_only_active(active, old self, old active)
   }
 
   claim if succeeds {
@@ -327,7 +327,7 @@ fn Ledger.grow(edit self, edit active: Cursor, edit memory: [u8], arena: Arena, 
   claim @is_sound(active) and pool_agrees(@pool, @owners)
   claim if succeeds { @has_charged(old self, slot_of(arena.id)) }
   claim if succeeds {
-    active.id == arena.id and @follows(active, old self, old active)
+    active.id == arena.id and @changes_only_active(active, old self, old active)
   }
 
   claim if succeeds { active.start <= result and result + extra == active.end }
@@ -392,7 +392,7 @@ fn Ledger.push(edit self, edit active: Cursor, edit memory: [u8], arena: Arena, 
   claim @is_sound(active) and pool_agrees(@pool, @owners)
   claim if succeeds { @has_charged(old self, slot_of(arena.id)) }
   claim if succeeds {
-    active.id == arena.id and @follows(active, old self, old active)
+    active.id == arena.id and @changes_only_active(active, old self, old active)
   }
 
   claim every offset, now in memory {
@@ -411,7 +411,7 @@ fn Ledger.truncate(edit self, edit active: Cursor, edit memory: [u8], arena: Are
   claim @is_sound(active) and pool_agrees(@pool, @owners)
   claim if succeeds { @has_charged(old self, slot_of(arena.id)) }
   claim if succeeds {
-    active.id == arena.id and @follows(active, old self, old active)
+    active.id == arena.id and @changes_only_active(active, old self, old active)
   }
 
   claim every at, byte in memory { byte == (old memory)[at] or active.start <= at < active.end }
@@ -443,7 +443,7 @@ inline fn Ledger.shorten_spill(edit self, edit active: Cursor, arena: Arena, siz
   proved require active.id == arena.id and @account_agrees(number)
   proved require active.has_spilled and 0 < size < active.end - active.start
   claim @is_sound(active) and pool_agrees(@pool, @owners)
-  claim @has_charged(old self, number) and @follows(active, old self, old active)
+  claim @has_charged(old self, number) and @changes_only_active(active, old self, old active)
   claim old @slots[number].spill is some(was)
     and @slots[number].spill is some(now)
     and now == Spill { ..was, run: now.run }
@@ -471,7 +471,7 @@ fn Ledger.finish(edit self, edit active: Cursor, memory: [u8], arena: Arena) -> 
   claim @is_sound(active) and pool_agrees(@pool, @owners)
   claim if succeeds { @has_charged(old self, slot_of(arena.id)) }
   claim if succeeds {
-    active.id == arena.id and @follows(active, old self, old active)
+    active.id == arena.id and @changes_only_active(active, old self, old active)
   }
 
   claim if succeeds { result.times_emptied == active.times_emptied }
@@ -513,7 +513,7 @@ inline fn Ledger.give_back(edit self, arena: Arena, run: Run, keep: Int) -> Run 
 fn Ledger.adopt(edit self, edit active: Cursor, run: Run, size: Size) {
   proved require @is_sound(active) and active.id != no_arena and not active.has_spilled
   proved require run.count > 0 and is_owned(@owners, run, :nobody)
-  claim @is_sound(active) and @follows(active, old self, old active)
+  claim @is_sound(active) and @changes_only_active(active, old self, old active)
 
   spec number = slot_of(active.id)
   proof bytes_of_run(run, @chunk_size, @owners.size)
@@ -531,7 +531,7 @@ fn Ledger.adopt(edit self, edit active: Cursor, run: Run, size: Size) {
 // If the open object has spilled, goes back to the parked space and returns the object's run.
 fn Ledger.unpark(edit self, edit active: Cursor) -> Run? {
   proved require @is_sound(active) and active.id != no_arena
-  claim @is_sound(active) and @follows(active, old self, old active)
+  claim @is_sound(active) and @changes_only_active(active, old self, old active)
 
   spill = try @slots[slot_of(active.id)].spill.take()
   @owners = proof_only(without_spill(@owners, spill))

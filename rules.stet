@@ -176,12 +176,12 @@ spec fn keeps_budgets(before: Region, after: Region) -> Bool {
   opaque
   every arena: Arena {
     if before.is_open(arena) and after.is_open(arena) {
-      after.account(arena).follows(before.account(arena))
+      after.account(arena).keeps_budget_of(before.account(arena))
     }
   }
 }
 
-spec fn Account.follows(self, before: Account) -> Bool {
+spec fn Account.keeps_budget_of(self, before: Account) -> Bool {
   @limit == before.limit and @guarantee == before.guarantee and @peak == max(before.peak, @held)
 }
 

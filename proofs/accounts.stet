@@ -94,5 +94,6 @@ proof fn one_more_run(runs: [Run], run: Run) {
 
 // Whether this slot's account is settled, with the budget that it had.
 spec fn Ledger.has_charged(self, before: Ledger, number: Int) -> Bool {
-  @is_settled(before, number) and @slots[number].account.follows(before.slots[number].account)
+  @is_settled(before, number)
+    and @slots[number].account.keeps_budget_of(before.slots[number].account)
 }

@@ -193,7 +193,12 @@ spec fn Ledger.is_protected(self, active: Cursor, number: Int, at: Int) -> Bool 
 }
 
 // Whether only the arena that's now active has changed, and it has unsealed nothing.
-spec fn Ledger.follows(self, active: Cursor, before: Ledger, was_active: Cursor) -> Bool {
+spec fn Ledger.changes_only_active(
+  self,
+  active: Cursor,
+  before: Ledger,
+  was_active: Cursor,
+) -> Bool {
   opaque
   @chunk_size == before.chunk_size
     and @older_run.size == before.older_run.size
@@ -309,9 +314,11 @@ spec fn Ledger.has_sealed_chunks(
 
 // The active arena may write anywhere from the start of its open object to its bound.
 proof fn may_write_to_bound(ledger: Ledger, active: Cursor, before: Ledger, was_active: Cursor) {
-  require ledger.is_sound(active), active.id != no_arena, ledger.follows(active, before, was_active)
+  require ledger.is_sound(active),
+    active.id != no_arena,
+    ledger.changes_only_active(active, before, was_active)
 
-  about ledger.follows(active, before, was_active)
+  about ledger.changes_only_active(active, before, was_active)
   claim every at in active.start..active.bound {
     not before.is_protected(was_active, slot_of(active.id), at)
   }

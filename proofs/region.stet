@@ -3,9 +3,9 @@
 part of chunkarena
 
 // Whether only the arena that's now active has changed, and it wrote only where it may.
-spec fn Region.follows(self, before: Region) -> Bool {
+spec fn Region.has_written_safely(self, before: Region) -> Bool {
   @cursor.id != no_arena
-    and @ledger.follows(@cursor, before.ledger, before.cursor)
+    and @ledger.changes_only_active(@cursor, before.ledger, before.cursor)
     and @memory.size == before.memory.size
     and every at, byte in @memory {
       if before.ledger.is_protected(before.cursor, slot_of(@cursor.id), at) {
@@ -15,21 +15,21 @@ spec fn Region.follows(self, before: Region) -> Bool {
 }
 
 proof fn objects_are_kept(before: Region, after: Region) {
-  require after.follows(before)
+  require after.has_written_safely(before)
 
   about keeps_objects(before, after)
   claim keeps_objects(before, after)
 }
 
 proof fn nothing_is_revived(before: Region, after: Region) {
-  require after.follows(before)
+  require after.has_written_safely(before)
 
   about revives_nothing(before, after)
   claim revives_nothing(before, after)
 }
 
 proof fn others_are_left_alone(before: Region, after: Region, arena: Arena) {
-  require after.follows(before), after.is_active(arena)
+  require after.has_written_safely(before), after.is_active(arena)
 
   about leaves_others_alone(before, after, arena)
   claim leaves_others_alone(before, after, arena)
