@@ -35,7 +35,7 @@ pub unique type Region {
 } where cursor.bound <= memory.size
   claim @chunk_size == @ledger.chunk_size and @memory.size == @ledger.total_bytes()
   claim @tag == @ledger.tag
-  claim @ledger.is_sound(@cursor) and pool_agrees(@ledger.pool, @ledger.owners)
+  claim @ledger.chunks_agree(@cursor)
   claim @ledger.accounts_agree()
   // No call moves a finished object or changes its bytes. `close` and `empty` have their own
   // claims, proved.stet covers the calls that lend bytes, and `with_arena` only makes other calls.

@@ -117,9 +117,8 @@ fn Ledger.new(chunk_count: Size, chunk_size: ChunkSize, tag: RegionTag) -> Ledge
 }
 
 fn Ledger.open(edit self, edit active: Cursor, tag: RegionTag) -> Arena {
-  proved require @is_sound(active) and tag == @tag and @accounts_agree()
-  claim @is_sound(active)
-  claim @accounts_agree()
+  proved require @is_consistent(active) and tag == @tag
+  claim @is_consistent(active)
 
   @deactivate(edit active)
   edit slot = @slots[@first_vacant else { @add_slot(tag) }]
@@ -139,12 +138,10 @@ fn Ledger.add_slot(edit self, tag: RegionTag) -> u32 {
 
 fn Ledger.close(edit self, edit active: Cursor, arena: Arena) {
   spec number = slot_of(arena.id)
-  proved require @is_sound(active) and pool_agrees(@pool, @owners)
-  proved require @accounts_agree()
+  proved require @is_consistent(active)
   claim terminates
-  claim @is_sound(active) and pool_agrees(@pool, @owners)
-  claim if (old self).is_open(arena) { @is_settled(old self, number) }
-  claim if (old self).is_open(arena) { @owners == without_slot(old @owners, number) }
+  claim @chunks_agree(active)
+  claim if (old self).is_open(arena) { @has_freed(old self, number) }
 
   if not @is_open(arena) { return }
   @reset(edit active, arena)
@@ -159,12 +156,10 @@ fn Ledger.close(edit self, edit active: Cursor, arena: Arena) {
 
 fn Ledger.empty(edit self, edit active: Cursor, arena: Arena) fails Refusal {
   spec number = slot_of(arena.id)
-  proved require @is_sound(active) and pool_agrees(@pool, @owners)
-  proved require @accounts_agree()
+  proved require @is_consistent(active)
   claim terminates
-  claim @is_sound(active) and pool_agrees(@pool, @owners)
-  claim if succeeds { @is_settled(old self, number) }
-  claim if succeeds { @owners == without_slot(old @owners, number) }
+  claim @chunks_agree(active)
+  claim if succeeds { @has_freed(old self, number) }
 
   proof one_account(self, number)
   times_emptied = one_more_emptying(@cursor_of(active, arena).times_emptied)
@@ -184,11 +179,10 @@ fn one_more_emptying(times: u64) -> u64 {
 // Puts an open arena back as it was when it was opened, with no chunks and no budget.
 inline fn Ledger.reset(edit self, edit active: Cursor, arena: Arena) {
   spec number = slot_of(arena.id)
-  proved require @is_sound(active) and pool_agrees(@pool, @owners)
-  proved require @accounts_agree() and @is_open(arena)
+  proved require @is_consistent(active) and @is_open(arena)
   claim terminates
-  claim @is_sound(active) and pool_agrees(@pool, @owners)
-  claim @is_settled(old self, number) and @owners == without_slot(old @owners, number)
+  claim @chunks_agree(active)
+  claim @has_freed(old self, number)
 
   if active.id == arena.id { active.id = no_arena }
 
@@ -279,14 +273,9 @@ fn prefetch_around(memory: [u8], at: Size) {
 // Makes an object in any arena, in a new run if need be, and returns its offset.
 fn Ledger.place(edit self, edit active: Cursor, memory: [u8], arena: Arena, size: Size) -> Size
     fails Refusal {
-  proved require @is_sound(active) and pool_agrees(@pool, @owners)
-  proved require @accounts_agree()
-  claim @is_sound(active) and pool_agrees(@pool, @owners)
-  claim if succeeds { @has_charged(old self, slot_of(arena.id)) }
-  claim if succeeds {
-    active.id == arena.id and @changes_only_active(active, old self, old active)
-  }
-
+  proved require @is_consistent(active)
+  claim @chunks_agree(active)
+  claim if succeeds { @has_served(arena, active, old self, old active) }
   claim if succeeds {
     @has_sealed(active, old self, old active, active.object_at(result, size))
   }
@@ -322,14 +311,9 @@ fn Ledger.place(edit self, edit active: Cursor, memory: [u8], arena: Arena, size
 // Lengthens any arena's open object, moving it if need be, and returns the offset of its new bytes.
 fn Ledger.grow(edit self, edit active: Cursor, edit memory: [u8], arena: Arena, extra: Size) -> Size
     fails Refusal {
-  proved require @is_sound(active) and pool_agrees(@pool, @owners) and memory.size == @total_bytes()
-  proved require @accounts_agree()
-  claim @is_sound(active) and pool_agrees(@pool, @owners)
-  claim if succeeds { @has_charged(old self, slot_of(arena.id)) }
-  claim if succeeds {
-    active.id == arena.id and @changes_only_active(active, old self, old active)
-  }
-
+  proved require @is_consistent(active) and memory.size == @total_bytes()
+  claim @chunks_agree(active)
+  claim if succeeds { @has_served(arena, active, old self, old active) }
   claim if succeeds { active.start <= result and result + extra == active.end }
   claim every at, byte in memory { byte == (old memory)[at] or active.start <= at < active.end }
   claim if fails refusal and refusal is :over_limit | :out_of_memory {
@@ -349,6 +333,15 @@ fn Ledger.grow(edit self, edit active: Cursor, edit memory: [u8], arena: Arena, 
   moved = cursor.moved_to(spill.run, size + extra, @chunk_size)
   if moved.start != cursor.start { memory.copy_items(cursor.start, moved.start, size) }
   @switch(edit active, memory, moved)
+
+  spec last_spill = old @slots[slot_of(arena.id)].spill
+  prove is_owned(without_spill(old @owners, last_spill), spill.run, :nobody)  // It's nobody else's.
+  prove every chunk, owner in old @owners {
+    if owner is :chain(_, _) { @owners[chunk] == owner }
+  }
+
+  proof bytes_of_run(spill.run, @chunk_size, @owners.size)
+  proof run_suits_object(spill.run, size + extra, @chunk_size)
   prove spills_agree(@slots, @owners)  // These two are much quicker to prove one at a time.
   prove @cursors_fit(active)
   moved.start + size
@@ -371,8 +364,6 @@ inline fn Ledger.acquire_spill(edit self, arena: Arena, cursor: Cursor, size: In
   }
 
   @charge(arena, spill.run.count - reserved)
-  proof bytes_of_run(spill.run, @chunk_size, @owners.size)
-  proof needs_half(spill.run.count, size, @chunk_size)
   spill
 }
 
@@ -380,21 +371,15 @@ inline fn Ledger.acquire_spill(edit self, arena: Arena, cursor: Cursor, size: In
 inline fn Ledger.record_spill(edit self, arena: Arena, spill: Spill) {
   edit slot = @slots[slot_of(arena.id)]
   @owners = proof_only(without_spill(@owners, slot.spill))
-  prove is_owned(@owners, spill.run, :nobody)  // The new run takes nobody else's chunks.
   @owners = proof_only(with_run(@owners, spill.run, Owner.spill(slot_of(arena.id))))
   slot.spill = spill
 }
 
 fn Ledger.push(edit self, edit active: Cursor, edit memory: [u8], arena: Arena, byte: u8)
     fails Refusal {
-  proved require @is_sound(active) and pool_agrees(@pool, @owners) and memory.size == @total_bytes()
-  proved require @accounts_agree()
-  claim @is_sound(active) and pool_agrees(@pool, @owners)
-  claim if succeeds { @has_charged(old self, slot_of(arena.id)) }
-  claim if succeeds {
-    active.id == arena.id and @changes_only_active(active, old self, old active)
-  }
-
+  proved require @is_consistent(active) and memory.size == @total_bytes()
+  claim @chunks_agree(active)
+  claim if succeeds { @has_served(arena, active, old self, old active) }
   claim every offset, now in memory {
     now == (old memory)[offset] or active.start <= offset < active.end
   }
@@ -406,14 +391,9 @@ fn Ledger.push(edit self, edit active: Cursor, edit memory: [u8], arena: Arena, 
 // Shortens any arena's open object.
 fn Ledger.truncate(edit self, edit active: Cursor, edit memory: [u8], arena: Arena, size: Size)
     fails Refusal {
-  proved require @is_sound(active) and pool_agrees(@pool, @owners) and memory.size == @total_bytes()
-  proved require @accounts_agree()
-  claim @is_sound(active) and pool_agrees(@pool, @owners)
-  claim if succeeds { @has_charged(old self, slot_of(arena.id)) }
-  claim if succeeds {
-    active.id == arena.id and @changes_only_active(active, old self, old active)
-  }
-
+  proved require @is_consistent(active) and memory.size == @total_bytes()
+  claim @chunks_agree(active)
+  claim if succeeds { @has_served(arena, active, old self, old active) }
   claim every at, byte in memory { byte == (old memory)[at] or active.start <= at < active.end }
 
   proof one_account(self, slot_of(arena.id))
@@ -439,11 +419,11 @@ fn Ledger.truncate(edit self, edit active: Cursor, edit memory: [u8], arena: Are
 // if neither left its current chunk.
 inline fn Ledger.shorten_spill(edit self, edit active: Cursor, arena: Arena, size: Size) {
   spec number = slot_of(arena.id)
-  proved require @is_sound(active) and pool_agrees(@pool, @owners)
+  proved require @chunks_agree(active)
   proved require active.id == arena.id and @account_agrees(number)
   proved require active.has_spilled and 0 < size < active.end - active.start
-  claim @is_sound(active) and pool_agrees(@pool, @owners)
-  claim @has_charged(old self, number) and @changes_only_active(active, old self, old active)
+  claim @chunks_agree(active)
+  claim @has_served(arena, active, old self, old active)
   claim old @slots[number].spill is some(was)
     and @slots[number].spill is some(now)
     and now == Spill { ..was, run: now.run }
@@ -459,21 +439,17 @@ inline fn Ledger.shorten_spill(edit self, edit active: Cursor, arena: Arena, siz
   spill.run.count = most
   proof bytes_of_run(spill.run, @chunk_size, @owners.size)
   active.bound = spill.run.end() * @chunk_size
-  _ = @give_back(arena, run, keep: most)
+  kept = @give_back(arena, run, keep: most)
+  @owners = proof_only(with_run(with_run(@owners, run, Owner.nobody), kept, Owner.spill(number)))
 }
 
 // Finishes any arena's open object. If it has spilled, it keeps the chunks that it covers, and the
 // rest are given back.
 fn Ledger.finish(edit self, edit active: Cursor, memory: [u8], arena: Arena) -> Object
     fails Refusal {
-  proved require @is_sound(active) and pool_agrees(@pool, @owners)
-  proved require @accounts_agree()
-  claim @is_sound(active) and pool_agrees(@pool, @owners)
-  claim if succeeds { @has_charged(old self, slot_of(arena.id)) }
-  claim if succeeds {
-    active.id == arena.id and @changes_only_active(active, old self, old active)
-  }
-
+  proved require @is_consistent(active)
+  claim @chunks_agree(active)
+  claim if succeeds { @has_served(arena, active, old self, old active) }
   claim if succeeds { result.times_emptied == active.times_emptied }
   claim if succeeds { @has_sealed(active, old self, old active, result) }
   claim if succeeds { @has_sealed_chunks(active, old self, old active, result) }
@@ -500,7 +476,6 @@ inline fn Ledger.give_back(edit self, arena: Arena, run: Run, keep: Int) -> Run 
   kept = Run { ..run, count: keep }
   spare = Run { first: kept.end(), count: run.count - keep }
   if spare.count > 0 {
-    @owners = proof_only(with_run(@owners, spare, Owner.nobody))
     @pool.release(spare)
     @charge(arena, -spare.count)
   }

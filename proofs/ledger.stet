@@ -43,7 +43,38 @@ spec fn Ledger.cursor_at(self, active: Cursor, number: Int) -> Cursor {
   }
 }
 
-// Whether the ledger and the active cursor make sense together.
+// This holds between any two calls on a region. Most of the ledger's calls claim only the first
+// half, since the second is much quicker to prove in their callers, by `accounts_still_agree`.
+spec fn Ledger.is_consistent(self, active: Cursor) -> Bool {
+  @chunks_agree(active) and @accounts_agree()
+}
+
+// Whether the ledger, the active cursor and the pool all agree on who holds each chunk.
+spec fn Ledger.chunks_agree(self, active: Cursor) -> Bool {
+  @is_sound(active) and pool_agrees(@pool, @owners)
+}
+
+// Whether a call has made this arena the active one, has charged it for the chunks that it took or
+// gave back, and has changed no other.
+spec fn Ledger.has_served(
+  self,
+  arena: Arena,
+  active: Cursor,
+  before: Ledger,
+  was_active: Cursor,
+) -> Bool {
+  active.id == arena.id
+    and @has_charged(before, slot_of(arena.id))
+    and @changes_only_active(active, before, was_active)
+}
+
+// Whether a call has freed all of this slot's chunks and no others, and has settled its account.
+spec fn Ledger.has_freed(self, before: Ledger, number: Int) -> Bool {
+  @is_settled(before, number) and @owners == without_slot(before.owners, number)
+}
+
+// Whether the ledger and the active cursor make sense together. This leaves out the pool and the
+// accounts, so it also holds while a run changes hands.
 spec fn Ledger.is_sound(self, active: Cursor) -> Bool {
   @owners.size == @older_run.size
     and @chains.size == @slots.size
@@ -173,6 +204,15 @@ spec fn least_size(count: Int, chunk_size: Int) -> Int {
 proof fn needs_half(count: Int, size: Int, chunk_size: ChunkSize) {
   require count > 0, size >= 0
   claim (size >= least_size(count, chunk_size)) == (count <= 2 * size.ceil_div(chunk_size))
+}
+
+// A run of up to twice the chunks that an object needs is neither too short nor too long for it.
+proof fn run_suits_object(run: Run, size: Int, chunk_size: ChunkSize) {
+  require size > 0, size.ceil_div(chunk_size) <= run.count <= 2 * size.ceil_div(chunk_size)
+  claim run.first * chunk_size + size <= run.end() * chunk_size
+  claim size >= least_size(run.count, chunk_size)
+
+  needs_half(run.count, size, chunk_size)
 }
 
 spec fn Cursor.free_space(self, spill: Spill?) -> (Int, Int) {
