@@ -1,6 +1,9 @@
-// Rules that hold of every region, and the terms that its claims use. None of this is compiled.
+// Rules that hold of every region, and then the terms that its claims use, by subject. None of this
+// is compiled.
 
 part of chunkarena
+
+// ---- Rules ----
 
 // Whatever calls came before, a region with no open arena has all of its bytes free, in one
 // stretch.
@@ -79,13 +82,10 @@ pub proof fn open_space_is_private(region: Region, arena: Arena) {
   }
 }
 
+// ---- An arena's position and its open object ----
+
 spec fn Region.cursor_of(self, arena: Arena) -> Cursor {
   if @is_active(arena) { @cursor } else { @ledger.slots[slot_of(arena.id)].cursor }
-}
-
-// Whether the part of an arena's current chunk that no finished object uses is the same in both.
-spec fn same_free_space(before: Region, after: Region, arena: Arena) -> Bool {
-  before.free_space(arena) == after.free_space(arena)
 }
 
 spec fn Region.free_space(self, arena: Arena) -> (Int, Int) {
@@ -96,6 +96,11 @@ spec fn Region.has_open_object(self, arena: Arena) -> Bool {
   @is_open(arena) and @cursor_of(arena).start < @cursor_of(arena).end
 }
 
+// How many chunks an arena holds besides those of its finished objects.
+spec fn Region.open_chunks(self, arena: Arena) -> Int {
+  @account(arena).held - chunks_in(@ledger.chains[slot_of(arena.id)])
+}
+
 spec fn Region.can_grow_in_place(self, arena: Arena, extra: Int) -> Bool {
   @is_open(arena) and @cursor_of(arena).end + extra <= @cursor_of(arena).bound
 }
@@ -104,6 +109,111 @@ spec fn Region.can_grow_in_place(self, arena: Arena, extra: Int) -> Bool {
 spec fn Region.can_bump(self, arena: Arena, size: Int) -> Bool {
   @can_grow_in_place(arena, size) and @cursor_of(arena).start == @cursor_of(arena).end
 }
+
+spec fn Cursor.overlaps(self, other: Cursor) -> Bool {
+  max(@start, other.start) < min(@bound, other.bound)
+}
+
+// ---- Finished objects ----
+
+// Whether this is a finished object of one of the region's open arenas.
+internal spec fn Region.has(self, object: Object) -> Bool {
+  @is_open(object.arena)
+    and object.times_emptied == @cursor_of(object.arena).times_emptied
+    and object.offset + object.size <= @memory.size
+    and every at in object.offset..object.offset + object.size {
+      @ledger.is_sealed(@cursor, at) and @ledger.owner_at(at).is_slot(slot_of(object.arena.id))
+    }
+}
+
+internal spec fn Object.is_from(self, arena: Arena) -> Bool { @arena == arena }
+
+internal spec fn Object.overlaps(self, start: Int, end: Int) -> Bool {
+  max(@offset, start) < min(@offset + @size, end)
+}
+
+// Whether an object is now finished, and shares no byte with any that was finished before.
+spec fn is_new(before: Region, after: Region, object: Object) -> Bool {
+  opaque
+  after.has(object) and every other: Object {
+    if before.has(other) {
+      not other.overlaps(object.offset, object.offset + object.size)
+    }
+  }
+}
+
+// Whether an object begins a chunk, and all of its chunks count as one new finished object. The
+// rules for those then keep every other object out of them.
+spec fn has_own_chunks(before: Region, after: Region, object: Object) -> Bool {
+  object.begins_chunk(after.chunk_size) and every whole: Object {
+    if whole.is_chunks_of(object, after.chunk_size) { is_new(before, after, whole) }
+  }
+}
+
+spec fn Object.begins_chunk(self, chunk_size: ChunkSize) -> Bool {
+  opaque
+  @offset % chunk_size == 0
+}
+
+spec fn Object.is_chunks_of(self, object: Object, chunk_size: ChunkSize) -> Bool {
+  opaque
+  @arena == object.arena
+    and @times_emptied == object.times_emptied
+    and @offset == object.offset
+    and @size == object.size.ceil_div(chunk_size) * chunk_size
+}
+
+// ---- Stale handles ----
+
+// Whether an arena's slot has moved on to a later generation, so that it can never be open again.
+internal spec fn Region.has_closed(self, arena: Arena) -> Bool {
+  slot_of(arena.id) < @ledger.slots.size
+    and generation_of(arena.id) < generation_of(@ledger.slots[slot_of(arena.id)].cursor.id)
+}
+
+// Whether an object's arena has been closed, or emptied since it made the object.
+internal spec fn Region.has_dropped(self, object: Object) -> Bool {
+  @has_closed(object.arena)
+    or (@is_open(object.arena) and object.times_emptied < @cursor_of(object.arena).times_emptied)
+}
+
+spec fn revives_nothing(before: Region, after: Region) -> Bool {
+  opaque
+  every object: Object {
+    if before.has_dropped(object) { after.has_dropped(object) }
+  }
+}
+
+// ---- Budgets ----
+
+spec fn Region.account(self, arena: Arena) -> Account { @ledger.slots[slot_of(arena.id)].account }
+
+spec fn Region.sum_over_arenas(self, count: fn(Account) -> Int) -> Int {
+  @ledger.slots.sum(slot => if is_live(slot.cursor.id) { count(slot.account) } else { 0 })
+}
+
+// Whether an arena is open, and has this budget once that's rounded up to whole chunks.
+internal spec fn Region.has_budget(self, arena: Arena, limit: Size?, guarantee: Size) -> Bool {
+  @is_open(arena)
+    and @account(arena).limit == (limit?.ceil_div(@chunk_size) else no_limit)
+    and @account(arena).guarantee == guarantee.ceil_div(@chunk_size)
+}
+
+// Whether each arena that's still open has the same budget, and has brought its peak up to date.
+spec fn keeps_budgets(before: Region, after: Region) -> Bool {
+  opaque
+  every arena: Arena {
+    if before.is_open(arena) and after.is_open(arena) {
+      after.account(arena).keeps_budget_of(before.account(arena))
+    }
+  }
+}
+
+spec fn Account.keeps_budget_of(self, before: Account) -> Bool {
+  @limit == before.limit and @guarantee == before.guarantee and @peak == max(before.peak, @held)
+}
+
+// ---- Refusals ----
 
 // Whether there's good reason to refuse an arena `extra` more bytes for its open object.
 spec fn Region.may_refuse(self, arena: Arena, extra: Int, refusal: Refusal) -> Bool {
@@ -140,24 +250,6 @@ spec fn Ledger.lacks_room(self, cursor: Cursor, extra: Int) -> Bool {
   not @pool.has_stretch((cursor.end - cursor.start + extra).ceil_div(@chunk_size), slot.spill?.run)
 }
 
-spec fn Region.account(self, arena: Arena) -> Account { @ledger.slots[slot_of(arena.id)].account }
-
-// How many chunks an arena holds besides those of its finished objects.
-spec fn Region.open_chunks(self, arena: Arena) -> Int {
-  @account(arena).held - chunks_in(@ledger.chains[slot_of(arena.id)])
-}
-
-spec fn Region.sum_over_arenas(self, count: fn(Account) -> Int) -> Int {
-  @ledger.slots.sum(slot => if is_live(slot.cursor.id) { count(slot.account) } else { 0 })
-}
-
-// Whether an arena is open, and has this budget once that's rounded up to whole chunks.
-internal spec fn Region.has_budget(self, arena: Arena, limit: Size?, guarantee: Size) -> Bool {
-  @is_open(arena)
-    and @account(arena).limit == (limit?.ceil_div(@chunk_size) else no_limit)
-    and @account(arena).guarantee == guarantee.ceil_div(@chunk_size)
-}
-
 // Why a budget has to be refused, if it does.
 spec fn Region.budget_refusal(self, arena: Arena, limit: Size?, guarantee: Size) -> Refusal? {
   if not @is_open(arena) { return :arena_closed }
@@ -171,48 +263,7 @@ spec fn Region.budget_refusal(self, arena: Arena, limit: Size?, guarantee: Size)
   if promised > @ledger.pool.free_chunks { :out_of_memory } else { none }
 }
 
-// Whether each arena that's still open has the same budget, and has brought its peak up to date.
-spec fn keeps_budgets(before: Region, after: Region) -> Bool {
-  opaque
-  every arena: Arena {
-    if before.is_open(arena) and after.is_open(arena) {
-      after.account(arena).keeps_budget_of(before.account(arena))
-    }
-  }
-}
-
-spec fn Account.keeps_budget_of(self, before: Account) -> Bool {
-  @limit == before.limit and @guarantee == before.guarantee and @peak == max(before.peak, @held)
-}
-
-// Whether an arena's slot has moved on to a later generation, so that it can never be open again.
-internal spec fn Region.has_closed(self, arena: Arena) -> Bool {
-  slot_of(arena.id) < @ledger.slots.size
-    and generation_of(arena.id) < generation_of(@ledger.slots[slot_of(arena.id)].cursor.id)
-}
-
-// Whether an object's arena has been closed, or emptied since it made the object.
-internal spec fn Region.has_dropped(self, object: Object) -> Bool {
-  @has_closed(object.arena)
-    or (@is_open(object.arena) and object.times_emptied < @cursor_of(object.arena).times_emptied)
-}
-
-spec fn revives_nothing(before: Region, after: Region) -> Bool {
-  opaque
-  every object: Object {
-    if before.has_dropped(object) { after.has_dropped(object) }
-  }
-}
-
-// Whether this is a finished object of one of the region's open arenas.
-internal spec fn Region.has(self, object: Object) -> Bool {
-  @is_open(object.arena)
-    and object.times_emptied == @cursor_of(object.arena).times_emptied
-    and object.offset + object.size <= @memory.size
-    and every at in object.offset..object.offset + object.size {
-      @ledger.is_sealed(@cursor, at) and @ledger.owner_at(at).is_slot(slot_of(object.arena.id))
-    }
-}
+// ---- What a call leaves alone ----
 
 // Whether an object that the region had is still there, with the same bytes at the same offset.
 internal spec fn keeps(before: Region, after: Region, object: Object) -> Bool {
@@ -224,6 +275,11 @@ internal spec fn keeps(before: Region, after: Region, object: Object) -> Bool {
 spec fn keeps_objects(before: Region, after: Region) -> Bool {
   opaque
   every object: Object { keeps(before, after, object) }
+}
+
+// Whether the part of an arena's current chunk that no finished object uses is the same in both.
+spec fn same_free_space(before: Region, after: Region, arena: Arena) -> Bool {
+  before.free_space(arena) == after.free_space(arena)
 }
 
 // Whether an arena that was open still is, with the same open object and free space.
@@ -251,45 +307,4 @@ spec fn writes_only(before: Region, after: Region, start: Int, end: Int) -> Bool
   after.memory.size == before.memory.size and every at, byte in after.memory {
     byte == before.memory[at] or start <= at < end or after.cursor.end <= at < after.cursor.bound
   }
-}
-
-// Whether an object is now finished, and shares no byte with any that was finished before.
-spec fn is_new(before: Region, after: Region, object: Object) -> Bool {
-  opaque
-  after.has(object) and every other: Object {
-    if before.has(other) {
-      not other.overlaps(object.offset, object.offset + object.size)
-    }
-  }
-}
-
-// Whether an object begins a chunk, and all of its chunks count as one new finished object. The
-// rules for those then keep every other object out of them.
-spec fn has_own_chunks(before: Region, after: Region, object: Object) -> Bool {
-  object.begins_chunk(after.chunk_size) and every whole: Object {
-    if whole.is_chunks_of(object, after.chunk_size) { is_new(before, after, whole) }
-  }
-}
-
-spec fn Object.begins_chunk(self, chunk_size: ChunkSize) -> Bool {
-  opaque
-  @offset % chunk_size == 0
-}
-
-spec fn Object.is_chunks_of(self, object: Object, chunk_size: ChunkSize) -> Bool {
-  opaque
-  @arena == object.arena
-    and @times_emptied == object.times_emptied
-    and @offset == object.offset
-    and @size == object.size.ceil_div(chunk_size) * chunk_size
-}
-
-internal spec fn Object.is_from(self, arena: Arena) -> Bool { @arena == arena }
-
-internal spec fn Object.overlaps(self, start: Int, end: Int) -> Bool {
-  max(@offset, start) < min(@offset + @size, end)
-}
-
-spec fn Cursor.overlaps(self, other: Cursor) -> Bool {
-  max(@start, other.start) < min(@bound, other.bound)
 }
