@@ -1,5 +1,5 @@
-// Counts the chunks that each arena holds, and keeps it within its budget. A call only comes here
-// when it takes or gives back a chunk, so allocating in the current one pays nothing for it.
+// Counts the chunks that each arena holds, and keeps it within its budget. Making or changing an
+// object only comes here if it takes or gives back a chunk, so staying in the current one is free.
 
 part of chunkarena
 
@@ -41,7 +41,7 @@ fn Ledger.set_budget(edit self, arena: Arena, limit: ChunkLimit, guarantee: Size
 }
 
 // Records that an arena holds `change` more chunks, or fewer if that's negative. A call does this
-// once, so the peak doesn't count both of the runs that an object moves between.
+// at most once, so the peak doesn't count both of the runs that an object moves between.
 fn Ledger.charge(edit self, arena: Arena, change: Int) {
   edit account = @slots[slot_of(arena.id)].account
   was_promised = account.promised()

@@ -5,8 +5,9 @@
 // emptied. A handle carries its region's tag, and a region with another tag treats it as a closed
 // arena's.
 //
-// A panic behind a shared port would end the process, so each call claims that it never panics. A
-// `must` line would be shorter, but every importer's release would then have to repeat the proof.
+// A panic behind a shared port would end the process, so the calls claim that they never panic,
+// within the limits on a region's life. A `must` line would be shorter, but every importer's
+// release would then have to repeat the proof.
 
 pub module
 
@@ -27,8 +28,9 @@ pub type RegionTag = Int where 0 <= it <= 65_535
 pub unique type Region {
   pub readonly chunk_size: ChunkSize,
   memory: List<u8>,
-  // The cursor of the active arena, which is the last one that was changed. A request makes many
-  // calls in a row, and one comparison then both checks its handle and finds its position.
+  // The cursor of the active arena, which is the last one to make or change an object. A request
+  // makes many calls in a row, and one comparison then both checks its handle and finds its
+  // position. None is active just after `open`, or once the active one is closed or emptied.
   cursor: Cursor = Cursor { id: no_arena },
   ledger: Ledger,
   pub readonly tag: RegionTag,
@@ -217,7 +219,8 @@ pub fn Region.with_arena<T: Owned, E>(edit self, work: fn(edit Region, Arena) ->
 
 pub fn Region.is_open(self, arena: Arena) -> Bool { @is_active(arena) or @ledger.is_open(arena) }
 
-// The bytes of the arena's current chunk that no finished object uses.
+// The bytes of the arena's current chunk that no finished object uses. Any that the open object
+// uses still count as room.
 pub fn Region.room(self, arena: Arena) -> Size fails Refusal {
   claim never panics
   claim if @is_open(arena) { succeeds } else { fails :arena_closed }
@@ -235,7 +238,7 @@ pub fn Region.held_bytes(self, arena: Arena) -> Size fails Refusal {
   @ledger.account_of(arena).held * @chunk_size
 }
 
-// The most bytes that an arena has held after any call.
+// The most bytes that an arena has held after any call since it was opened or last emptied.
 pub fn Region.peak_bytes(self, arena: Arena) -> Size fails Refusal {
   claim never panics
   claim if @is_open(arena) { succeeds } else { fails :arena_closed }
@@ -530,7 +533,7 @@ pub inline fn Region.finish(edit self, arena: Arena) -> Object fails Refusal {
 
 fn Region.is_active(self, arena: Arena) -> Bool { arena.id == @cursor.id }
 
-// An object that lies past the end came from another region, so its arena isn't open in this one.
+// An object that lies past the end came from another region with the same tag, and is refused too.
 inline fn Region.can_read(self, object: Object) -> Bool {
   @is_current(object) and object.offset + object.size <= @memory.size
 }

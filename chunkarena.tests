@@ -24,7 +24,7 @@ pub const overrun = overrun_size
 
 pub fn fill_memory(edit region: Region, byte: u8) { region.memory.fill(byte) }
 
-// This is for the arena that the last call changed.
+// This is for the active arena, which is the last one to make or change an object.
 pub fn set_times_emptied(edit region: Region, times: u64) { region.cursor.times_emptied = times }
 
 pub fn open_offset(region: Region, arena: Arena) -> Size fails Refusal {

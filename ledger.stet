@@ -1,5 +1,6 @@
-// Keeps track of the arenas and their chunks. A call only comes here when the region's cursor isn't
-// enough: it's for another arena than the last call was, or its object changes chunks.
+// Opens, closes and empties arenas, and keeps track of their chunks. A call that makes or changes
+// an object only comes here when the region's cursor isn't enough: its arena isn't the active one,
+// or its object needs more chunks or has left the current one.
 //
 // An arena holds its chunks as runs. Those of its finished objects are linked in a chain, and its
 // open object may have one more, which is its spill.
@@ -98,7 +99,8 @@ fn next_generation(id: u64) -> u64 {
   ((id >> tag_shift) << tag_shift) + u64(generation_of(id) + 1)
 }
 
-// This is quicker than `ceil_div`, since most objects need no division, and none is negative.
+// This is quicker than `ceil_div`, since most objects need no division, and none is negative. A
+// budget can be 0, so `set_budget` can't use it.
 fn chunks_for(size: Int, chunk_size: ChunkSize) -> Int {
   proved require size > 0
   claim result == size.ceil_div(chunk_size)

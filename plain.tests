@@ -1,5 +1,6 @@
-// The region as it was before it was tuned. Every call goes through its arena's slot, and copies
-// exactly the bytes that it's asked to.
+// A second, plain region, which same_answers.tests compares with the real one. It has all of the
+// rules but those for tags, and none of the tuning: every call goes through its arena's slot, and
+// copies exactly the bytes that it's asked to. Keep it apart from the code that it checks.
 import ./chunkarena { ChunkSize, Refusal }
 import ./plain_pool { Pool, Run }
 

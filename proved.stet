@@ -1,5 +1,5 @@
-// Laws about any sequence of calls. Their claims use only what a caller can see, so they don't
-// depend on how rules.stet defines its terms. The package's users can't import this file.
+// Laws about any sequence of calls. Their claims mostly use just what a caller can see, so they
+// depend little on how rules.stet defines its terms. The package's users can't import this file.
 import ./chunkarena {
   Arena, Object, Refusal, Region, keeps, keeps_open, open_space_is_private, promise_is_kept,
 }
