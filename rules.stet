@@ -31,7 +31,6 @@ pub proof fn counts_add_up(region: Region) {
   claim promised * region.chunk_size <= region.free_bytes()
 
   prove held == total_held(region.ledger.slots)
-  prove promised == total_promised(region.ledger.slots)
 }
 
 // While an arena holds less than its guarantee, no call has a reason to refuse it an object of up

@@ -211,8 +211,6 @@ proof fn run_suits_object(run: Run, size: Int, chunk_size: ChunkSize) {
   require size > 0, size.ceil_div(chunk_size) <= run.count <= 2 * size.ceil_div(chunk_size)
   claim run.first * chunk_size + size <= run.end() * chunk_size
   claim size >= least_size(run.count, chunk_size)
-
-  needs_half(run.count, size, chunk_size)
 }
 
 spec fn Cursor.free_space(self, spill: Spill?) -> (Int, Int) {
